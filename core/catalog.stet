@@ -1,0 +1,155 @@
+// What each kind of pack contains. A key that isn't defined here is a basic item.
+
+import ./counts { Counts, count_of }
+import ./problem { Problem }
+
+pub type Catalog<K: Key + Copy + Owned> {
+  pub readonly packs: Map<K, Counts<K>> = Map(),
+  // The packs that directly contain each item.
+  holders: Map<K, Set<K>> = Map(),
+  // The order in which the packs were defined, except that each comes after the packs inside it.
+  ranks: Map<K, Int> = Map(),
+  last_rank: Int = 0,
+}
+  // No pack contains itself, directly or through others, since it outranks all that it contains.
+  claim every pack, contents in @packs {
+    every item, _ in contents { rank_in(@ranks, item) < rank_in(@ranks, pack) }
+  }
+  claim @last_rank >= 0 and every _, rank in @ranks { 0 < rank <= @last_rank }
+  claim every pack, contents in @packs {
+    every item, _ in contents { is_listed(@holders, item, pack) }
+  }
+
+pub fn Catalog.new() -> Catalog<K> {
+  claim result.packs.is_empty()
+
+  Catalog {}
+}
+
+// How many of an item come out when one pack is opened.
+pub fn Catalog.quantity(self, pack: K, item: K) -> Int {
+  if @packs.get(pack) is some(contents) { count_of(contents, item) } else { 0 }
+}
+
+// A basic item's rank is 0.
+pub fn Catalog.rank(self, key: K) -> Int { rank_in(@ranks, key) }
+
+// Defines a pack, or replaces its definition.
+pub fn Catalog.define(edit self, pack: K, contents: Counts<K>) fails Problem<K> {
+  claim if fails { identical(self, old self) }
+  claim if succeeds { identical(@packs.get(pack), some(contents)) }
+  claim every other: K {
+    other == pack or identical(@packs.get(other), (old @packs).get(other))
+  }
+
+  // An empty pack would vanish when it was opened, and could be repacked from nothing.
+  if contents.is_empty() { fail :empty_pack(pack) }
+
+  outer = @with_outer_packs([pack])
+  for item, _ in contents {
+    if outer.has(item) { fail :contains_itself(@cycle(pack, item, outer)) }
+  }
+
+  // The pack and those around it go to the end of the order, behind its new contents.
+  move_to_end(edit @ranks, outer, @last_rank)
+  @last_rank += outer.size
+
+  if @packs.get(pack) is some(before) { unlist(edit @holders, pack, before) }
+  enlist(edit @holders, pack, contents)
+  @packs[pack] = contents
+}
+
+// Returns these items and every pack that has one of them inside, at any depth, nearest first.
+pub fn Catalog.with_outer_packs(self, items: [K]) -> Set<K> {
+  claim every item in items { result.has(item) }
+  claim every pack, contents in @packs {
+    every item, _ in contents {
+      if result.has(item) { result.has(pack) }
+    }
+  }
+
+  var found = Set.of(items), done = 0
+  while done < found.size {
+    invariant 0 <= done <= found.size and every item in items { found.has(item) }
+    invariant every at in 0..done {
+      every pack: K {
+        if is_listed(@holders, found.key_at(at), pack) { found.has(pack) }
+      }
+    }
+
+    if @holders.get(found.key_at(done)) is some(holders) { found.add_all(holders) }
+    done += 1
+  }
+
+  found
+}
+
+// The chain from `pack` back to itself that there would be if it contained `item`, which is among
+// `outer`, the pack and those around it.
+fn Catalog.cycle(self, pack: K, item: K, outer: Set<K>) -> List<K> {
+  var chain: List<K> = [pack, item], last = item
+  while last != pack {
+    last = @packs[last].keys().first_where(inner => outer.has(inner))
+      else panic("a pack is only in `outer` because something inside it is")
+    chain.push(last)
+  }
+
+  chain
+}
+
+// Gives these packs the ranks that follow `last_rank`, and keeps their order among themselves.
+fn move_to_end<K: Key + Copy + Owned>(edit ranks: Map<K, Int>, moved: Set<K>, last_rank: Int) {
+  claim every key: K {
+    if moved.has(key) {
+      last_rank < rank_in(ranks, key) <= last_rank + moved.size
+    } else {
+      ranks.get(key) == (old ranks).get(key)
+    }
+  }
+
+  claim every a in moved {
+    every b in moved {
+      if rank_in(old ranks, a) < rank_in(old ranks, b) { rank_in(ranks, a) < rank_in(ranks, b) }
+    }
+  }
+
+  in_order = moved.keys().sorted_by(key => rank_in(ranks, key))
+  for at, key in in_order {
+    invariant every i in 0..at { ranks.get(in_order[i]) == last_rank + 1 + i }
+    invariant every other: K {
+      moved.has(other) or ranks.get(other) == (old ranks).get(other)
+    }
+
+    ranks[key] = last_rank + 1 + at
+  }
+}
+
+// Lists a pack as a holder of each of these items.
+fn enlist<K: Key + Copy + Owned>(edit holders: Map<K, Set<K>>, pack: K, contents: Counts<K>) {
+  claim every item, _ in contents { is_listed(holders, item, pack) }
+  claim every item: K {
+    every other: K {
+      if is_listed(old holders, item, other) { is_listed(holders, item, other) }
+    }
+  }
+
+  for item, _ in contents { holders.get_or_insert(item, Set()).add(pack) }
+}
+
+fn unlist<K: Key + Copy + Owned>(edit holders: Map<K, Set<K>>, pack: K, contents: Counts<K>) {
+  claim every item: K {
+    every other: K {
+      other == pack or is_listed(holders, item, other) == is_listed(old holders, item, other)
+    }
+  }
+
+  for item, _ in contents {
+    if edit holders.get(item) is some(packs) { packs.swap_remove(pack) }
+  }
+}
+
+fn rank_in<K: Key>(ranks: Map<K, Int>, key: K) -> Int { ranks.get(key) else 0 }
+
+spec fn is_listed<K: Key>(holders: Map<K, Set<K>>, item: K, pack: K) -> Bool {
+  holders.get(item) is some(packs) and packs.has(pack)
+}

@@ -1,0 +1,8 @@
+// Why a call was refused.
+pub type Problem<K: Key + Owned> =
+  | negative_count(K)
+  // There would be more of this item than an Int can hold.
+  | too_many(K)
+  | empty_pack(K)
+  // Each of these would contain the next, and the last is the same as the first.
+  | contains_itself(List<K>)

@@ -1,0 +1,65 @@
+// Takes the same steps with a real bag and with the model, and compares them after each one.
+
+import packbag { Bag }
+import random
+import ./model { Model, tally }
+
+const key_count = 8
+
+type Item = Int where 0 <= it < key_count
+type Count = Int where 0 <= it <= 30
+type Step = define(Item, List<(Item, Count)>)
+
+test "a bag agrees with the model on any steps" (steps: List<Step>) { compare(steps) }
+
+// Steps that are drawn blindly seldom build a deep catalog, so these are drawn to do that.
+test "a bag agrees with the model on nested packs" {
+  var rng = random.new(each(0..500))
+  var steps = List<Step>()
+  for _ in 0..12 { steps.push(random_definition(edit rng)) }
+  compare(steps)
+}
+
+// Most packs contain only lower keys, so that few are refused.
+fn random_definition(edit rng: random.Rng) -> Step {
+  pack = 2 + rng.below(key_count - 2)
+  limit = if rng.below(8) == 0 { key_count } else { pack }
+  :define(pack, random_amounts(edit rng, limit, 3))
+}
+
+fn random_amounts(edit rng: random.Rng, key_limit: Int, most: Int) -> List<(Item, Count)> {
+  var amounts = List<(Item, Count)>()
+  for _ in 0..=rng.below(3) { amounts.push((rng.below(key_limit), 1 + rng.below(most))) }
+  amounts
+}
+
+fn compare(steps: [Step]) {
+  var bag = Bag<Int>.new(), model = Model {}
+  for step in steps {
+    is_allowed = take_step(edit model, step)
+    expect is_accepted(edit bag, step) == is_allowed
+    for key in 0..key_count { expect bag.contents(key) == model.packs.get(key) }
+  }
+}
+
+fn take_step(edit model: Model, step: Step) -> Bool {
+  match step {
+    :define(pack, contents) => model.define(pack, tally(widened(contents)))
+  }
+}
+
+fn is_accepted(edit bag: Bag<Int>, step: Step) -> Bool {
+  {
+    match step {
+      :define(pack, contents) => bag.define(pack, widened(contents))
+    }
+  } catch _ {
+    return false
+  }
+
+  true
+}
+
+fn widened(amounts: [(Item, Count)]) -> List<(Int, Int)> {
+  amounts.map(((item, count)) => (Int(item), Int(count)))
+}
