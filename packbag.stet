@@ -4,32 +4,91 @@
 
 pub module
 
-import ./core/catalog { Catalog }
-import ./core/counts { Counts, adjust, count_of, to_map }
+import ./core/counts { Counts, adjust, count_of, held, room_for, to_map }
 import ./core/problem
+import ./core/stock { Stock }
 
 pub type Problem<K: Key + Owned> = problem.Problem<K>
 
-pub type Bag<K: Key + Copy + Owned> { catalog: Catalog<K> }
+pub type Bag<K: Key + Copy + Owned> { stock: Stock<K> }
 
-pub fn Bag.new() -> Bag<K> { Bag { catalog: Catalog.new() } }
+pub fn Bag.new() -> Bag<K> { Bag { stock: Stock.new() } }
 
-// Says what one pack contains. Packs can be defined in any order.
+// Says what one pack contains. Packs can be defined in any order. A definition can't be made or
+// changed while the bag has any of that key, loose or inside another pack.
 pub fn Bag.define(edit self, pack: K, contents: [(K, Int)]) fails Problem<K> {
   claim if fails { identical(self, old self) }
+  claim every item: K { @total(item) == (old self).total(item) }
 
-  @catalog.define(pack, tally(contents))
+  @stock.define(pack, tally(contents))
 }
 
 // What comes out when one pack is opened, or none for a basic item.
-pub fn Bag.contents(self, pack: K) -> Map<K, Int>? { to_map(try @catalog.packs.get(pack)) }
+pub fn Bag.contents(self, pack: K) -> Map<K, Int>? { to_map(try @stock.catalog.packs.get(pack)) }
+
+// How many of an item aren't inside any pack.
+pub fn Bag.loose(self, key: K) -> Int { count_of(@stock.loose, key) }
+
+// How many of an item are inside packs, at any depth.
+pub fn Bag.inside(self, key: K) -> Int {
+  claim result == held(@stock.catalog.packs, @stock.totals, key)
+
+  @total(key) - @loose(key)
+}
+
+// How many of an item the bag has, loose or inside packs.
+pub fn Bag.total(self, key: K) -> Int { count_of(@stock.totals, key) }
+
+// Every item that's loose, in no particular order.
+pub fn Bag.loose_counts(self) -> Map<K, Int> { to_map(@stock.loose) }
+
+// Every item that the bag has, loose or inside packs, in no particular order.
+pub fn Bag.total_counts(self) -> Map<K, Int> { to_map(@stock.totals) }
+
+// Puts in loose items, which may be sealed packs.
+pub fn Bag.add(edit self, key: K, count: Int) fails Problem<K> {
+  claim if fails { identical(self, old self) }
+  claim if succeeds {
+    every item: K {
+      @loose(item) == (old self).loose(item) + if item == key { count } else { 0 }
+    }
+  }
+
+  @stock.add(tally_one(key, count))
+}
+
+// Takes out loose items, which may be sealed packs. It never opens anything.
+pub fn Bag.remove(edit self, key: K, count: Int) fails Problem<K> {
+  claim fails == not (0 <= count <= (old self).loose(key))
+  claim if fails { identical(self, old self) }
+  claim if succeeds {
+    every item: K {
+      @loose(item) == (old self).loose(item) - if item == key { count } else { 0 }
+    }
+  }
+
+  items = tally_one(key, count)
+  @check_loose(key, count)
+  @stock.remove(items)
+}
+
+fn Bag.check_loose(self, key: K, count: Int) fails Problem<K> {
+  if count > @loose(key) { fail :short(Map.of_pairs([(key, count - @loose(key))])) }
+}
+
+fn tally_one<K: Key + Copy + Owned>(key: K, count: Int) -> Counts<K> fails Problem<K> {
+  if count < 0 { fail :negative_count(key) }
+  var counts = Counts<K>()
+  adjust(edit counts, key, count)
+  counts
+}
 
 // Adds up a list in which an item may appear more than once.
 fn tally<K: Key + Copy + Owned>(amounts: [(K, Int)]) -> Counts<K> fails Problem<K> {
   var sums = Counts<K>()
   for (key, count) in amounts {
     if count < 0 { fail :negative_count(key) }
-    if count > Int.max_value() - count_of(sums, key) { fail :too_many(key) }
+    if count > room_for(sums, key) { fail :too_many(key) }
     adjust(edit sums, key, count)
   }
 

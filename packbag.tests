@@ -33,3 +33,49 @@ test "a pack's quantities have to make sense" {
   expect bag.define("box", [("bolt", 5), ("bolt", -1)]) fails :negative_count("bolt")
   expect bag.define("box", [("bolt", Int.max_value()), ("bolt", 1)]) fails :too_many("bolt")
 }
+
+// A case has 4 boxes of 10 bolts, and a kit has a box, 2 more bolts and 5 nuts.
+fn hardware(stock: [(Text, Int)]) -> Bag<Text> {
+  var bag = Bag<Text>.new()
+  bag.define("case", [("box", 4)])
+  bag.define("box", [("bolt", 10)])
+  bag.define("kit", [("box", 1), ("bolt", 2), ("nut", 5)])
+  for (key, count) in stock { bag.add(key, count) }
+  bag
+}
+
+test "totals count what's loose and what's inside, at every depth" {
+  bag = hardware([("case", 2), ("kit", 1), ("box", 1), ("bolt", 3)])
+  expect (bag.loose("bolt"), bag.inside("bolt"), bag.total("bolt")) == (3, 102, 105)
+  expect (bag.loose("box"), bag.inside("box"), bag.total("box")) == (1, 9, 10)
+  expect bag.total("washer") == 0
+}
+
+test "remove takes only loose items, and a pack leaves with its contents" {
+  var bag = hardware([("case", 2), ("bolt", 3)])
+  expect bag.remove("bolt", 5) fails :short(missing) and missing == Map.of_pairs([("bolt", 2)])
+  expect bag.remove("bolt", -1) fails :negative_count("bolt")
+  expect bag.add("bolt", -1) fails :negative_count("bolt")
+  bag.remove("case", 2)
+  expect bag.total_counts() == Map.of_pairs([("bolt", 3)])
+}
+
+test "a definition can't change what's already in the bag" {
+  var bag = hardware([("case", 1)])
+  expect bag.define("box", [("bolt", 12)]) fails :in_stock("box")
+  expect bag.define("bolt", [("head", 1), ("shank", 1)]) fails :in_stock("bolt")
+  bag.define("box", [("bolt", 10)])
+  bag.remove("case", 1)
+  bag.define("box", [("bolt", 12)])
+  bag.add("case", 1)
+  expect bag.total("bolt") == 48
+}
+
+test "a total can reach the largest Int, and can't pass it" {
+  most = Int.max_value()
+  var bag = hardware([("case", most / 40), ("bolt", most % 40)])
+  expect bag.total("bolt") == most
+  expect bag.add(each("bolt", "kit", "case"), 1) fails :too_many("bolt")
+  expect bag.add("case", most) fails :too_many("box")
+  expect bag.total("nut") == 0
+}

@@ -1,10 +1,11 @@
 // What each kind of pack contains. A key that isn't defined here is a basic item.
 
-import ./counts { Counts, count_of }
+import ./counts { Counts, Packs, Positive, adjust, are_totals, count_of, held, room_for }
+import ./pile { Pile }
 import ./problem { Problem }
 
 pub type Catalog<K: Key + Copy + Owned> {
-  pub readonly packs: Map<K, Counts<K>> = Map(),
+  pub readonly packs: Packs<K> = Map(),
   // The packs that directly contain each item.
   holders: Map<K, Set<K>> = Map(),
   // The order in which the packs were defined, except that each comes after the packs inside it.
@@ -24,11 +25,6 @@ pub fn Catalog.new() -> Catalog<K> {
   claim result.packs.is_empty()
 
   Catalog {}
-}
-
-// How many of an item come out when one pack is opened.
-pub fn Catalog.quantity(self, pack: K, item: K) -> Int {
-  if @packs.get(pack) is some(contents) { count_of(contents, item) } else { 0 }
 }
 
 // A basic item's rank is 0.
@@ -57,6 +53,39 @@ pub fn Catalog.define(edit self, pack: K, contents: Counts<K>) fails Problem<K> 
   if @packs.get(pack) is some(before) { unlist(edit @holders, pack, before) }
   enlist(edit @holders, pack, contents)
   @packs[pack] = contents
+}
+
+// Counts these items and all that's inside them, at any depth.
+pub fn Catalog.totals_of(self, items: Counts<K>) -> Counts<K> fails Problem<K> {
+  claim if succeeds { are_totals(@packs, items, result) }
+
+  var totals = Counts<K>(), uncounted = Pile<K>.new()
+  @pile_up(edit uncounted, items, 1)
+  while uncounted.take_outermost() is some((key, count)) {
+    invariant every item: K {
+      count_of(totals, item) + count_of(uncounted.counts, item)
+        == count_of(items, item) + held(@packs, totals, item)
+    }
+
+    adjust(edit totals, key, count)
+    if @packs.get(key) is some(contents) { @pile_up(edit uncounted, contents, count) }
+  }
+
+  totals
+}
+
+// Adds a multiple of these items to a pile.
+fn Catalog.pile_up(self, edit pile: Pile<K>, items: Counts<K>, times: Positive) fails Problem<K> {
+  claim if succeeds {
+    every item: K {
+      count_of(pile.counts, item) == count_of(old pile.counts, item) + times * count_of(items, item)
+    }
+  }
+
+  for key, count in items {
+    if times > room_for(pile.counts, key) / count { fail :too_many(key) }
+    pile.add(key, times * count, @rank(key))
+  }
 }
 
 // Returns these items and every pack that has one of them inside, at any depth, nearest first.

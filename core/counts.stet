@@ -3,12 +3,67 @@
 pub type Positive = Int where it > 0
 pub type Counts<K: Key> = Map<K, Positive>
 
+// The direct contents of each kind of pack.
+pub type Packs<K: Key> = Map<K, Counts<K>>
+
 pub fn count_of<K: Key>(counts: Counts<K>, key: K) -> Int { counts.get(key) else 0 }
+
+// How many more of an item can be counted.
+pub fn room_for<K: Key>(counts: Counts<K>, key: K) -> Int {
+  Int.max_value() - count_of(counts, key)
+}
 
 // Adds to an item's count, or takes from it if the change is negative.
 pub fn adjust<K: Key + Copy + Owned>(edit counts: Counts<K>, key: K, change: Int) {
+  claim every item: K {
+    count_of(counts, item) == count_of(old counts, item) + if item == key { change } else { 0 }
+  }
+
+  claim every packs: Packs<K> {
+    every item: K {
+      held(packs, counts, item)
+        == held(packs, old counts, item) + change * quantity(packs, key, item)
+    }
+  }
+
   count = count_of(counts, key) + change
   if count == 0 { counts.swap_remove(key) } else { counts[key] = count }
+}
+
+// Adds a multiple of other counts. A negative multiple takes them away.
+pub fn adjust_all<K: Key + Copy + Owned>(edit counts: Counts<K>, other: Counts<K>, times: Int) {
+  claim every item: K {
+    count_of(counts, item) == count_of(old counts, item) + times * count_of(other, item)
+  }
+
+  claim every packs: Packs<K> {
+    every item: K {
+      held(packs, counts, item) == held(packs, old counts, item) + times * held(packs, other, item)
+    }
+  }
+
+  for at in 0..other.size {
+    invariant every item: K {
+      count_of(counts, item)
+        == count_of(old counts, item)
+          + if other.position(item) is some(i) and i < at {
+            times * count_of(other, item)
+          } else {
+            0
+          }
+    }
+
+    invariant every packs: Packs<K> {
+      every item: K {
+        held(packs, counts, item)
+          == held(packs, old counts, item)
+            + times * other.entry_list()[..at]
+              .sum(entry => entry.value * quantity(packs, entry.key, item))
+      }
+    }
+
+    adjust(edit counts, other.key_at(at), times * other.value_at(at))
+  }
 }
 
 // A copy for the package's users, whose own maps hold plain Ints.
@@ -16,4 +71,26 @@ pub fn to_map<K: Key + Copy + Owned>(counts: Counts<K>) -> Map<K, Int> {
   var map = Map<K, Int>()
   for key, count in counts { map[key] = count }
   map
+}
+
+// How many of an item come out when one pack is opened.
+pub fn quantity<K: Key>(packs: Packs<K>, pack: K, item: K) -> Int {
+  if packs.get(pack) is some(contents) { count_of(contents, item) } else { 0 }
+}
+
+// How many of an item are directly inside the packs that are counted here.
+pub spec fn held<K: Key + Copy>(packs: Packs<K>, counts: Counts<K>, item: K) -> Int {
+  counts.entry_list().sum(entry => entry.value * quantity(packs, entry.key, item))
+}
+
+// Whether `totals` counts what's in `loose`, and all that's inside it at any depth. No pack
+// contains itself, so there's only one such set of totals.
+pub spec fn are_totals<K: Key + Copy>(
+  packs: Packs<K>,
+  loose: Counts<K>,
+  totals: Counts<K>,
+) -> Bool {
+  every item: K {
+    count_of(totals, item) == count_of(loose, item) + held(packs, totals, item)
+  }
 }

@@ -6,3 +6,7 @@ pub type Problem<K: Key + Owned> =
   | empty_pack(K)
   // Each of these would contain the next, and the last is the same as the first.
   | contains_itself(List<K>)
+  // The bag has some of this item, loose or inside a pack, and a new definition would change them.
+  | in_stock(K)
+  // How many more of each item it would take.
+  | short(Map<K, Int>)

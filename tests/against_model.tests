@@ -2,13 +2,13 @@
 
 import packbag { Bag }
 import random
-import ./model { Model, tally }
+import ./model { Model, count_in, tally }
 
 const key_count = 8
 
 type Item = Int where 0 <= it < key_count
 type Count = Int where 0 <= it <= 30
-type Step = define(Item, List<(Item, Count)>)
+type Step = define(Item, List<(Item, Count)>) | add(Item, Count) | remove(Item, Count)
 
 test "a bag agrees with the model on any steps" (steps: List<Step>) { compare(steps) }
 
@@ -17,7 +17,18 @@ test "a bag agrees with the model on nested packs" {
   var rng = random.new(each(0..500))
   var steps = List<Step>()
   for _ in 0..12 { steps.push(random_definition(edit rng)) }
+  for _ in 0..40 { steps.push(random_step(edit rng)) }
   compare(steps)
+}
+
+fn random_step(edit rng: random.Rng) -> Step {
+  item = rng.below(key_count)
+  count = rng.below(4)
+  match rng.below(6) {
+    0 => random_definition(edit rng)
+    1 => :remove(item, count)
+    else => :add(item, count)
+  }
 }
 
 // Most packs contain only lower keys, so that few are refused.
@@ -38,13 +49,22 @@ fn compare(steps: [Step]) {
   for step in steps {
     is_allowed = take_step(edit model, step)
     expect is_accepted(edit bag, step) == is_allowed
-    for key in 0..key_count { expect bag.contents(key) == model.packs.get(key) }
+    expect bag.loose_counts() == model.loose
+    expect bag.total_counts() == tally(List.filled_by(key_count, key => (key, model.total(key))))
+    for key in 0..key_count {
+      expect bag.loose(key) == count_in(model.loose, key)
+      expect bag.total(key) == model.total(key)
+      expect bag.inside(key) == model.total(key) - count_in(model.loose, key)
+      expect bag.contents(key) == model.packs.get(key)
+    }
   }
 }
 
 fn take_step(edit model: Model, step: Step) -> Bool {
   match step {
     :define(pack, contents) => model.define(pack, tally(widened(contents)))
+    :add(item, count) => model.add(item, count)
+    :remove(item, count) => model.remove(item, count)
   }
 }
 
@@ -52,6 +72,8 @@ fn is_accepted(edit bag: Bag<Int>, step: Step) -> Bool {
   {
     match step {
       :define(pack, contents) => bag.define(pack, widened(contents))
+      :add(item, count) => bag.add(item, count)
+      :remove(item, count) => bag.remove(item, count)
     }
   } catch _ {
     return false

@@ -2,7 +2,7 @@
 
 pub type Tally = Map<Int, Int>
 
-pub data Model { packs: Map<Int, Tally> = Map() }
+pub data Model { packs: Map<Int, Tally> = Map(), loose: Tally = Map() }
 
 pub fn tally(amounts: [(Int, Int)]) -> Tally {
   var sums = Tally()
@@ -20,9 +20,33 @@ pub fn Model.units(self, key: Int, item: Int) -> Int {
   contents.map((inner, quantity) => quantity * @units(inner, item)).sum()
 }
 
+pub fn count_in(counts: Tally, item: Int) -> Int { counts.get(item) else 0 }
+
+pub fn change(edit counts: Tally, item: Int, by_how_many: Int) {
+  counts.get_or_insert(item, 0) += by_how_many
+  counts.retain((_, count) => count != 0)
+}
+
+pub fn Model.total(self, item: Int) -> Int {
+  @loose.map((key, count) => count * @units(key, item)).sum()
+}
+
 // Each change returns whether it was allowed.
 pub fn Model.define(edit self, pack: Int, contents: Tally) -> Bool {
+  if @packs.get(pack) == contents { return true }
+  if @total(pack) > 0 { return false }
   if contents.is_empty() or contents.any((item, _) => @units(item, pack) > 0) { return false }
   @packs[pack] = contents
+  true
+}
+
+pub fn Model.add(edit self, item: Int, count: Int) -> Bool {
+  change(edit @loose, item, count)
+  true
+}
+
+pub fn Model.remove(edit self, item: Int, count: Int) -> Bool {
+  if count_in(@loose, item) < count { return false }
+  change(edit @loose, item, -count)
   true
 }

@@ -1,0 +1,56 @@
+// What a bag has. Every change to a count goes through here.
+
+import ./catalog { Catalog }
+import ./counts { Counts, adjust_all, are_totals, count_of, room_for }
+import ./problem { Problem }
+
+// The totals are kept up to date, so that they're quick to read. Since `add` refuses a total that
+// wouldn't fit in an Int, no later count can overflow.
+pub type Stock<K: Key + Copy + Owned> {
+  pub readonly catalog: Catalog<K>,
+  pub readonly loose: Counts<K>,
+  pub readonly totals: Counts<K>,
+}
+  // An item's total is what's loose plus what's inside packs, at any depth.
+  claim are_totals(@catalog.packs, @loose, @totals)
+
+pub fn Stock.new() -> Stock<K> {
+  Stock { catalog: Catalog.new(), loose: Map(), totals: Map() }
+}
+
+pub fn Stock.define(edit self, pack: K, contents: Counts<K>) fails Problem<K> {
+  claim if fails { identical(self, old self) }
+  claim identical(@totals, old @totals)
+
+  if @catalog.packs.get(pack) == contents { return }
+  if @totals.has(pack) { fail :in_stock(pack) }
+  @catalog.define(pack, contents)
+}
+
+pub fn Stock.add(edit self, items: Counts<K>) fails Problem<K> {
+  claim if fails { identical(self, old self) }
+  claim if succeeds {
+    every item: K {
+      count_of(@loose, item) == count_of(old @loose, item) + count_of(items, item)
+    }
+  }
+
+  gained = @catalog.totals_of(items)
+  for item, count in gained {
+    if count > room_for(@totals, item) { fail :too_many(item) }
+  }
+
+  adjust_all(edit @loose, items, 1)
+  adjust_all(edit @totals, gained, 1)
+}
+
+// The items have to be loose.
+pub fn Stock.remove(edit self, items: Counts<K>) {
+  claim every item: K {
+    count_of(@loose, item) == count_of(old @loose, item) - count_of(items, item)
+  }
+
+  lost = @catalog.totals_of(items) catch _ { panic("the bag's own totals fit in an Int") }
+  adjust_all(edit @loose, items, -1)
+  adjust_all(edit @totals, lost, -1)
+}
