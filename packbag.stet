@@ -4,13 +4,13 @@
 
 pub module
 
-import ./core/counts { Counts, adjust, count_of, held, room_for, to_map }
+import ./core/counts { Counts, adjust, count_of, held, quantity, room_for, to_map }
 import ./core/problem
 import ./core/stock { Stock }
 
 pub type Problem<K: Key + Owned> = problem.Problem<K>
 
-pub type Bag<K: Key + Copy + Owned> { stock: Stock<K> }
+pub type Bag<K: Key + Copy + Owned> { stock: Stock<K>, repackable: Set<K> = Set() }
 
 pub fn Bag.new() -> Bag<K> { Bag { stock: Stock.new() } }
 
@@ -22,6 +22,8 @@ pub fn Bag.define(edit self, pack: K, contents: [(K, Int)]) fails Problem<K> {
 
   @stock.define(pack, tally(contents))
 }
+
+pub fn Bag.is_pack(self, key: K) -> Bool { @stock.catalog.packs.has(key) }
 
 // What comes out when one pack is opened, or none for a basic item.
 pub fn Bag.contents(self, pack: K) -> Map<K, Int>? { to_map(try @stock.catalog.packs.get(pack)) }
@@ -72,6 +74,54 @@ pub fn Bag.remove(edit self, key: K, count: Int) fails Problem<K> {
   @stock.remove(items)
 }
 
+// Opens loose packs. Packs that come out of them stay sealed.
+pub fn Bag.open(edit self, pack: K, count: Int) fails Problem<K> {
+  claim fails == not ((old self).is_pack(pack) and 0 <= count <= (old self).loose(pack))
+  claim if fails { identical(self, old self) } else { has_opened(old self, self, pack, count) }
+  claim has_same_basic_totals(old self, self)
+
+  @check_packs(pack, count)
+  @check_loose(pack, count)
+  @stock.open(pack, count)
+}
+
+// Says whether `repack` may make this kind of pack. Until then, it may not.
+pub fn Bag.allow_repacking(edit self, pack: K, is_allowed: Bool = true) fails Problem<K> {
+  if not @is_pack(pack) { fail :not_a_pack(pack) }
+  if is_allowed { @repackable.add(pack) } else { @repackable.swap_remove(pack) }
+}
+
+// The largest count that `repack` would accept.
+pub fn Bag.most_repackable(self, pack: K) -> Int {
+  if not @repackable.has(pack) { return 0 }
+  @stock.catalog.packs[pack].map((item, each) => @loose(item) / each).min()
+    else panic("no pack is empty")
+}
+
+// Makes sealed packs from their direct contents, which have to be loose.
+pub fn Bag.repack(edit self, pack: K, count: Int) fails Problem<K> {
+  claim if succeeds { (old @repackable).has(pack) and count >= 0 }
+  claim if fails { identical(self, old self) } else { has_opened(old self, self, pack, -count) }
+  claim has_same_basic_totals(old self, self)
+
+  @check_packs(pack, count)
+  if not @repackable.has(pack) { fail :not_repackable(pack) }
+
+  var missing = Map<K, Int>()
+  for item, each in @stock.catalog.packs[pack] {
+    needed = count.checked_mul(each) else fail :too_many(item)
+    if needed > @loose(item) { missing[item] = needed - @loose(item) }
+  }
+
+  if not missing.is_empty() { fail :short(missing) }
+  @stock.open(pack, -count)
+}
+
+fn Bag.check_packs(self, pack: K, count: Int) fails Problem<K> {
+  if not @is_pack(pack) { fail :not_a_pack(pack) }
+  if count < 0 { fail :negative_count(pack) }
+}
+
 fn Bag.check_loose(self, key: K, count: Int) fails Problem<K> {
   if count > @loose(key) { fail :short(Map.of_pairs([(key, count - @loose(key))])) }
 }
@@ -93,4 +143,29 @@ fn tally<K: Key + Copy + Owned>(amounts: [(K, Int)]) -> Counts<K> fails Problem<
   }
 
   sums
+}
+
+// The claims above are written in terms of these definitions.
+
+spec fn has_same_basic_totals<K: Key + Copy + Owned>(before: Bag<K>, after: Bag<K>) -> Bool {
+  every item: K {
+    before.is_pack(item) or after.total(item) == before.total(item)
+  }
+}
+
+// Whether this many loose packs were replaced by their contents, or the opposite if it's negative.
+spec fn has_opened<K: Key + Copy + Owned>(
+  before: Bag<K>,
+  after: Bag<K>,
+  pack: K,
+  count: Int,
+) -> Bool {
+  every item: K {
+    after.loose(item) - before.loose(item)
+      == if item == pack {
+        -count
+      } else {
+        count * quantity(before.stock.catalog.packs, pack, item)
+      }
+  }
 }

@@ -79,3 +79,29 @@ test "a total can reach the largest Int, and can't pass it" {
   expect bag.add("case", most) fails :too_many("box")
   expect bag.total("nut") == 0
 }
+
+test "opening a pack takes off one layer" {
+  var bag = hardware([("kit", 3)])
+  bag.open("kit", 2)
+  expect bag.loose_counts() == Map.of_pairs([("kit", 1), ("box", 2), ("bolt", 4), ("nut", 10)])
+  expect (bag.total("bolt"), bag.total("nut")) == (36, 15)
+  expect bag.open("kit", 2) fails :short(missing) and missing == Map.of_pairs([("kit", 1)])
+  expect bag.open("kit", -1) fails :negative_count("kit")
+  expect bag.open("bolt", 1) fails :not_a_pack("bolt")
+}
+
+test "repacking has to be allowed, and uses only what's loose" {
+  var bag = hardware([("case", 1), ("bolt", 25)])
+  expect bag.repack("box", 1) fails :not_repackable("box")
+  expect bag.allow_repacking("bolt") fails :not_a_pack("bolt")
+
+  bag.allow_repacking("box")
+  expect bag.most_repackable("box") == 2
+  expect bag.repack("box", 3) fails :short(missing) and missing == Map.of_pairs([("bolt", 5)])
+  expect bag.repack("box", -1) fails :negative_count("box")
+  expect bag.repack("box", Int.max_value()) fails :too_many("bolt")
+
+  bag.repack("box", 2)
+  expect bag.loose_counts() == Map.of_pairs([("case", 1), ("box", 2), ("bolt", 5)])
+  expect bag.total("bolt") == 65
+}

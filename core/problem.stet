@@ -10,3 +10,5 @@ pub type Problem<K: Key + Owned> =
   | in_stock(K)
   // How many more of each item it would take.
   | short(Map<K, Int>)
+  | not_a_pack(K)
+  | not_repackable(K)

@@ -1,7 +1,7 @@
 // What a bag has. Every change to a count goes through here.
 
 import ./catalog { Catalog }
-import ./counts { Counts, adjust_all, are_totals, count_of, room_for }
+import ./counts { Counts, adjust, adjust_all, are_totals, count_of, quantity, room_for }
 import ./problem { Problem }
 
 // The totals are kept up to date, so that they're quick to read. Since `add` refuses a total that
@@ -53,4 +53,24 @@ pub fn Stock.remove(edit self, items: Counts<K>) {
   lost = @catalog.totals_of(items) catch _ { panic("the bag's own totals fit in an Int") }
   adjust_all(edit @loose, items, -1)
   adjust_all(edit @totals, lost, -1)
+}
+
+// Replaces loose packs with their contents. A negative count does the opposite, and repacks.
+// Whatever is used up has to be loose.
+pub fn Stock.open(edit self, pack: K, count: Int) {
+  require @catalog.packs.has(pack)
+
+  claim every item: K {
+    count_of(@loose, item)
+      == count_of(old @loose, item)
+        + if item == pack { -count } else { count * quantity(@catalog.packs, pack, item) }
+  }
+
+  claim every item: K {
+    count_of(@totals, item) == count_of(old @totals, item) - if item == pack { count } else { 0 }
+  }
+
+  adjust(edit @loose, pack, -count)
+  adjust(edit @totals, pack, -count)
+  adjust_all(edit @loose, @catalog.packs[pack], count)
 }

@@ -8,7 +8,14 @@ const key_count = 8
 
 type Item = Int where 0 <= it < key_count
 type Count = Int where 0 <= it <= 30
-type Step = define(Item, List<(Item, Count)>) | add(Item, Count) | remove(Item, Count)
+
+type Step =
+  | define(Item, List<(Item, Count)>)
+  | add(Item, Count)
+  | remove(Item, Count)
+  | open(Item, Count)
+  | allow_repacking(Item, Bool)
+  | repack(Item, Count)
 
 test "a bag agrees with the model on any steps" (steps: List<Step>) { compare(steps) }
 
@@ -24,9 +31,12 @@ test "a bag agrees with the model on nested packs" {
 fn random_step(edit rng: random.Rng) -> Step {
   item = rng.below(key_count)
   count = rng.below(4)
-  match rng.below(6) {
+  match rng.below(10) {
     0 => random_definition(edit rng)
     1 => :remove(item, count)
+    2 => :open(item, count)
+    3 => :allow_repacking(item, count > 0)
+    4 | 5 => :repack(item, count)
     else => :add(item, count)
   }
 }
@@ -56,6 +66,9 @@ fn compare(steps: [Step]) {
       expect bag.total(key) == model.total(key)
       expect bag.inside(key) == model.total(key) - count_in(model.loose, key)
       expect bag.contents(key) == model.packs.get(key)
+
+      most = bag.most_repackable(key)
+      expect (most == 0 or model.can_repack(key, most)) and not model.can_repack(key, most + 1)
     }
   }
 }
@@ -65,6 +78,9 @@ fn take_step(edit model: Model, step: Step) -> Bool {
     :define(pack, contents) => model.define(pack, tally(widened(contents)))
     :add(item, count) => model.add(item, count)
     :remove(item, count) => model.remove(item, count)
+    :open(pack, count) => model.open(pack, count)
+    :allow_repacking(pack, is_allowed) => model.allow_repacking(pack, is_allowed)
+    :repack(pack, count) => model.repack(pack, count)
   }
 }
 
@@ -74,6 +90,9 @@ fn is_accepted(edit bag: Bag<Int>, step: Step) -> Bool {
       :define(pack, contents) => bag.define(pack, widened(contents))
       :add(item, count) => bag.add(item, count)
       :remove(item, count) => bag.remove(item, count)
+      :open(pack, count) => bag.open(pack, count)
+      :allow_repacking(pack, is_allowed) => bag.allow_repacking(pack, is_allowed)
+      :repack(pack, count) => bag.repack(pack, count)
     }
   } catch _ {
     return false

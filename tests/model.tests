@@ -2,7 +2,11 @@
 
 pub type Tally = Map<Int, Int>
 
-pub data Model { packs: Map<Int, Tally> = Map(), loose: Tally = Map() }
+pub data Model {
+  packs: Map<Int, Tally> = Map(),
+  loose: Tally = Map(),
+  repackable: Set<Int> = Set(),
+}
 
 pub fn tally(amounts: [(Int, Int)]) -> Tally {
   var sums = Tally()
@@ -48,5 +52,34 @@ pub fn Model.add(edit self, item: Int, count: Int) -> Bool {
 pub fn Model.remove(edit self, item: Int, count: Int) -> Bool {
   if count_in(@loose, item) < count { return false }
   change(edit @loose, item, -count)
+  true
+}
+
+pub fn Model.open(edit self, pack: Int, count: Int) -> Bool {
+  if not @packs.has(pack) or count_in(@loose, pack) < count { return false }
+  for _ in 0..count { @open_one(pack) }
+  true
+}
+
+fn Model.open_one(edit self, pack: Int) {
+  change(edit @loose, pack, -1)
+  for item, quantity in @packs[pack] { change(edit @loose, item, quantity) }
+}
+
+pub fn Model.allow_repacking(edit self, pack: Int, is_allowed: Bool) -> Bool {
+  if not @packs.has(pack) { return false }
+  if is_allowed { @repackable.add(pack) } else { @repackable.swap_remove(pack) }
+  true
+}
+
+pub fn Model.can_repack(self, pack: Int, count: Int) -> Bool {
+  @repackable.has(pack)
+    and @packs[pack].all((item, quantity) => count_in(@loose, item) >= count * quantity)
+}
+
+pub fn Model.repack(edit self, pack: Int, count: Int) -> Bool {
+  if not @can_repack(pack, count) { return false }
+  for item, quantity in @packs[pack] { change(edit @loose, item, -count * quantity) }
+  change(edit @loose, pack, count)
   true
 }
