@@ -4,10 +4,13 @@
 
 pub module
 
-import ./core/counts { Counts, adjust, count_of, held, quantity, room_for, to_map }
+import ./core/counts { Counts, Packs, adjust, count_of, held, quantity, room_for, to_map }
+import ./core/planner
 import ./core/problem
 import ./core/stock { Stock }
 
+pub type Batch<K: Owned> = planner.Batch<K>
+pub type Plan<K: Key + Owned> = planner.Plan<K>
 pub type Problem<K: Key + Owned> = problem.Problem<K>
 
 pub type Bag<K: Key + Copy + Owned> { stock: Stock<K>, repackable: Set<K> = Set() }
@@ -117,6 +120,53 @@ pub fn Bag.repack(edit self, pack: K, count: Int) fails Problem<K> {
   @stock.open(pack, -count)
 }
 
+// Previews `withdraw`, and changes nothing. A request may name packs too, which leave sealed.
+pub fn Bag.plan(self, request: [(K, Int)]) -> Plan<K> fails Problem<K> {
+  planner.plan(@stock, tally(request))
+}
+
+// Takes out all of a request or none of it. It uses loose items first, and opens packs for the
+// rest.
+pub fn Bag.withdraw(edit self, request: [(K, Int)]) -> Plan<K> fails Problem<K> {
+  spec packs = old @stock.catalog.packs
+
+  claim if fails { identical(self, old self) }
+
+  // It does what the preview says.
+  claim fails == ((old self).plan(request) fails)
+  claim if succeeds { identical(result, (old self).plan(request)) }
+  claim if succeeds {
+    every item: K {
+      @loose(item)
+        == (old self).loose(item) + gained(packs, result.openings, item) - asked(request, item)
+    }
+  }
+
+  // No basic item leaves the bag unless it was asked for, or is inside a pack that was.
+  claim if succeeds {
+    any gone: Counts<K> {
+      every item: K {
+        count_of(gone, item) == asked(request, item) + held(packs, gone, item)
+          and (packs.has(item) or @total(item) == (old self).total(item) - count_of(gone, item))
+      }
+    }
+  }
+
+  plan = @plan(request)
+  wanted = tally(request)
+  for at, batch in plan.openings {
+    invariant identical(@stock.catalog.packs, packs) and has_same_basic_totals(old self, self)
+    invariant every item: K {
+      @loose(item) == (old self).loose(item) + gained(packs, plan.openings[..at], item)
+    }
+
+    @stock.open(batch.pack, batch.count)
+  }
+
+  @stock.remove(wanted)
+  plan
+}
+
 fn Bag.check_packs(self, pack: K, count: Int) fails Problem<K> {
   if not @is_pack(pack) { fail :not_a_pack(pack) }
   if count < 0 { fail :negative_count(pack) }
@@ -135,6 +185,10 @@ fn tally_one<K: Key + Copy + Owned>(key: K, count: Int) -> Counts<K> fails Probl
 
 // Adds up a list in which an item may appear more than once.
 fn tally<K: Key + Copy + Owned>(amounts: [(K, Int)]) -> Counts<K> fails Problem<K> {
+  claim if succeeds {
+    every item: K { count_of(result, item) == asked(amounts, item) }
+  }
+
   var sums = Counts<K>()
   for (key, count) in amounts {
     if count < 0 { fail :negative_count(key) }
@@ -168,4 +222,15 @@ spec fn has_opened<K: Key + Copy + Owned>(
         count * quantity(before.stock.catalog.packs, pack, item)
       }
   }
+}
+
+// By how much these openings change an item's loose count.
+spec fn gained<K: Key + Copy + Owned>(packs: Packs<K>, openings: [Batch<K>], item: K) -> Int {
+  openings.sum(
+    batch => batch.count * if item == batch.pack { -1 } else { quantity(packs, batch.pack, item) }
+  )
+}
+
+spec fn asked<K: Key>(request: [(K, Int)], item: K) -> Int {
+  request.sum(((key, count)) => if key == item { count } else { 0 })
 }

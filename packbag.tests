@@ -105,3 +105,47 @@ test "repacking has to be allowed, and uses only what's loose" {
   expect bag.loose_counts() == Map.of_pairs([("case", 1), ("box", 2), ("bolt", 5)])
   expect bag.total("bolt") == 65
 }
+
+fn steps(plan: Plan<Text>) -> Text {
+  plan.openings.map(batch => "{batch.count} {batch.pack}").join(", ")
+}
+
+test "loose items are used before anything is opened" {
+  var bag = hardware([("box", 1), ("bolt", 3)])
+  plan = bag.withdraw([("bolt", 3), ("washer", 0)])
+  expect plan.openings.is_empty() and plan.leftovers.is_empty()
+  expect bag.loose_counts() == Map.of_pairs([("box", 1)])
+}
+
+test "a preview lists the openings and leftovers, and the withdrawal follows it" {
+  var bag = hardware([("case", 2), ("box", 1), ("bolt", 3)])
+  preview = bag.plan([("bolt", 20), ("bolt", 5)])
+  expect steps(preview) == "1 box, 1 case, 2 box"
+  expect preview.opened() == Map.of_pairs([("box", 3), ("case", 1)])
+  expect preview.leftovers == Map.of_pairs([("box", 2), ("bolt", 8)])
+
+  expect bag.withdraw([("bolt", 25)]) == preview
+  expect bag.loose_counts() == Map.of_pairs([("case", 1), ("box", 2), ("bolt", 8)])
+}
+
+test "a pack that was asked for is handed over whole" {
+  var bag = hardware([("case", 1), ("box", 1)])
+  expect steps(bag.withdraw([("bolt", 1), ("box", 2)])) == "1 case, 1 box"
+  expect bag.loose_counts() == Map.of_pairs([("box", 2), ("bolt", 9)])
+}
+
+test "a request that can't be met says what's missing, and changes nothing" {
+  var bag = hardware([("case", 1), ("kit", 1)])
+  expect bag.withdraw([("bolt", 50), ("nut", 6), ("washer", 2)]) fails :short(missing)
+    and missing == Map.of_pairs([("nut", 1), ("washer", 2)])
+  expect bag.withdraw([("bolt", 1), ("nut", -1)]) fails :negative_count("nut")
+  expect bag.loose_counts() == Map.of_pairs([("case", 1), ("kit", 1)])
+}
+
+test "the largest counts are planned in a few steps" {
+  most = Int.max_value()
+  var bag = hardware([("case", most / 40), ("bolt", most % 40)])
+  expect bag.plan([("case", most), ("bolt", most)]) fails :short(_)
+  expect bag.withdraw([("bolt", most - 15)]).openings.size == 4
+  expect bag.loose_counts() == Map.of_pairs([("box", 1), ("bolt", 5)])
+}

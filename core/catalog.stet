@@ -7,7 +7,7 @@ import ./problem { Problem }
 pub type Catalog<K: Key + Copy + Owned> {
   pub readonly packs: Packs<K> = Map(),
   // The packs that directly contain each item.
-  holders: Map<K, Set<K>> = Map(),
+  pub readonly holders: Map<K, Set<K>> = Map(),
   // The order in which the packs were defined, except that each comes after the packs inside it.
   ranks: Map<K, Int> = Map(),
   last_rank: Int = 0,

@@ -16,6 +16,7 @@ type Step =
   | open(Item, Count)
   | allow_repacking(Item, Bool)
   | repack(Item, Count)
+  | withdraw(List<(Item, Count)>)
 
 test "a bag agrees with the model on any steps" (steps: List<Step>) { compare(steps) }
 
@@ -31,12 +32,14 @@ test "a bag agrees with the model on nested packs" {
 fn random_step(edit rng: random.Rng) -> Step {
   item = rng.below(key_count)
   count = rng.below(4)
-  match rng.below(10) {
+  match rng.below(14) {
     0 => random_definition(edit rng)
     1 => :remove(item, count)
     2 => :open(item, count)
     3 => :allow_repacking(item, count > 0)
     4 | 5 => :repack(item, count)
+    6 | 7 => :withdraw(random_amounts(edit rng, key_count, 3))
+    8 | 9 => :withdraw(random_amounts(edit rng, 3, 30))
     else => :add(item, count)
   }
 }
@@ -57,6 +60,7 @@ fn random_amounts(edit rng: random.Rng, key_limit: Int, most: Int) -> List<(Item
 fn compare(steps: [Step]) {
   var bag = Bag<Int>.new(), model = Model {}
   for step in steps {
+    if step is :withdraw(request) { compare_plans(bag, model, widened(request)) }
     is_allowed = take_step(edit model, step)
     expect is_accepted(edit bag, step) == is_allowed
     expect bag.loose_counts() == model.loose
@@ -73,6 +77,16 @@ fn compare(steps: [Step]) {
   }
 }
 
+fn compare_plans(bag: Bag<Int>, take model: Model, request: [(Int, Int)]) {
+  expected = model.withdraw(tally(request))
+  if expected.missing.is_empty() {
+    plan = bag.plan(request)
+    expect plan.opened() == expected.opened and plan.leftovers == expected.leftovers
+  } else {
+    expect bag.plan(request) fails :short(missing) and missing == expected.missing
+  }
+}
+
 fn take_step(edit model: Model, step: Step) -> Bool {
   match step {
     :define(pack, contents) => model.define(pack, tally(widened(contents)))
@@ -81,6 +95,7 @@ fn take_step(edit model: Model, step: Step) -> Bool {
     :open(pack, count) => model.open(pack, count)
     :allow_repacking(pack, is_allowed) => model.allow_repacking(pack, is_allowed)
     :repack(pack, count) => model.repack(pack, count)
+    :withdraw(request) => model.withdraw(tally(widened(request))).missing.is_empty()
   }
 }
 
@@ -93,6 +108,7 @@ fn is_accepted(edit bag: Bag<Int>, step: Step) -> Bool {
       :open(pack, count) => bag.open(pack, count)
       :allow_repacking(pack, is_allowed) => bag.allow_repacking(pack, is_allowed)
       :repack(pack, count) => bag.repack(pack, count)
+      :withdraw(request) => _ = bag.withdraw(widened(request))
     }
   } catch _ {
     return false

@@ -6,6 +6,8 @@ pub data Model {
   packs: Map<Int, Tally> = Map(),
   loose: Tally = Map(),
   repackable: Set<Int> = Set(),
+  // The packs in the order that they were defined, with inner ones before outer ones.
+  defined: List<Int> = [],
 }
 
 pub fn tally(amounts: [(Int, Int)]) -> Tally {
@@ -41,6 +43,11 @@ pub fn Model.define(edit self, pack: Int, contents: Tally) -> Bool {
   if @total(pack) > 0 { return false }
   if contents.is_empty() or contents.any((item, _) => @units(item, pack) > 0) { return false }
   @packs[pack] = contents
+
+  others = @defined.filter(other => other != pack)
+  @defined = others.filter(other => @units(other, pack) == 0)
+    + [pack]
+    + others.filter(other => @units(other, pack) > 0)
   true
 }
 
@@ -82,4 +89,61 @@ pub fn Model.repack(edit self, pack: Int, count: Int) -> Bool {
   for item, quantity in @packs[pack] { change(edit @loose, item, -count * quantity) }
   change(edit @loose, pack, count)
   true
+}
+
+// A withdrawal that's under way. Items leave the model as soon as they're found.
+pub data Withdrawal { missing: Tally, opened: Tally = Map(), leftovers: Tally = Map() }
+
+// Opens one pack at a time. If anything is still missing at the end, it changes nothing.
+pub fn Model.withdraw(edit self, request: Tally) -> Withdrawal {
+  var trial = copy self, withdrawal = Withdrawal { missing: request }
+  for item, _ in request {
+    _ = trial.hand_over(edit withdrawal, item, count_in(@loose, item))
+  }
+
+  loose = trial.loose
+  for pack in @in_turn() {
+    _ = trial.open_while_needed(edit withdrawal, pack, count_in(loose, pack))
+  }
+
+  if withdrawal.missing.is_empty() { self = trial }
+  withdrawal
+}
+
+fn Model.in_turn(self) -> List<Int> { @defined }
+
+// Hands over up to this many of an item, and returns how many of them are spare.
+fn Model.hand_over(edit self, edit withdrawal: Withdrawal, item: Int, count: Int) -> Int {
+  used = min(count, count_in(withdrawal.missing, item))
+  change(edit withdrawal.missing, item, -used)
+  change(edit @loose, item, -used)
+  count - used
+}
+
+// Returns how many it opened.
+fn Model.open_while_needed(edit self, edit withdrawal: Withdrawal, pack: Int, count: Int) -> Int {
+  var opened = 0
+  while opened < count and @is_worth_opening(withdrawal, pack) {
+    opened += 1
+    @open_one(pack)
+    change(edit withdrawal.opened, pack, 1)
+
+    var spare = Tally()
+    for item, quantity in copy @packs[pack] {
+      spare[item] = @hand_over(edit withdrawal, item, quantity)
+    }
+
+    for inner in @in_turn() {
+      change(edit spare, inner, -@open_while_needed(edit withdrawal, inner, count_in(spare, inner)))
+    }
+
+    for item, left in spare { change(edit withdrawal.leftovers, item, left) }
+  }
+
+  opened
+}
+
+fn Model.is_worth_opening(self, withdrawal: Withdrawal, pack: Int) -> Bool {
+  contents = @packs.get(pack) else return false
+  contents.any((item, _) => withdrawal.missing.has(item) or @is_worth_opening(withdrawal, item))
 }

@@ -1,0 +1,160 @@
+// Works out which packs to open for a request.
+//
+// The rule is simple when it's put one pack at a time. Loose items are used first. Then each kind
+// of loose pack has its turn, and one is opened for as long as something inside it is missing. The
+// packs that come out of it are treated in the same way, before another is opened.
+//
+// Counts can be far too large to go one at a time. So a run of packs that would all be emptied in
+// the same way is opened in one step, and only the pack that ends a run is looked at by itself.
+
+import ./catalog { Catalog }
+import ./counts { Counts, adjust, count_of, to_map }
+import ./pile { Pile }
+import ./problem { Problem }
+import ./stock { Stock }
+
+// Some packs of one kind.
+pub data Batch<K: Owned> { pack: K, count: Int }
+
+pub data Plan<K: Key + Owned> {
+  // What to open, in order. A kind of pack may appear more than once.
+  openings: List<Batch<K>>,
+  // What comes out of those packs and stays in the bag, including inner packs that stay sealed.
+  leftovers: Map<K, Int>,
+}
+
+// How many packs of each kind are opened altogether.
+pub fn Plan.opened<K: Key + Copy + Owned>(self) -> Map<K, Int> {
+  var counts = Map<K, Int>()
+  for batch in @openings { counts.get_or_insert(batch.pack, 0) += batch.count }
+  counts
+}
+
+type Planner<K: Key + Copy + Owned> {
+  catalog: read Catalog<K>,
+  // The part of the request that hasn't been found yet.
+  missing: Counts<K>,
+  // The packs that are worth opening, each with how many kinds of its contents are needed.
+  useful: Counts<K> = Map(),
+  openings: List<Batch<K>> = [],
+  leftovers: Counts<K> = Map(),
+}
+
+pub fn plan<K: Key + Copy + Owned>(stock: Stock<K>, wanted: Counts<K>) -> Plan<K> fails Problem<K> {
+  var planner = Planner { catalog: stock.catalog, missing: excess(wanted, stock.loose) }
+  planner.find_useful()
+
+  for pack in planner.in_turn(planner.useful.keys()) {
+    // A loose pack that was asked for is handed over whole.
+    spare = count_of(stock.loose, pack) - count_of(wanted, pack)
+    if spare > 0 { planner.draw_on(Batch { pack, count: spare }) }
+  }
+
+  if not planner.missing.is_empty() { fail :short(to_map(planner.missing)) }
+  Plan { openings: planner.openings, leftovers: to_map(planner.leftovers) }
+}
+
+// By how much each count is greater than the one in `other`.
+fn excess<K: Key + Copy + Owned>(counts: Counts<K>, other: Counts<K>) -> Counts<K> {
+  var more = Counts<K>()
+  for key, count in counts {
+    if count > count_of(other, key) { more[key] = count - count_of(other, key) }
+  }
+
+  more
+}
+
+fn Planner.find_useful(edit self) {
+  outer = @catalog.with_outer_packs(@missing.keys())
+  for pack in outer.keys().sorted_by(key => @catalog.rank(key)) {
+    contents = @catalog.packs.get(pack) else continue
+    adjust(edit @useful, pack, contents.count((item, _) => @is_needed(item)))
+  }
+}
+
+// Whether the item is wanted for itself, or for something inside it.
+fn Planner.is_needed(self, key: K) -> Bool { @missing.has(key) or @useful.has(key) }
+
+fn Planner.in_turn(self, packs: [K]) -> List<K> { packs.sorted_by(pack => @catalog.rank(pack)) }
+
+// Opens as many of these loose packs as are needed, and the packs inside them. It keeps a stack of
+// its own, since packs can be nested to any depth.
+fn Planner.draw_on(edit self, source: Batch<K>) {
+  var waiting: List<Batch<K>> = [source]
+  while waiting.pop() is some(Batch { pack, count }) {
+    if count == 0 or not @useful.has(pack) { continue }
+
+    (to_open, found) = @empty_one(pack)
+    run = min(count, times_within(found, @missing))
+    if run > 0 {
+      waiting.push(Batch { pack, count: count - run })
+      for inner, each in to_open { @open(inner, run * each, is_loose: inner == source.pack) }
+    } else {
+      waiting.push(Batch { pack, count: count - 1 })
+      waiting.append(@spare_packs_in(pack).reversed())
+      @open(pack, 1, is_loose: pack == source.pack)
+    }
+  }
+}
+
+// What it would take to get every missing item out of one pack, if the request had no end. Returns
+// the packs to open, outermost first and starting with that one, and the items that would be found.
+fn Planner.empty_one(self, pack: K) -> (Counts<K>, Counts<K>) {
+  var to_open = Counts<K>(), found = Counts<K>(), sealed = Pile<K>.new()
+  sealed.add(pack, 1, @catalog.rank(pack))
+  while sealed.take_outermost() is some((outer, count)) {
+    to_open[outer] = count
+    for item, each in @catalog.packs[outer] {
+      if @missing.has(item) {
+        adjust(edit found, item, count * each)
+      } else if @useful.has(item) {
+        sealed.add(item, count * each, @catalog.rank(item))
+      }
+    }
+  }
+
+  (to_open, found)
+}
+
+// How many times all of `part` fits in `whole`.
+fn times_within<K: Key + Copy + Owned>(part: Counts<K>, whole: Counts<K>) -> Int {
+  part.map((key, count) => count_of(whole, key) / count).min()
+    else panic("a useful pack has something to open and something to find")
+}
+
+// The useful packs that would come out of one pack and not be handed over, in the order to try.
+fn Planner.spare_packs_in(self, pack: K) -> List<Batch<K>> {
+  spare = excess(@catalog.packs[pack], @missing)
+  @in_turn(spare.keys().filter(inner => @useful.has(inner)))
+    .map(inner => Batch { pack: inner, count: spare[inner] })
+}
+
+// `is_loose` says that these packs were loose at the start, and didn't come out of others.
+fn Planner.open(edit self, pack: K, count: Int, is_loose: Bool) {
+  if edit @openings.last() is some(last) and last.pack == pack {
+    last.count += count
+  } else {
+    @openings.push(Batch { pack, count })
+  }
+
+  if not is_loose { adjust(edit @leftovers, pack, -count) }
+  for item, each in @catalog.packs[pack] {
+    used = min(count * each, count_of(@missing, item))
+    adjust(edit @missing, item, -used)
+    adjust(edit @leftovers, item, count * each - used)
+    if used > 0 and not @is_needed(item) { @retire(item) }
+  }
+}
+
+// Tells the packs around an item that it's no longer needed.
+fn Planner.retire(edit self, item: K) {
+  var unneeded: List<K> = [item]
+  while unneeded.pop() is some(key) {
+    holders = @catalog.holders.get(key) else continue
+    for holder in holders {
+      if not @useful.has(holder) { continue }
+      adjust(edit @useful, holder, -1)
+      if not @is_needed(holder) { unneeded.push(holder) }
+    }
+  }
+}
