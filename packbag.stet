@@ -5,7 +5,7 @@
 pub module
 
 import ./core/counts { Counts, Packs, adjust, count_of, held, quantity, room_for, to_map }
-import ./core/planner
+import ./core/planner { Policy }
 import ./core/problem
 import ./core/stock { Stock }
 
@@ -13,7 +13,11 @@ pub type Batch<K: Owned> = planner.Batch<K>
 pub type Plan<K: Key + Owned> = planner.Plan<K>
 pub type Problem<K: Key + Owned> = problem.Problem<K>
 
-pub type Bag<K: Key + Copy + Owned> { stock: Stock<K>, repackable: Set<K> = Set() }
+pub type Bag<K: Key + Copy + Owned> {
+  stock: Stock<K>,
+  policy: Policy<K> = Policy {},
+  repackable: Set<K> = Set(),
+}
 
 pub fn Bag.new() -> Bag<K> { Bag { stock: Stock.new() } }
 
@@ -83,14 +87,17 @@ pub fn Bag.open(edit self, pack: K, count: Int) fails Problem<K> {
   claim if fails { identical(self, old self) } else { has_opened(old self, self, pack, count) }
   claim has_same_basic_totals(old self, self)
 
-  @check_packs(pack, count)
+  @check_pack(pack)
+  check_count(pack, count)
   @check_loose(pack, count)
   @stock.open(pack, count)
 }
 
 // Says whether `repack` may make this kind of pack. Until then, it may not.
 pub fn Bag.allow_repacking(edit self, pack: K, is_allowed: Bool = true) fails Problem<K> {
-  if not @is_pack(pack) { fail :not_a_pack(pack) }
+  claim if fails { identical(self, old self) }
+
+  @check_pack(pack)
   if is_allowed { @repackable.add(pack) } else { @repackable.swap_remove(pack) }
 }
 
@@ -107,7 +114,8 @@ pub fn Bag.repack(edit self, pack: K, count: Int) fails Problem<K> {
   claim if fails { identical(self, old self) } else { has_opened(old self, self, pack, -count) }
   claim has_same_basic_totals(old self, self)
 
-  @check_packs(pack, count)
+  @check_pack(pack)
+  check_count(pack, count)
   if not @repackable.has(pack) { fail :not_repackable(pack) }
 
   var missing = Map<K, Int>()
@@ -120,9 +128,18 @@ pub fn Bag.repack(edit self, pack: K, count: Int) fails Problem<K> {
   @stock.open(pack, -count)
 }
 
+// Sets the order in which withdrawals open packs, in place of any earlier one. Packs that aren't
+// listed come afterward, in the order that they were defined, with inner ones before outer ones.
+pub fn Bag.prefer(edit self, packs: [K]) fails Problem<K> {
+  claim if fails { identical(self, old self) }
+
+  for pack in packs { @check_pack(pack) }
+  @policy.preferred = Set.of(packs)
+}
+
 // Previews `withdraw`, and changes nothing. A request may name packs too, which leave sealed.
 pub fn Bag.plan(self, request: [(K, Int)]) -> Plan<K> fails Problem<K> {
-  planner.plan(@stock, tally(request))
+  planner.plan(@stock, @policy, tally(request))
 }
 
 // Takes out all of a request or none of it. It uses loose items first, and opens packs for the
@@ -167,9 +184,12 @@ pub fn Bag.withdraw(edit self, request: [(K, Int)]) -> Plan<K> fails Problem<K> 
   plan
 }
 
-fn Bag.check_packs(self, pack: K, count: Int) fails Problem<K> {
-  if not @is_pack(pack) { fail :not_a_pack(pack) }
-  if count < 0 { fail :negative_count(pack) }
+fn Bag.check_pack(self, key: K) fails Problem<K> {
+  if not @is_pack(key) { fail :not_a_pack(key) }
+}
+
+fn check_count<K: Key + Copy + Owned>(key: K, count: Int) fails Problem<K> {
+  if count < 0 { fail :negative_count(key) }
 }
 
 fn Bag.check_loose(self, key: K, count: Int) fails Problem<K> {
@@ -177,7 +197,7 @@ fn Bag.check_loose(self, key: K, count: Int) fails Problem<K> {
 }
 
 fn tally_one<K: Key + Copy + Owned>(key: K, count: Int) -> Counts<K> fails Problem<K> {
-  if count < 0 { fail :negative_count(key) }
+  check_count(key, count)
   var counts = Counts<K>()
   adjust(edit counts, key, count)
   counts
@@ -191,7 +211,7 @@ fn tally<K: Key + Copy + Owned>(amounts: [(K, Int)]) -> Counts<K> fails Problem<
 
   var sums = Counts<K>()
   for (key, count) in amounts {
-    if count < 0 { fail :negative_count(key) }
+    check_count(key, count)
     if count > room_for(sums, key) { fail :too_many(key) }
     adjust(edit sums, key, count)
   }

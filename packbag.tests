@@ -149,3 +149,23 @@ test "the largest counts are planned in a few steps" {
   expect bag.withdraw([("bolt", most - 15)]).openings.size == 4
   expect bag.loose_counts() == Map.of_pairs([("box", 1), ("bolt", 5)])
 }
+
+test "packs are opened in the order of preference, and then inner ones first" {
+  var bag = hardware([("case", 1), ("kit", 1), ("box", 1)])
+  expect steps(bag.plan([("bolt", 11)])) == "1 box, 1 case, 1 box"
+  bag.prefer(["kit"])
+  expect steps(bag.plan([("bolt", 2)])) == "1 kit"
+  expect steps(bag.plan([("bolt", 23)])) == "1 kit, 2 box, 1 case, 1 box"
+  bag.prefer(["box", "kit", "box"])
+  expect steps(bag.plan([("bolt", 11)])) == "1 box, 1 kit"
+  expect bag.prefer(["case", "bolt"]) fails :not_a_pack("bolt")
+}
+
+test "a preferred pack stays sealed if nothing inside it is needed" {
+  var bag = hardware([("case", 3), ("kit", 1)])
+  bag.prefer(["case"])
+  expect steps(bag.plan([("nut", 1)])) == "1 kit"
+
+  // The first case's boxes are used before a second case is opened.
+  expect steps(bag.plan([("bolt", 35)])) == "1 case, 4 box"
+}

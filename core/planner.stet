@@ -30,8 +30,15 @@ pub fn Plan.opened<K: Key + Copy + Owned>(self) -> Map<K, Int> {
   counts
 }
 
+// The user's choices about opening packs.
+pub data Policy<K: Key + Owned> {
+  // These packs have their turns first, in this order.
+  preferred: Set<K> = Set(),
+}
+
 type Planner<K: Key + Copy + Owned> {
   catalog: read Catalog<K>,
+  preferred: read Set<K>,
   // The part of the request that hasn't been found yet.
   missing: Counts<K>,
   // The packs that are worth opening, each with how many kinds of its contents are needed.
@@ -40,8 +47,14 @@ type Planner<K: Key + Copy + Owned> {
   leftovers: Counts<K> = Map(),
 }
 
-pub fn plan<K: Key + Copy + Owned>(stock: Stock<K>, wanted: Counts<K>) -> Plan<K> fails Problem<K> {
-  var planner = Planner { catalog: stock.catalog, missing: excess(wanted, stock.loose) }
+pub fn plan<K: Key + Copy + Owned>(stock: Stock<K>, policy: Policy<K>, wanted: Counts<K>) -> Plan<K>
+    fails Problem<K> {
+  var planner = Planner {
+    catalog: stock.catalog,
+    preferred: policy.preferred,
+    missing: excess(wanted, stock.loose),
+  }
+
   planner.find_useful()
 
   for pack in planner.in_turn(planner.useful.keys()) {
@@ -75,7 +88,9 @@ fn Planner.find_useful(edit self) {
 // Whether the item is wanted for itself, or for something inside it.
 fn Planner.is_needed(self, key: K) -> Bool { @missing.has(key) or @useful.has(key) }
 
-fn Planner.in_turn(self, packs: [K]) -> List<K> { packs.sorted_by(pack => @catalog.rank(pack)) }
+fn Planner.in_turn(self, packs: [K]) -> List<K> {
+  packs.sorted_by(pack => (@preferred.position(pack) else @preferred.size, @catalog.rank(pack)))
+}
 
 // Opens as many of these loose packs as are needed, and the packs inside them. It keeps a stack of
 // its own, since packs can be nested to any depth.

@@ -16,6 +16,7 @@ type Step =
   | open(Item, Count)
   | allow_repacking(Item, Bool)
   | repack(Item, Count)
+  | prefer(List<Item>)
   | withdraw(List<(Item, Count)>)
 
 test "a bag agrees with the model on any steps" (steps: List<Step>) { compare(steps) }
@@ -32,7 +33,7 @@ test "a bag agrees with the model on nested packs" {
 fn random_step(edit rng: random.Rng) -> Step {
   item = rng.below(key_count)
   count = rng.below(4)
-  match rng.below(14) {
+  match rng.below(16) {
     0 => random_definition(edit rng)
     1 => :remove(item, count)
     2 => :open(item, count)
@@ -40,6 +41,7 @@ fn random_step(edit rng: random.Rng) -> Step {
     4 | 5 => :repack(item, count)
     6 | 7 => :withdraw(random_amounts(edit rng, key_count, 3))
     8 | 9 => :withdraw(random_amounts(edit rng, 3, 30))
+    10 | 11 => :prefer(List.filled_by(count + 1, _ => Item(2 + rng.below(key_count - 2))))
     else => :add(item, count)
   }
 }
@@ -95,6 +97,7 @@ fn take_step(edit model: Model, step: Step) -> Bool {
     :open(pack, count) => model.open(pack, count)
     :allow_repacking(pack, is_allowed) => model.allow_repacking(pack, is_allowed)
     :repack(pack, count) => model.repack(pack, count)
+    :prefer(packs) => model.prefer(packs.map(pack => Int(pack)))
     :withdraw(request) => model.withdraw(tally(widened(request))).missing.is_empty()
   }
 }
@@ -108,6 +111,7 @@ fn is_accepted(edit bag: Bag<Int>, step: Step) -> Bool {
       :open(pack, count) => bag.open(pack, count)
       :allow_repacking(pack, is_allowed) => bag.allow_repacking(pack, is_allowed)
       :repack(pack, count) => bag.repack(pack, count)
+      :prefer(packs) => bag.prefer(packs.map(pack => Int(pack)))
       :withdraw(request) => _ = bag.withdraw(widened(request))
     }
   } catch _ {

@@ -8,6 +8,7 @@ pub data Model {
   repackable: Set<Int> = Set(),
   // The packs in the order that they were defined, with inner ones before outer ones.
   defined: List<Int> = [],
+  preferred: List<Int> = [],
 }
 
 pub fn tally(amounts: [(Int, Int)]) -> Tally {
@@ -91,6 +92,12 @@ pub fn Model.repack(edit self, pack: Int, count: Int) -> Bool {
   true
 }
 
+pub fn Model.prefer(edit self, packs: [Int]) -> Bool {
+  if not packs.all(pack => @packs.has(pack)) { return false }
+  @preferred = packs
+  true
+}
+
 // A withdrawal that's under way. Items leave the model as soon as they're found.
 pub data Withdrawal { missing: Tally, opened: Tally = Map(), leftovers: Tally = Map() }
 
@@ -110,7 +117,11 @@ pub fn Model.withdraw(edit self, request: Tally) -> Withdrawal {
   withdrawal
 }
 
-fn Model.in_turn(self) -> List<Int> { @defined }
+fn Model.in_turn(self) -> List<Int> {
+  var packs = List<Int>()
+  for pack in @preferred + @defined { packs.push_unique(pack) }
+  packs
+}
 
 // Hands over up to this many of an item, and returns how many of them are spare.
 fn Model.hand_over(edit self, edit withdrawal: Withdrawal, item: Int, count: Int) -> Int {
