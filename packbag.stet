@@ -83,13 +83,18 @@ pub fn Bag.remove(edit self, key: K, count: Int) fails Problem<K> {
 
 // Opens loose packs. Packs that come out of them stay sealed.
 pub fn Bag.open(edit self, pack: K, count: Int) fails Problem<K> {
-  claim fails == not ((old self).is_pack(pack) and 0 <= count <= (old self).loose(pack))
+  claim succeeds
+    == ((old self).is_pack(pack)
+      and 0 <= count <= (old self).loose(pack)
+      and (count == 0 or (old self).total(pack) - count >= (old self).kept_sealed(pack)))
+  claim if succeeds and count > 0 { @total(pack) >= @kept_sealed(pack) }
   claim if fails { identical(self, old self) } else { has_opened(old self, self, pack, count) }
   claim has_same_basic_totals(old self, self)
 
   @check_pack(pack)
   check_count(pack, count)
   @check_loose(pack, count)
+  if count > 0 and @total(pack) - count < @kept_sealed(pack) { fail :kept_sealed(pack) }
   @stock.open(pack, count)
 }
 
@@ -137,6 +142,23 @@ pub fn Bag.prefer(edit self, packs: [K]) fails Problem<K> {
   @policy.preferred = Set.of(packs)
 }
 
+// Stops packs of this kind from being opened if that would leave the bag fewer than `count` of
+// them, loose or inside other packs. By default none can be opened, and a count of 0 lifts the
+// limit. They can still be taken out whole.
+pub fn Bag.keep_sealed(edit self, pack: K, count: Int = Int.max_value()) fails Problem<K> {
+  claim if fails { identical(self, old self) } else { @kept_sealed(pack) == count }
+  claim every other: K {
+    other == pack or @kept_sealed(other) == (old self).kept_sealed(other)
+  }
+
+  @check_pack(pack)
+  check_count(pack, count)
+  adjust(edit @policy.kept, pack, count - @kept_sealed(pack))
+}
+
+// The count that `keep_sealed` last set, or else 0.
+pub fn Bag.kept_sealed(self, pack: K) -> Int { count_of(@policy.kept, pack) }
+
 // Previews `withdraw`, and changes nothing. A request may name packs too, which leave sealed.
 pub fn Bag.plan(self, request: [(K, Int)]) -> Plan<K> fails Problem<K> {
   planner.plan(@stock, @policy, tally(request))
@@ -169,6 +191,11 @@ pub fn Bag.withdraw(edit self, request: [(K, Int)]) -> Plan<K> fails Problem<K> 
     }
   }
 
+  // This is checked on every call, since nothing is proved about the planner.
+  claim if succeeds {
+    every batch in result.openings { @total(batch.pack) >= (old self).kept_sealed(batch.pack) }
+  }
+
   plan = @plan(request)
   wanted = tally(request)
   for at, batch in plan.openings {
@@ -181,6 +208,10 @@ pub fn Bag.withdraw(edit self, request: [(K, Int)]) -> Plan<K> fails Problem<K> 
   }
 
   @stock.remove(wanted)
+  if plan.openings.any(batch => @total(batch.pack) < @kept_sealed(batch.pack)) {
+    panic("the plan opened a pack that was to be kept sealed")
+  }
+
   plan
 }
 

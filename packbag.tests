@@ -169,3 +169,36 @@ test "a preferred pack stays sealed if nothing inside it is needed" {
   // The first case's boxes are used before a second case is opened.
   expect steps(bag.plan([("bolt", 35)])) == "1 case, 4 box"
 }
+
+test "a kind that's kept sealed is never opened, but can leave whole" {
+  var bag = hardware([("case", 1), ("kit", 1), ("box", 1)])
+  bag.keep_sealed("box")
+  expect bag.open("box", 1) fails :kept_sealed("box")
+  expect bag.plan([("bolt", 3)]) fails :short(missing) and missing == Map.of_pairs([("bolt", 1)])
+
+  // The case has bolts too, but opening it wouldn't get at them.
+  expect steps(bag.plan([("bolt", 2)])) == "1 kit"
+  expect steps(bag.plan([("box", 3)])) == "1 case"
+
+  bag.keep_sealed("box", 0)
+  expect steps(bag.plan([("bolt", 2)])) == "1 box"
+  expect bag.keep_sealed("box", -1) fails :negative_count("box")
+  expect bag.keep_sealed("bolt") fails :not_a_pack("bolt")
+}
+
+test "a number to keep counts packs inside others, and not those that leave" {
+  var bag = hardware([("case", 1), ("box", 2)])
+  bag.keep_sealed("box", 3)
+  expect steps(bag.plan([("bolt", 20)])) == "2 box"
+  expect steps(bag.plan([("bolt", 30)])) == "2 box, 1 case, 1 box"
+  expect bag.plan([("bolt", 31)]) fails :short(_)
+  expect bag.plan([("bolt", 21), ("box", 1)]) fails :short(_)
+  expect bag.plan([("bolt", 1), ("case", 1)]) fails :short(_)
+}
+
+test "packs that the bag doesn't have can't make something else seem short" {
+  var bag = hardware([("box", 3)])
+  bag.keep_sealed("box", 2)
+  expect bag.plan([("bolt", 5), ("case", 9)]) fails :short(missing)
+    and missing == Map.of_pairs([("case", 9)])
+}

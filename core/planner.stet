@@ -8,7 +8,7 @@
 // the same way is opened in one step, and only the pack that ends a run is looked at by itself.
 
 import ./catalog { Catalog }
-import ./counts { Counts, adjust, count_of, to_map }
+import ./counts { Counts, adjust, adjust_all, count_of, to_map }
 import ./pile { Pile }
 import ./problem { Problem }
 import ./stock { Stock }
@@ -34,6 +34,8 @@ pub fn Plan.opened<K: Key + Copy + Owned>(self) -> Map<K, Int> {
 pub data Policy<K: Key + Owned> {
   // These packs have their turns first, in this order.
   preferred: Set<K> = Set(),
+  // Opening never brings a pack's total below this.
+  kept: Counts<K> = Map(),
 }
 
 type Planner<K: Key + Copy + Owned> {
@@ -41,6 +43,8 @@ type Planner<K: Key + Copy + Owned> {
   preferred: read Set<K>,
   // The part of the request that hasn't been found yet.
   missing: Counts<K>,
+  // The most packs of each kind that could still be opened.
+  openable: Counts<K>,
   // The packs that are worth opening, each with how many kinds of its contents are needed.
   useful: Counts<K> = Map(),
   openings: List<Batch<K>> = [],
@@ -49,14 +53,16 @@ type Planner<K: Key + Copy + Owned> {
 
 pub fn plan<K: Key + Copy + Owned>(stock: Stock<K>, policy: Policy<K>, wanted: Counts<K>) -> Plan<K>
     fails Problem<K> {
-  var planner = Planner {
-    catalog: stock.catalog,
-    preferred: policy.preferred,
-    missing: excess(wanted, stock.loose),
-  }
+  catalog = stock.catalog
+  missing = excess(wanted, stock.loose)
+  relevant = catalog.with_outer_packs(missing.keys())
+    .keys()
+    .filter(key => catalog.packs.has(key) and stock.totals.has(key))
+    .sorted_by(pack => catalog.rank(pack))
+  openable = most_openable(stock, policy.kept, wanted, relevant)
 
-  planner.find_useful()
-
+  var planner = Planner { catalog, preferred: policy.preferred, missing, openable }
+  planner.find_useful(relevant)
   for pack in planner.in_turn(planner.useful.keys()) {
     // A loose pack that was asked for is handed over whole.
     spare = count_of(stock.loose, pack) - count_of(wanted, pack)
@@ -77,11 +83,36 @@ fn excess<K: Key + Copy + Owned>(counts: Counts<K>, other: Counts<K>) -> Counts<
   more
 }
 
-fn Planner.find_useful(edit self) {
-  outer = @catalog.with_outer_packs(@missing.keys())
-  for pack in outer.keys().sorted_by(key => @catalog.rank(key)) {
-    contents = @catalog.packs.get(pack) else continue
-    adjust(edit @useful, pack, contents.count((item, _) => @is_needed(item)))
+// How many of each of these packs would be opened if every one were that could be. Those that are
+// handed over, by themselves or inside others, are neither opened nor kept. The packs come
+// innermost first, and include all those in the bag that contain one of them.
+fn most_openable<K: Key + Copy + Owned>(
+  stock: Stock<K>,
+  kept: Counts<K>,
+  wanted: Counts<K>,
+  packs: [K],
+) -> Counts<K> {
+  var openable = Counts<K>(), released = Counts<K>(), leaving_inside = Counts<K>()
+  for pack in reverse packs {
+    reachable = count_of(stock.loose, pack) + count_of(released, pack)
+    handed_over = min(reachable, count_of(wanted, pack))
+    leaving = handed_over + count_of(leaving_inside, pack)
+    staying = count_of(stock.totals, pack) - leaving
+    count = min(reachable - handed_over, max(0, staying - count_of(kept, pack)))
+
+    adjust(edit openable, pack, count)
+    adjust_all(edit released, stock.catalog.packs[pack], count)
+    adjust_all(edit leaving_inside, stock.catalog.packs[pack], leaving)
+  }
+
+  openable
+}
+
+// The packs come innermost first.
+fn Planner.find_useful(edit self, packs: [K]) {
+  for pack in packs {
+    if not @openable.has(pack) { continue }
+    adjust(edit @useful, pack, @catalog.packs[pack].count((item, _) => @is_needed(item)))
   }
 }
 
@@ -100,7 +131,7 @@ fn Planner.draw_on(edit self, source: Batch<K>) {
     if count == 0 or not @useful.has(pack) { continue }
 
     (to_open, found) = @empty_one(pack)
-    run = min(count, times_within(found, @missing))
+    run = min(count, min(times_within(found, @missing), times_within(to_open, @openable)))
     if run > 0 {
       waiting.push(Batch { pack, count: count - run })
       for inner, each in to_open { @open(inner, run * each, is_loose: inner == source.pack) }
@@ -158,6 +189,12 @@ fn Planner.open(edit self, pack: K, count: Int, is_loose: Bool) {
     adjust(edit @missing, item, -used)
     adjust(edit @leftovers, item, count * each - used)
     if used > 0 and not @is_needed(item) { @retire(item) }
+  }
+
+  adjust(edit @openable, pack, -count)
+  if @useful.has(pack) and not @openable.has(pack) {
+    @useful.swap_remove(pack)
+    if not @is_needed(pack) { @retire(pack) }
   }
 }
 

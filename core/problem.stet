@@ -12,3 +12,5 @@ pub type Problem<K: Key + Owned> =
   | short(Map<K, Int>)
   | not_a_pack(K)
   | not_repackable(K)
+  // Opening that many would leave fewer of this pack than are to be kept sealed.
+  | kept_sealed(K)

@@ -2,7 +2,7 @@
 
 import packbag { Bag }
 import random
-import ./model { Model, count_in, tally }
+import ./model { Model, Tally, change, count_in, tally }
 
 const key_count = 8
 
@@ -17,6 +17,7 @@ type Step =
   | allow_repacking(Item, Bool)
   | repack(Item, Count)
   | prefer(List<Item>)
+  | keep_sealed(Item, Count)
   | withdraw(List<(Item, Count)>)
 
 test "a bag agrees with the model on any steps" (steps: List<Step>) { compare(steps) }
@@ -33,7 +34,7 @@ test "a bag agrees with the model on nested packs" {
 fn random_step(edit rng: random.Rng) -> Step {
   item = rng.below(key_count)
   count = rng.below(4)
-  match rng.below(16) {
+  match rng.below(18) {
     0 => random_definition(edit rng)
     1 => :remove(item, count)
     2 => :open(item, count)
@@ -42,6 +43,7 @@ fn random_step(edit rng: random.Rng) -> Step {
     6 | 7 => :withdraw(random_amounts(edit rng, key_count, 3))
     8 | 9 => :withdraw(random_amounts(edit rng, 3, 30))
     10 | 11 => :prefer(List.filled_by(count + 1, _ => Item(2 + rng.below(key_count - 2))))
+    12 => :keep_sealed(item, rng.below(12))
     else => :add(item, count)
   }
 }
@@ -69,6 +71,7 @@ fn compare(steps: [Step]) {
     expect bag.total_counts() == tally(List.filled_by(key_count, key => (key, model.total(key))))
     for key in 0..key_count {
       expect bag.loose(key) == count_in(model.loose, key)
+      expect bag.kept_sealed(key) == count_in(model.kept, key)
       expect bag.total(key) == model.total(key)
       expect bag.inside(key) == model.total(key) - count_in(model.loose, key)
       expect bag.contents(key) == model.packs.get(key)
@@ -79,14 +82,32 @@ fn compare(steps: [Step]) {
   }
 }
 
-fn compare_plans(bag: Bag<Int>, take model: Model, request: [(Int, Int)]) {
-  expected = model.withdraw(tally(request))
+fn compare_plans(bag: Bag<Int>, model: Model, request: [(Int, Int)]) {
+  var trial = copy model
+  expected = trial.withdraw(tally(request))
   if expected.missing.is_empty() {
     plan = bag.plan(request)
     expect plan.opened() == expected.opened and plan.leftovers == expected.leftovers
   } else {
-    expect bag.plan(request) fails :short(missing) and missing == expected.missing
+    // Only part of a refused request could leave the bag, and the model takes it that all would. So
+    // it's asked about that part, which has to be all that can be had.
+    missing = shortage(bag, request)
+    var part = tally(request)
+    for item, count in missing { change(edit part, item, -count) }
+    expect not missing.is_empty() and can_meet(model, part)
+    for item, _ in missing {
+      expect not can_meet(model, tally(part.into_list() + [(item, 1)]))
+    }
   }
+}
+
+fn shortage(bag: Bag<Int>, request: [(Int, Int)]) -> Tally {
+  _ = bag.plan(request) catch :short(missing) { return missing }
+  Map()
+}
+
+fn can_meet(take model: Model, request: Tally) -> Bool {
+  model.withdraw(request).missing.is_empty()
 }
 
 fn take_step(edit model: Model, step: Step) -> Bool {
@@ -98,6 +119,7 @@ fn take_step(edit model: Model, step: Step) -> Bool {
     :allow_repacking(pack, is_allowed) => model.allow_repacking(pack, is_allowed)
     :repack(pack, count) => model.repack(pack, count)
     :prefer(packs) => model.prefer(packs.map(pack => Int(pack)))
+    :keep_sealed(pack, count) => model.keep_sealed(pack, count)
     :withdraw(request) => model.withdraw(tally(widened(request))).missing.is_empty()
   }
 }
@@ -112,6 +134,7 @@ fn is_accepted(edit bag: Bag<Int>, step: Step) -> Bool {
       :allow_repacking(pack, is_allowed) => bag.allow_repacking(pack, is_allowed)
       :repack(pack, count) => bag.repack(pack, count)
       :prefer(packs) => bag.prefer(packs.map(pack => Int(pack)))
+      :keep_sealed(pack, count) => bag.keep_sealed(pack, count)
       :withdraw(request) => _ = bag.withdraw(widened(request))
     }
   } catch _ {

@@ -9,6 +9,7 @@ pub data Model {
   // The packs in the order that they were defined, with inner ones before outer ones.
   defined: List<Int> = [],
   preferred: List<Int> = [],
+  kept: Tally = Map(),
 }
 
 pub fn tally(amounts: [(Int, Int)]) -> Tally {
@@ -65,6 +66,7 @@ pub fn Model.remove(edit self, item: Int, count: Int) -> Bool {
 
 pub fn Model.open(edit self, pack: Int, count: Int) -> Bool {
   if not @packs.has(pack) or count_in(@loose, pack) < count { return false }
+  if count > 0 and @total(pack) - count < count_in(@kept, pack) { return false }
   for _ in 0..count { @open_one(pack) }
   true
 }
@@ -95,6 +97,12 @@ pub fn Model.repack(edit self, pack: Int, count: Int) -> Bool {
 pub fn Model.prefer(edit self, packs: [Int]) -> Bool {
   if not packs.all(pack => @packs.has(pack)) { return false }
   @preferred = packs
+  true
+}
+
+pub fn Model.keep_sealed(edit self, pack: Int, count: Int) -> Bool {
+  if not @packs.has(pack) { return false }
+  @kept[pack] = count
   true
 }
 
@@ -156,5 +164,7 @@ fn Model.open_while_needed(edit self, edit withdrawal: Withdrawal, pack: Int, co
 
 fn Model.is_worth_opening(self, withdrawal: Withdrawal, pack: Int) -> Bool {
   contents = @packs.get(pack) else return false
+  leaving = withdrawal.missing.map((key, count) => count * @units(key, pack)).sum()
+  if @total(pack) - leaving <= count_in(@kept, pack) { return false }
   contents.any((item, _) => withdrawal.missing.has(item) or @is_worth_opening(withdrawal, item))
 }
