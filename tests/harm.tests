@@ -1,0 +1,105 @@
+// Checks what must never happen to a user, without following the planner's rule as the model does.
+
+import packbag { Bag, Plan }
+import random
+import ./model { Model, Tally, count_in, tally }
+
+// Keys 0 and 1 are basic, and each other key is a pack of lower ones.
+const key_count = 6
+
+data World { bag: Bag<Int>, model: Model, request: List<(Int, Int)> }
+
+test "a request is refused only if no way of opening packs would meet it" {
+  world = random_world(each(0..2000))
+  if can_be_met(world.model, tally(world.request), key_count - 1, []) {
+    _ = world.bag.plan(world.request)
+  } else {
+    expect world.bag.plan(world.request) fails :short(_)
+  }
+}
+
+test "someone who follows a plan by hand only opens packs that have something they still need" {
+  World { bag, model, request } = random_world(each(0..2000))
+  plan = bag.plan(request) catch :short(_) { return }
+
+  var by_hand = copy model
+  for pack in one_by_one(plan) {
+    expect tally(request).any((item, count) => {
+      item != pack and count_in(by_hand.loose, item) < count and model.units(pack, item) > 0
+    })
+
+    expect by_hand.open(pack, 1)
+  }
+
+  for (item, count) in request { expect by_hand.remove(item, count) }
+}
+
+test "the worlds have plenty of refusals, and of plans that open several kinds" {
+  var refused = 0, mixed = 0
+  for seed in 0..500 {
+    world = random_world(seed)
+    plan = world.bag.plan(world.request) catch :short(_) {
+      refused += 1
+      continue
+    }
+
+    if plan.opened().size > 1 { mixed += 1 }
+  }
+
+  expect refused >= 100 and mixed >= 100
+}
+
+fn one_by_one(plan: Plan<Int>) -> List<Int> {
+  plan.openings.flat_map(batch => List.filled(batch.count, batch.pack))
+}
+
+// Tries opening every possible number of this pack, and then of each lower one.
+fn can_be_met(model: Model, request: Tally, pack: Int, opened: [Int]) -> Bool {
+  var trial = copy model
+  if pack < 2 {
+    for item, count in request {
+      if not trial.remove(item, count) { return false }
+    }
+
+    return opened.all(kind => trial.total(kind) >= count_in(model.kept, kind))
+  }
+
+  if can_be_met(trial, request, pack - 1, opened) { return true }
+  while trial.open(pack, 1) {
+    if can_be_met(trial, request, pack - 1, opened + [pack]) { return true }
+  }
+
+  false
+}
+
+fn random_world(seed: Int) -> World {
+  var rng = random.new(seed), bag = Bag<Int>.new(), model = Model {}
+  var packs = List.filled_by(key_count - 2, at => at + 2)
+  rng.shuffle(edit packs)
+  for pack in packs {
+    contents = List.filled_by(1 + rng.below(2), _ => (rng.below(pack), 1 + rng.below(2)))
+    bag.define(pack, contents)
+    expect model.define(pack, tally(contents))
+  }
+
+  for key in 0..key_count {
+    count = rng.below(3)
+    bag.add(key, count)
+    expect model.add(key, count)
+  }
+
+  for pack in packs {
+    count = if rng.below(3) == 0 { rng.below(5) } else { 0 }
+    bag.keep_sealed(pack, count)
+    expect model.keep_sealed(pack, count)
+  }
+
+  rng.shuffle(edit packs)
+  bag.prefer(packs[..rng.below(packs.size + 1)])
+  request: List<(Int, Int)> = [
+    (0, rng.below(8)),
+    (1, rng.below(5)),
+    (rng.below(key_count), rng.below(2)),
+  ]
+  World { bag, model, request }
+}
