@@ -1,0 +1,74 @@
+// Runs catalogs that are far wider and deeper than a real one, and prints how long each took.
+
+import packbag { Bag }
+
+// 100,000 products, each in boxes and cases, and a withdrawal of each.
+fn many_products() {
+  products = 100_000
+  var bag = Bag<Int>.new()
+  for n in 0..products {
+    (piece, box, case) = (3 * n, 3 * n + 1, 3 * n + 2)
+    bag.define(case, [(box, 12)])
+    bag.define(box, [(piece, 50)])
+    bag.add(case, 1_000_000)
+  }
+
+  for n in 0..products {
+    plan = bag.withdraw([(3 * n, 123_456)])
+    confirm(plan.leftovers[3 * n] == 44)
+  }
+}
+
+// One kind of kit with 2,000 kinds of box, whose pieces are each wanted in a different number.
+fn wide_kit() {
+  kinds = 2_000
+  var bag = Bag<Int>.new()
+  for n in 1..=kinds { bag.define(-n, [(n, 10)]) }
+  bag.define(0, List.filled_by(kinds, at => (-at - 1, 3)))
+  bag.add(0, 1_000_000_000)
+
+  plan = bag.withdraw(List.filled_by(kinds, at => (at + 1, (at + 1) * 1_001)))
+  confirm(plan.opened()[0] == (kinds * 1_001).ceil_div(30))
+}
+
+// Each layer holds the next, and the innermost holds two pieces.
+fn deep_nesting() {
+  depth = 2_000
+  var bag = Bag<Int>.new()
+  for n in reverse 1..=depth {
+    bag.define(n, [(n - 1, if n == 1 { 2 } else { 1 })])
+  }
+
+  bag.add(depth, 1_000)
+
+  plan = bag.withdraw([(0, 7)])
+  confirm(plan.opened().size == depth and bag.loose(0) == 1)
+}
+
+// Each of two packs in a layer holds both of the next, so there are 2^60 routes to the bottom.
+fn many_routes() {
+  layers = 61
+  var bag = Bag<Int>.new()
+  for n in 2..2 * layers + 2 { bag.define(n, [(n / 2 * 2 - 2, 1), (n / 2 * 2 - 1, 1)]) }
+  bag.add(2 * layers, 3)
+
+  _ = bag.withdraw([(0, (1 << 61) + 12_345), (1, 1_000_000_007)])
+  confirm(bag.total(0) == (1 << 60) - 12_345)
+}
+
+fn confirm(is_right: Bool) {
+  if not is_right { panic("wrong answer") }
+}
+
+fn timed<E>(name: Str, run: fn() fails E) fails E {
+  start = Clock.monotonic()
+  run()
+  Console.print("{name}: {(Clock.monotonic() - start).ms()} ms")
+}
+
+fn main() {
+  timed("many products", many_products)
+  timed("wide kit", wide_kit)
+  timed("deep nesting", deep_nesting)
+  timed("many routes", many_routes)
+}
