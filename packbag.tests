@@ -202,3 +202,26 @@ test "packs that the bag doesn't have can't make something else seem short" {
   expect bag.plan([("bolt", 5), ("case", 9)]) fails :short(missing)
     and missing == Map.of_pairs([("case", 9)])
 }
+
+test "a problem reads as a message" {
+  var bag = hardware([("kit", 1)])
+  _ = bag.plan([("bolt", 15), ("nut", 6)]) catch problem {
+    expect "{problem}" == "short by 3 bolt, 1 nut"
+    return
+  }
+
+  expect false
+}
+
+expect "{Problem<Text>.contains_itself(["a", "b", "a"])}"
+  == "a pack can't contain itself: a > b > a"
+
+data Part { maker: Text, number: Int }
+
+test "a key can be a record" {
+  (reel, resistor) = (Part { maker: "Ohm", number: 1 }, Part { maker: "Ohm", number: 2 })
+  var bag = Bag<Part>.new()
+  bag.define(reel, [(resistor, 5_000)])
+  bag.add(reel, 2)
+  expect bag.withdraw([(resistor, 1)]).leftovers[resistor] == 4_999
+}

@@ -14,3 +14,20 @@ pub type Problem<K: Key + Owned> =
   | not_repackable(K)
   // Opening that many would leave fewer of this pack than are to be kept sealed.
   | kept_sealed(K)
+
+pub Problem<K: Key + Owned + Shown> is Shown {
+  fn text(self) -> Text {
+    match self {
+      :negative_count(key) => "the count of {key} is negative"
+      :too_many(key) => "there would be too many of {key} to count"
+      :empty_pack(pack) => "{pack} would have nothing in it"
+      :contains_itself(chain) =>
+        "a pack can't contain itself: {chain.map(key => "{key}").join(" > ")}"
+      :in_stock(key) => "{key} can't be given new contents while the bag has any"
+      :short(missing) => "short by {missing.map((key, count) => "{count} {key}").join(", ")}"
+      :not_a_pack(key) => "{key} isn't a pack"
+      :not_repackable(pack) => "{pack} isn't allowed to be repacked"
+      :kept_sealed(pack) => "{pack} is being kept sealed"
+    }
+  }
+}
