@@ -115,7 +115,11 @@ pub fn Bag.most_repackable(self, pack: K) -> Int {
 
 // Makes sealed packs from their direct contents, which have to be loose.
 pub fn Bag.repack(edit self, pack: K, count: Int) fails Problem<K> {
-  claim if succeeds { (old @repackable).has(pack) and count >= 0 }
+  claim succeeds
+    == (count >= 0
+      and (old @repackable).has(pack)
+      and (old @stock).catalog.packs.get(pack) is some(contents)
+      and every item, each in contents { count * each <= (old self).loose(item) })
   claim if fails { identical(self, old self) } else { has_opened(old self, self, pack, -count) }
   claim has_same_basic_totals(old self, self)
 
