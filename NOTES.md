@@ -13,3 +13,14 @@
 5. No pack contains itself, directly or through others.
 6. Packs that I keep sealed are never opened.
 7. A withdrawal does exactly what its preview showed.
+
+## Other rules
+- An item that's listed twice in a request or a definition is added up. A count of 0 is ignored, and a negative one is refused.
+- A pack has to contain something.
+- Repeating a pack's current definition is accepted and changes nothing, even while it's in stock.
+- A new or changed definition moves that pack, and every pack around it, to the end of the default order. A changed one keeps its preference, its number to keep sealed and whether it may be repacked.
+- If `prefer` lists a pack twice, its first place counts.
+- `prefer`, `keep_sealed` and `allow_repacking` refuse a key that isn't a pack yet.
+- Packs that a withdrawal hands over, whole or inside others, don't count toward the number to keep sealed.
+- Repacking makes one layer: a case is made from loose boxes, and not from loose pieces.
+- A count that wouldn't fit in an Int is refused as `:too_many`, whether it's a total in the bag, a sum in a list, or what a repack would need.
