@@ -18,6 +18,14 @@ pub type Bag<K: Key + Copy + Owned> {
   policy: Policy<K> = Policy {},
   repackable: Set<K> = Set(),
 }
+  // Each part of a bag is changed only by the calls that are for that.
+  claim every method except [define] { identical(@stock.catalog, old @stock.catalog) }
+  claim every method except [prefer] { identical(@policy.preferred, old @policy.preferred) }
+  claim every method except [keep_sealed] { identical(@policy.kept, old @policy.kept) }
+  claim every method except [allow_repacking] { identical(@repackable, old @repackable) }
+  claim every method except [add, remove, open, repack, withdraw] {
+    identical(@stock.loose, old @stock.loose) and identical(@stock.totals, old @stock.totals)
+  }
 
 pub fn Bag.new() -> Bag<K> { Bag { stock: Stock.new() } }
 
@@ -26,6 +34,16 @@ pub fn Bag.new() -> Bag<K> { Bag { stock: Stock.new() } }
 pub fn Bag.define(edit self, pack: K, contents: [(K, Int)]) fails Problem<K> {
   claim if fails { identical(self, old self) }
   claim every item: K { @total(item) == (old self).total(item) }
+  claim if succeeds {
+    every item: K {
+      quantity(@stock.catalog.packs, pack, item) == asked(contents, item)
+    }
+  }
+
+  claim every other: K {
+    other == pack
+      or identical(@stock.catalog.packs.get(other), (old @stock).catalog.packs.get(other))
+  }
 
   @stock.define(pack, tally(contents))
 }
@@ -100,7 +118,11 @@ pub fn Bag.open(edit self, pack: K, count: Int) fails Problem<K> {
 
 // Says whether `repack` may make this kind of pack. Until then, it may not.
 pub fn Bag.allow_repacking(edit self, pack: K, is_allowed: Bool = true) fails Problem<K> {
-  claim if fails { identical(self, old self) }
+  claim succeeds == (old self).is_pack(pack)
+  claim if fails { identical(self, old self) } else { @repackable.has(pack) == is_allowed }
+  claim every other: K {
+    other == pack or @repackable.has(other) == (old @repackable).has(other)
+  }
 
   @check_pack(pack)
   if is_allowed { @repackable.add(pack) } else { @repackable.swap_remove(pack) }
@@ -140,7 +162,11 @@ pub fn Bag.repack(edit self, pack: K, count: Int) fails Problem<K> {
 // Sets the order in which withdrawals open packs, in place of any earlier one. Packs that aren't
 // listed come afterward, in the order that they were defined, with inner ones before outer ones.
 pub fn Bag.prefer(edit self, packs: [K]) fails Problem<K> {
+  claim succeeds == every pack in packs { (old self).is_pack(pack) }
   claim if fails { identical(self, old self) }
+  claim if succeeds {
+    every pack: K { @policy.preferred.has(pack) == packs.has(pack) }
+  }
 
   for pack in packs { @check_pack(pack) }
   @policy.preferred = Set.of(packs)
@@ -150,6 +176,7 @@ pub fn Bag.prefer(edit self, packs: [K]) fails Problem<K> {
 // them, loose or inside other packs. By default none can be opened, and a count of 0 lifts the
 // limit. They can still be taken out whole.
 pub fn Bag.keep_sealed(edit self, pack: K, count: Int = Int.max_value()) fails Problem<K> {
+  claim succeeds == ((old self).is_pack(pack) and count >= 0)
   claim if fails { identical(self, old self) } else { @kept_sealed(pack) == count }
   claim every other: K {
     other == pack or @kept_sealed(other) == (old self).kept_sealed(other)

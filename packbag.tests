@@ -170,6 +170,20 @@ test "a preferred pack stays sealed if nothing inside it is needed" {
   expect steps(bag.plan([("bolt", 35)])) == "1 case, 4 box"
 }
 
+test "a long withdrawal leaves the user's settings alone" {
+  var bag = hardware([("case", 1), ("kit", 1), ("box", 1)])
+  bag.prefer(["kit"])
+  bag.keep_sealed("case", 1)
+  bag.allow_repacking("box")
+  for layer in 1..=40 { bag.define("wrap {layer}", [("wrap {layer - 1}", 1)]) }
+  bag.add("wrap 40", 1)
+
+  expect bag.withdraw([("wrap 0", 1)]).openings.size == 40
+  expect steps(bag.plan([("bolt", 1)])) == "1 kit"
+  expect bag.open("case", 1) fails :kept_sealed("case")
+  expect bag.repack("box", 0) succeeds
+}
+
 test "a kind that's kept sealed is never opened, but can leave whole" {
   var bag = hardware([("case", 1), ("kit", 1), ("box", 1)])
   bag.keep_sealed("box")
