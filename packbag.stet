@@ -87,6 +87,12 @@ pub fn Bag.add(edit self, key: K, count: Int) fails Problem<K> {
 // Takes out loose items, which may be sealed packs. It never opens anything.
 pub fn Bag.remove(edit self, key: K, count: Int) fails Problem<K> {
   claim fails == not (0 <= count <= (old self).loose(key))
+  claim if fails :short(missing) {
+    every item: K {
+      lack_of(missing, item) == if item == key { count - (old self).loose(key) } else { 0 }
+    }
+  }
+
   claim if fails { identical(self, old self) }
   claim if succeeds {
     every item: K {
@@ -105,6 +111,12 @@ pub fn Bag.open(edit self, pack: K, count: Int) fails Problem<K> {
     == ((old self).is_pack(pack)
       and 0 <= count <= (old self).loose(pack)
       and (count == 0 or (old self).total(pack) - count >= (old self).kept_sealed(pack)))
+  claim if fails :short(missing) {
+    every item: K {
+      lack_of(missing, item) == if item == pack { count - (old self).loose(pack) } else { 0 }
+    }
+  }
+
   claim if succeeds and count > 0 { @total(pack) >= @kept_sealed(pack) }
   claim if fails { identical(self, old self) } else { has_opened(old self, self, pack, count) }
   claim has_same_basic_totals(old self, self)
@@ -142,6 +154,13 @@ pub fn Bag.repack(edit self, pack: K, count: Int) fails Problem<K> {
       and (old @repackable).has(pack)
       and (old @stock).catalog.packs.get(pack) is some(contents)
       and every item, each in contents { count * each <= (old self).loose(item) })
+  claim if fails :short(missing) {
+    every item: K {
+      lack_of(missing, item)
+        == max(0, count * quantity((old @stock).catalog.packs, pack, item) - (old self).loose(item))
+    }
+  }
+
   claim if fails { identical(self, old self) } else { has_opened(old self, self, pack, -count) }
   claim has_same_basic_totals(old self, self)
 
@@ -150,7 +169,13 @@ pub fn Bag.repack(edit self, pack: K, count: Int) fails Problem<K> {
   if not @repackable.has(pack) { fail :not_repackable(pack) }
 
   var missing = Map<K, Int>()
-  for item, each in @stock.catalog.packs[pack] {
+  contents = @stock.catalog.packs[pack]
+  for item, each in contents {
+    invariant every key: K {
+      lack_of(missing, key)
+        == if _rest.has(key) { 0 } else { max(0, count * count_of(contents, key) - @loose(key)) }
+    }
+
     needed = count.checked_mul(each) else fail :too_many(item)
     if needed > @loose(item) { missing[item] = needed - @loose(item) }
   }
@@ -312,6 +337,8 @@ spec fn gained<K: Key + Copy + Owned>(packs: Packs<K>, openings: [Batch<K>], ite
     batch => batch.count * if item == batch.pack { -1 } else { quantity(packs, batch.pack, item) }
   )
 }
+
+spec fn lack_of<K: Key>(missing: Map<K, Int>, item: K) -> Int { missing.get(item) else 0 }
 
 spec fn asked<K: Key>(request: [(K, Int)], item: K) -> Int {
   request.sum(((key, count)) => if key == item { count } else { 0 })

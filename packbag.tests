@@ -106,6 +106,13 @@ test "repacking has to be allowed, and uses only what's loose" {
   expect bag.total("bolt") == 65
 }
 
+test "a repack that's refused names everything that's missing" {
+  var bag = hardware([("box", 2), ("bolt", 1)])
+  bag.allow_repacking("kit")
+  expect bag.repack("kit", 2) fails :short(missing)
+    and missing == Map.of_pairs([("bolt", 3), ("nut", 10)])
+}
+
 fn steps(plan: Plan<Text>) -> Text {
   plan.openings.map(batch => "{batch.count} {batch.pack}").join(", ")
 }

@@ -68,6 +68,9 @@ pub fn adjust_all<K: Key + Copy + Owned>(edit counts: Counts<K>, other: Counts<K
 
 // A copy for the package's users, whose own maps hold plain Ints.
 pub fn to_map<K: Key + Copy + Owned>(counts: Counts<K>) -> Map<K, Int> {
+  claim every key: K { (result.get(key) else 0) == count_of(counts, key) }
+  claim every key: K { result.has(key) == counts.has(key) }
+
   var map = Map<K, Int>()
   for key, count in counts { map[key] = count }
   map

@@ -1,13 +1,13 @@
 // Takes the same steps with a real bag and with the model, and compares them after each one.
 
-import packbag { Bag }
+import packbag { Bag, Problem }
 import random
-import ./model { Model, Tally, change, count_in, tally }
+import ./model { Model, Tally, change, checked_tally, count_in, tally }
 
 const key_count = 8
 
 type Item = Int where 0 <= it < key_count
-type Count = Int where 0 <= it <= 30
+type Count = Int where -2 <= it <= 30
 
 type Step =
   | define(Item, List<(Item, Count)>)
@@ -33,7 +33,7 @@ test "a bag agrees with the model on nested packs" {
 
 fn random_step(edit rng: random.Rng) -> Step {
   item = rng.below(key_count)
-  count = rng.below(4)
+  count = if rng.below(40) == 0 { -1 } else { rng.below(4) }
   match rng.below(18) {
     0 => random_definition(edit rng)
     1 => :remove(item, count)
@@ -64,9 +64,22 @@ fn random_amounts(edit rng: random.Rng, key_limit: Int, most: Int) -> List<(Item
 fn compare(steps: [Step]) {
   var bag = Bag<Int>.new(), model = Model {}
   for step in steps {
-    if step is :withdraw(request) { compare_plans(bag, model, widened(request)) }
-    is_allowed = take_step(edit model, step)
-    expect is_accepted(edit bag, step) == is_allowed
+    if step is :withdraw(request) and request.all(((_, count)) => count >= 0) {
+      compare_plans(bag, model, widened(request))
+    }
+
+    expected = model_refusal(edit model, step)
+    match (step, bag_refusal(edit bag, step)) {
+      (:define(pack, contents), some(:contains_itself(chain))) => {
+        expect expected is some(:contains_itself(_))
+        expect_cycle(chain, model, pack, tally(widened(contents)))
+      }
+      // `compare_plans` has checked the preview's shortage, and this has to be the same one.
+      (:withdraw(request), some(:short(missing))) =>
+        expect expected is some(:short(_)) and missing == shortage(bag, widened(request))
+      (_, problem) => expect problem == expected
+    }
+
     expect bag.loose_counts() == model.loose
     expect bag.total_counts() == tally(List.filled_by(key_count, key => (key, model.total(key))))
     for key in 0..key_count {
@@ -79,6 +92,15 @@ fn compare(steps: [Step]) {
       most = bag.most_repackable(key)
       expect (most == 0 or model.can_repack(key, most)) and not model.can_repack(key, most + 1)
     }
+  }
+}
+
+// Each key in the chain would directly contain the next, if the pack had these contents.
+fn expect_cycle(chain: [Int], model: Model, pack: Int, contents: Tally) {
+  expect chain.size >= 2 and chain.first() == pack and chain.last() == pack
+  expect contents.has(chain[1])
+  for at in 2..chain.size {
+    expect chain[at - 1] != pack and model.packs[chain[at - 1]].has(chain[at])
   }
 }
 
@@ -110,21 +132,31 @@ fn can_meet(take model: Model, request: Tally) -> Bool {
   model.withdraw(request).missing.is_empty()
 }
 
-fn take_step(edit model: Model, step: Step) -> Bool {
-  match step {
-    :define(pack, contents) => model.define(pack, tally(widened(contents)))
-    :add(item, count) => model.add(item, count)
-    :remove(item, count) => model.remove(item, count)
-    :open(pack, count) => model.open(pack, count)
-    :allow_repacking(pack, is_allowed) => model.allow_repacking(pack, is_allowed)
-    :repack(pack, count) => model.repack(pack, count)
-    :prefer(packs) => model.prefer(packs.map(pack => Int(pack)))
-    :keep_sealed(pack, count) => model.keep_sealed(pack, count)
-    :withdraw(request) => model.withdraw(tally(widened(request))).missing.is_empty()
+// Takes a step, and returns why it was refused, if it was.
+fn model_refusal(edit model: Model, step: Step) -> Problem<Int>? {
+  {
+    match step {
+      :define(pack, contents) => model.define(pack, checked_tally(widened(contents)))
+      :add(item, count) => model.add(item, count)
+      :remove(item, count) => model.remove(item, count)
+      :open(pack, count) => model.open(pack, count)
+      :allow_repacking(pack, is_allowed) => model.allow_repacking(pack, is_allowed)
+      :repack(pack, count) => model.repack(pack, count)
+      :prefer(packs) => model.prefer(packs.map(pack => Int(pack)))
+      :keep_sealed(pack, count) => model.keep_sealed(pack, count)
+      :withdraw(request) => {
+        missing = model.withdraw(checked_tally(widened(request))).missing
+        if not missing.is_empty() { return :short(missing) }
+      }
+    }
+  } catch problem {
+    return problem
   }
+
+  none
 }
 
-fn is_accepted(edit bag: Bag<Int>, step: Step) -> Bool {
+fn bag_refusal(edit bag: Bag<Int>, step: Step) -> Problem<Int>? {
   {
     match step {
       :define(pack, contents) => bag.define(pack, widened(contents))
@@ -137,11 +169,11 @@ fn is_accepted(edit bag: Bag<Int>, step: Step) -> Bool {
       :keep_sealed(pack, count) => bag.keep_sealed(pack, count)
       :withdraw(request) => _ = bag.withdraw(widened(request))
     }
-  } catch _ {
-    return false
+  } catch problem {
+    return problem
   }
 
-  true
+  none
 }
 
 fn widened(amounts: [(Item, Count)]) -> List<(Int, Int)> {

@@ -28,10 +28,10 @@ test "someone who follows a plan by hand only opens packs that have something th
       item != pack and count_in(by_hand.loose, item) < count and model.units(pack, item) > 0
     })
 
-    expect by_hand.open(pack, 1)
+    expect by_hand.open(pack, 1) succeeds
   }
 
-  for (item, count) in request { expect by_hand.remove(item, count) }
+  for (item, count) in request { expect by_hand.remove(item, count) succeeds }
 }
 
 test "the worlds have plenty of refusals, and of plans that open several kinds" {
@@ -58,18 +58,17 @@ fn can_be_met(model: Model, request: Tally, pack: Int, opened: [Int]) -> Bool {
   var trial = copy model
   if pack < 2 {
     for item, count in request {
-      if not trial.remove(item, count) { return false }
+      trial.remove(item, count) catch :short(_) { return false }
     }
 
     return opened.all(kind => trial.total(kind) >= count_in(model.kept, kind))
   }
 
   if can_be_met(trial, request, pack - 1, opened) { return true }
-  while trial.open(pack, 1) {
+  loop {
+    trial.open(pack, 1) catch _ { return false }
     if can_be_met(trial, request, pack - 1, opened + [pack]) { return true }
   }
-
-  false
 }
 
 fn random_world(seed: Int) -> World {
@@ -79,19 +78,19 @@ fn random_world(seed: Int) -> World {
   for pack in packs {
     contents = List.filled_by(1 + rng.below(2), _ => (rng.below(pack), 1 + rng.below(2)))
     bag.define(pack, contents)
-    expect model.define(pack, tally(contents))
+    model.define(pack, tally(contents))
   }
 
   for key in 0..key_count {
     count = rng.below(3)
     bag.add(key, count)
-    expect model.add(key, count)
+    model.add(key, count)
   }
 
   for pack in packs {
     count = if rng.below(3) == 0 { rng.below(5) } else { 0 }
     bag.keep_sealed(pack, count)
-    expect model.keep_sealed(pack, count)
+    model.keep_sealed(pack, count)
   }
 
   rng.shuffle(edit packs)

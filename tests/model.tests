@@ -1,5 +1,7 @@
 // A slow, plain bag, written from the spec. It shares no code with the real one.
 
+import packbag { Problem }
+
 pub type Tally = Map<Int, Int>
 
 pub data Model {
@@ -39,36 +41,56 @@ pub fn Model.total(self, item: Int) -> Int {
   @loose.map((key, count) => count * @units(key, item)).sum()
 }
 
-// Each change returns whether it was allowed.
-pub fn Model.define(edit self, pack: Int, contents: Tally) -> Bool {
-  if @packs.get(pack) == contents { return true }
-  if @total(pack) > 0 { return false }
-  if contents.is_empty() or contents.any((item, _) => @units(item, pack) > 0) { return false }
+// Adds up a list that the user gave, or says what's wrong with it.
+pub fn checked_tally(amounts: [(Int, Int)]) -> Tally fails Problem<Int> {
+  for (item, count) in amounts { check_count(item, count) }
+  tally(amounts)
+}
+
+fn check_count(item: Int, count: Int) fails Problem<Int> {
+  if count < 0 { fail :negative_count(item) }
+}
+
+fn Model.check_pack(self, key: Int) fails Problem<Int> {
+  if not @packs.has(key) { fail :not_a_pack(key) }
+}
+
+fn Model.check_loose(self, needed: [(Int, Int)]) fails Problem<Int> {
+  missing = tally(needed.map(((item, count)) => (item, count - count_in(@loose, item))))
+  if not missing.is_empty() { fail :short(missing) }
+}
+
+// There may be several cycles to choose from, so the model doesn't name one.
+pub fn Model.define(edit self, pack: Int, contents: Tally) fails Problem<Int> {
+  if @packs.get(pack) == contents { return }
+  if @total(pack) > 0 { fail :in_stock(pack) }
+  if contents.is_empty() { fail :empty_pack(pack) }
+  if contents.any((item, _) => @units(item, pack) > 0) { fail :contains_itself([]) }
   @packs[pack] = contents
 
   others = @defined.filter(other => other != pack)
   @defined = others.filter(other => @units(other, pack) == 0)
     + [pack]
     + others.filter(other => @units(other, pack) > 0)
-  true
 }
 
-pub fn Model.add(edit self, item: Int, count: Int) -> Bool {
+pub fn Model.add(edit self, item: Int, count: Int) fails Problem<Int> {
+  check_count(item, count)
   change(edit @loose, item, count)
-  true
 }
 
-pub fn Model.remove(edit self, item: Int, count: Int) -> Bool {
-  if count_in(@loose, item) < count { return false }
+pub fn Model.remove(edit self, item: Int, count: Int) fails Problem<Int> {
+  check_count(item, count)
+  @check_loose([(item, count)])
   change(edit @loose, item, -count)
-  true
 }
 
-pub fn Model.open(edit self, pack: Int, count: Int) -> Bool {
-  if not @packs.has(pack) or count_in(@loose, pack) < count { return false }
-  if count > 0 and @total(pack) - count < count_in(@kept, pack) { return false }
+pub fn Model.open(edit self, pack: Int, count: Int) fails Problem<Int> {
+  @check_pack(pack)
+  check_count(pack, count)
+  @check_loose([(pack, count)])
+  if count > 0 and @total(pack) - count < count_in(@kept, pack) { fail :kept_sealed(pack) }
   for _ in 0..count { @open_one(pack) }
-  true
 }
 
 fn Model.open_one(edit self, pack: Int) {
@@ -76,10 +98,9 @@ fn Model.open_one(edit self, pack: Int) {
   for item, quantity in @packs[pack] { change(edit @loose, item, quantity) }
 }
 
-pub fn Model.allow_repacking(edit self, pack: Int, is_allowed: Bool) -> Bool {
-  if not @packs.has(pack) { return false }
+pub fn Model.allow_repacking(edit self, pack: Int, is_allowed: Bool) fails Problem<Int> {
+  @check_pack(pack)
   if is_allowed { @repackable.add(pack) } else { @repackable.swap_remove(pack) }
-  true
 }
 
 pub fn Model.can_repack(self, pack: Int, count: Int) -> Bool {
@@ -87,23 +108,24 @@ pub fn Model.can_repack(self, pack: Int, count: Int) -> Bool {
     and @packs[pack].all((item, quantity) => count_in(@loose, item) >= count * quantity)
 }
 
-pub fn Model.repack(edit self, pack: Int, count: Int) -> Bool {
-  if not @can_repack(pack, count) { return false }
+pub fn Model.repack(edit self, pack: Int, count: Int) fails Problem<Int> {
+  @check_pack(pack)
+  check_count(pack, count)
+  if not @repackable.has(pack) { fail :not_repackable(pack) }
+  @check_loose(@packs[pack].map((item, quantity) => (item, count * quantity)))
   for item, quantity in @packs[pack] { change(edit @loose, item, -count * quantity) }
   change(edit @loose, pack, count)
-  true
 }
 
-pub fn Model.prefer(edit self, packs: [Int]) -> Bool {
-  if not packs.all(pack => @packs.has(pack)) { return false }
+pub fn Model.prefer(edit self, packs: [Int]) fails Problem<Int> {
+  for pack in packs { @check_pack(pack) }
   @preferred = packs
-  true
 }
 
-pub fn Model.keep_sealed(edit self, pack: Int, count: Int) -> Bool {
-  if not @packs.has(pack) { return false }
+pub fn Model.keep_sealed(edit self, pack: Int, count: Int) fails Problem<Int> {
+  @check_pack(pack)
+  check_count(pack, count)
   @kept[pack] = count
-  true
 }
 
 // A withdrawal that's under way. Items leave the model as soon as they're found.
