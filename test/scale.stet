@@ -56,6 +56,38 @@ fn many_routes() {
   confirm(bag.total(0) == (1 << 60) - 12_345)
 }
 
+// 10,000 products with totals near the largest Int. Each one's cases are preferred to its boxes,
+// and most of its cases and boxes are kept sealed.
+fn large_counts() {
+  products = 10_000
+  (cases, boxes, spare_cases) = (15_000_000_000_000_000, 4_000_000_000_000_000, 1 << 47)
+  spare_boxes = 12 * spare_cases + (1 << 50)
+  var bag = Bag<Int>.new()
+  for n in 0..products {
+    (piece, box, case) = (3 * n, 3 * n + 1, 3 * n + 2)
+    bag.define(case, [(box, 12)])
+    bag.define(box, [(piece, 50)])
+    bag.add(case, cases)
+    bag.add(box, boxes)
+    bag.keep_sealed(case, cases - spare_cases)
+    bag.keep_sealed(box, 12 * cases + boxes - spare_boxes)
+  }
+
+  bag.prefer(List.filled_by(products, n => 3 * n + 2))
+  for n in 0..products {
+    (piece, box, case) = (3 * n, 3 * n + 1, 3 * n + 2)
+    confirm(bag.plan([(piece, 600 * spare_cases - 599)]).opened()[case] == spare_cases)
+    opened = bag.withdraw([(piece, 50 * spare_boxes - 7)]).opened()
+    confirm(opened[case] == spare_cases and opened[box] == spare_boxes)
+    confirm(shortage(bag, piece, 9) == 2)
+  }
+}
+
+fn shortage(bag: Bag<Int>, key: Int, count: Int) -> Int {
+  _ = bag.plan([(key, count)]) catch :short(missing) { return missing[key] }
+  0
+}
+
 fn confirm(is_right: Bool) {
   if not is_right { panic("wrong answer") }
 }
@@ -71,4 +103,5 @@ fn main() {
   timed("wide kit", wide_kit)
   timed("deep nesting", deep_nesting)
   timed("many routes", many_routes)
+  timed("large counts", large_counts)
 }

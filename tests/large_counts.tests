@@ -1,0 +1,126 @@
+// Plans with counts up to the largest Int, an order of preference and numbers to keep sealed.
+
+import packbag { Bag }
+import random
+import ./leaping_model { Row, Shelf, key_count, zeros }
+
+// Keys below this are basic.
+const first_pack = 2
+
+data World { bag: Bag<Int>, shelf: Shelf, request: Row }
+
+test "a bag agrees with the leaping model on large counts" { compare(random_world(each(0..400))) }
+
+test "it does so for any seed" (seed: Int) { compare(random_world(seed)) }
+
+test "the large worlds are often refused, and often changed by their preferences and limits" {
+  var refused = 0, huge = 0, by_preference = 0, by_limits = 0
+  for seed in 0..200 {
+    World { shelf, request, .. } = random_world(seed)
+    outcome = shelf.withdraw(request)
+    if outcome.missing != zeros {
+      refused += 1
+      continue
+    }
+
+    if outcome.opened.any(count => count > 1 << 53) { huge += 1 }
+    if Shelf { ..shelf, preferred: [] }.withdraw(request) != outcome { by_preference += 1 }
+    if Shelf { ..shelf, kept: zeros }.withdraw(request) != outcome { by_limits += 1 }
+  }
+
+  expect min(refused, huge) >= 20 and min(by_preference, by_limits) >= 20
+}
+
+fn compare(take world: World) {
+  shelf = world.shelf
+
+  // If the request is refused, the part of it that isn't short has to be all that can be had.
+  missing = shortage(world.bag, world.request)
+  var part = copy world.request
+  for key in 0..key_count { part[key] -= missing[key] }
+  for key in 0..key_count {
+    var more = copy part
+    more[key] += 1
+    expect missing[key] == 0 or shelf.withdraw(more).missing != zeros
+  }
+
+  expected = shelf.withdraw(part)
+  plan = world.bag.withdraw(listed(part))
+  expect expected.missing == zeros
+  expect row_of(plan.opened()) == expected.opened and row_of(plan.leftovers) == expected.leftovers
+
+  (totals, gone) = (shelf.totals_of(shelf.loose), shelf.totals_of(part))
+  for key in 0..key_count {
+    expect world.bag.total(key) == totals[key] - gone[key] - expected.opened[key]
+    expect expected.opened[key] == 0 or world.bag.total(key) >= shelf.kept[key]
+  }
+}
+
+fn shortage(bag: Bag<Int>, request: Row) -> Row {
+  _ = bag.plan(listed(request)) catch :short(missing) { return row_of(missing) }
+  zeros
+}
+
+fn random_world(seed: Int) -> World {
+  var rng = random.new(seed), bag = Bag<Int>.new(), shelf = Shelf {}
+  for pack in first_pack..key_count {
+    for _ in 0..=rng.below(3) {
+      shelf.contents[pack][rng.below(pack)] = 1 + rng.below(if rng.below(5) == 0 { 999 } else { 4 })
+    }
+
+    bag.define(pack, listed(shelf.contents[pack]))
+  }
+
+  var keys = List.filled_by(key_count, key => key)
+  rng.shuffle(edit keys)
+  for key in keys {
+    room = room_for(shelf, key)
+    if room < Int.max_value() { expect bag.add(key, Int(room + 1)) fails :too_many(_) }
+    shelf.loose[key] = up_to(edit rng, if key == keys.last() { room } else { room / 4 })
+    bag.add(key, Int(shelf.loose[key]))
+  }
+
+  totals = shelf.totals_of(shelf.loose)
+  var request = zeros
+  for key in 0..key_count {
+    if key < first_pack or rng.below(8) == 0 { request[key] = up_to(edit rng, totals[key]) }
+    if key >= first_pack and rng.below(2) == 0 {
+      shelf.kept[key] = up_to(edit rng, totals[key])
+      bag.keep_sealed(key, Int(shelf.kept[key]))
+    }
+  }
+
+  rng.shuffle(edit keys)
+  shelf.preferred = keys.filter(key => key >= first_pack and rng.below(4) > 0)
+  bag.prefer(shelf.preferred)
+  World { bag, shelf, request }
+}
+
+// How many more of this key would keep every total within an Int.
+fn room_for(shelf: Shelf, key: Int) -> i128 {
+  var one = zeros, room: i128 = Int.max_value()
+  one[key] = 1
+  totals = shelf.totals_of(shelf.loose)
+  for item, units in shelf.totals_of(one) {
+    if units > 0 { room = min(room, (Int.max_value() - totals[item]) / units) }
+  }
+
+  room
+}
+
+// Leans toward both ends.
+fn up_to(edit rng: random.Rng, most: i128) -> i128 {
+  match rng.below(8) {
+    0 => min(most, rng.below(3))
+    1 => max(0, most - rng.below(3))
+    else => rng.below(Int(max(1, most)))
+  }
+}
+
+fn listed(row: Row) -> List<(Int, Int)> { List.filled_by(key_count, key => (key, Int(row[key]))) }
+
+fn row_of(counts: Map<Int, Int>) -> Row {
+  var row = zeros
+  for key, count in counts { row[key] = count }
+  row
+}
