@@ -1,6 +1,6 @@
 // What each kind of pack contains. A key that isn't defined here is a basic item.
 
-import ./counts { Counts, Packs, Positive, adjust, are_totals, count_of, held, room_for }
+import ./counts { Counts, Packs, Positive, adjust, are_totals, count_of, held, quantity, room_for }
 import ./pile { Pile }
 import ./problem { Problem }
 
@@ -17,8 +17,10 @@ pub type Catalog<K: Key + Copy + Owned> {
     every item, _ in contents { rank_in(@ranks, item) < rank_in(@ranks, pack) }
   }
   claim @last_rank >= 0 and every _, rank in @ranks { 0 < rank <= @last_rank }
-  claim every pack, contents in @packs {
-    every item, _ in contents { is_listed(@holders, item, pack) }
+  claim every item: K {
+    every pack: K {
+      is_listed(@holders, item, pack) == (quantity(@packs, pack, item) > 0)
+    }
   }
 
 pub fn Catalog.new() -> Catalog<K> {
@@ -29,6 +31,13 @@ pub fn Catalog.new() -> Catalog<K> {
 
 // A basic item's rank is 0.
 pub fn Catalog.rank(self, key: K) -> Int { rank_in(@ranks, key) }
+
+// Whether these are all different, and none comes after a pack that it's in.
+pub spec fn Catalog.is_innermost_first(self, keys: [K]) -> Bool {
+  every j in 0..keys.size {
+    every i in 0..j { keys[i] != keys[j] and @rank(keys[i]) <= @rank(keys[j]) }
+  }
+}
 
 // Defines a pack, or replaces its definition.
 pub fn Catalog.define(edit self, pack: K, contents: Counts<K>) fails Problem<K> {
@@ -155,25 +164,44 @@ fn move_to_end<K: Key + Copy + Owned>(edit ranks: Map<K, Int>, moved: Set<K>, la
 
 // Lists a pack as a holder of each of these items.
 fn enlist<K: Key + Copy + Owned>(edit holders: Map<K, Set<K>>, pack: K, contents: Counts<K>) {
-  claim every item, _ in contents { is_listed(holders, item, pack) }
   claim every item: K {
     every other: K {
-      if is_listed(old holders, item, other) { is_listed(holders, item, other) }
+      is_listed(holders, item, other)
+        == (is_listed(old holders, item, other) or (other == pack and contents.has(item)))
     }
   }
 
-  for item, _ in contents { holders.get_or_insert(item, Set()).add(pack) }
+  for added, _ in contents {
+    invariant every item: K {
+      every other: K {
+        is_listed(holders, item, other)
+          == (is_listed(old holders, item, other)
+            or (other == pack and contents.has(item) and not _rest.has(item)))
+      }
+    }
+
+    holders.get_or_insert(added, Set()).add(pack)
+  }
 }
 
 fn unlist<K: Key + Copy + Owned>(edit holders: Map<K, Set<K>>, pack: K, contents: Counts<K>) {
   claim every item: K {
     every other: K {
-      other == pack or is_listed(holders, item, other) == is_listed(old holders, item, other)
+      is_listed(holders, item, other)
+        == (is_listed(old holders, item, other) and not (other == pack and contents.has(item)))
     }
   }
 
-  for item, _ in contents {
-    if edit holders.get(item) is some(packs) { packs.swap_remove(pack) }
+  for removed, _ in contents {
+    invariant every item: K {
+      every other: K {
+        is_listed(holders, item, other)
+          == (is_listed(old holders, item, other)
+            and not (other == pack and contents.has(item) and not _rest.has(item)))
+      }
+    }
+
+    if edit holders.get(removed) is some(packs) { packs.swap_remove(pack) }
   }
 }
 

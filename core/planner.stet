@@ -9,6 +9,7 @@
 
 import ./catalog { Catalog }
 import ./counts { Counts, adjust, adjust_all, count_of, to_map }
+import ./needs { Needs }
 import ./pile { Pile }
 import ./problem { Problem }
 import ./stock { Stock }
@@ -41,12 +42,7 @@ pub data Policy<K: Key + Owned> {
 type Planner<K: Key + Copy + Owned> {
   catalog: read Catalog<K>,
   preferred: read Set<K>,
-  // The part of the request that hasn't been found yet.
-  missing: Counts<K>,
-  // The most packs of each kind that could still be opened.
-  openable: Counts<K>,
-  // The packs that are worth opening, each with how many kinds of its contents are needed.
-  useful: Counts<K> = Map(),
+  needs: Needs<K>,
   openings: List<Batch<K>> = [],
   leftovers: Counts<K> = Map(),
 }
@@ -61,15 +57,15 @@ pub fn plan<K: Key + Copy + Owned>(stock: Stock<K>, policy: Policy<K>, wanted: C
     .sorted_by(pack => catalog.rank(pack))
   openable = most_openable(stock, policy.kept, wanted, relevant)
 
-  var planner = Planner { catalog, preferred: policy.preferred, missing, openable }
-  planner.find_useful(relevant)
-  for pack in planner.in_turn(planner.useful.keys()) {
+  needs = Needs.new(catalog, missing, openable, relevant)
+  var planner = Planner { catalog, preferred: policy.preferred, needs }
+  for pack in planner.in_turn(planner.needs.useful.keys()) {
     // A loose pack that was asked for is handed over whole.
     spare = count_of(stock.loose, pack) - count_of(wanted, pack)
     if spare > 0 { planner.draw_on(Batch { pack, count: spare }) }
   }
 
-  if not planner.missing.is_empty() { fail :short(to_map(planner.missing)) }
+  if not planner.needs.missing.is_empty() { fail :short(to_map(planner.needs.missing)) }
   Plan { openings: planner.openings, leftovers: to_map(planner.leftovers) }
 }
 
@@ -92,6 +88,8 @@ fn most_openable<K: Key + Copy + Owned>(
   wanted: Counts<K>,
   packs: [K],
 ) -> Counts<K> {
+  claim every pack, _ in result { packs.has(pack) }
+
   var openable = Counts<K>(), released = Counts<K>(), leaving_inside = Counts<K>()
   for pack in reverse packs {
     reachable = count_of(stock.loose, pack) + count_of(released, pack)
@@ -108,17 +106,6 @@ fn most_openable<K: Key + Copy + Owned>(
   openable
 }
 
-// The packs come innermost first.
-fn Planner.find_useful(edit self, packs: [K]) {
-  for pack in packs {
-    if not @openable.has(pack) { continue }
-    adjust(edit @useful, pack, @catalog.packs[pack].count((item, _) => @is_needed(item)))
-  }
-}
-
-// Whether the item is wanted for itself, or for something inside it.
-fn Planner.is_needed(self, key: K) -> Bool { @missing.has(key) or @useful.has(key) }
-
 fn Planner.in_turn(self, packs: [K]) -> List<K> {
   packs.sorted_by(pack => (@preferred.position(pack) else @preferred.size, @catalog.rank(pack)))
 }
@@ -128,10 +115,13 @@ fn Planner.in_turn(self, packs: [K]) -> List<K> {
 fn Planner.draw_on(edit self, source: Batch<K>) {
   var waiting: List<Batch<K>> = [source]
   while waiting.pop() is some(Batch { pack, count }) {
-    if count == 0 or not @useful.has(pack) { continue }
+    if count == 0 or not @needs.useful.has(pack) { continue }
 
     (to_open, found) = @empty_one(pack)
-    run = min(count, min(times_within(found, @missing), times_within(to_open, @openable)))
+    run = min(
+      count,
+      min(times_within(found, @needs.missing), times_within(to_open, @needs.openable)),
+    )
     if run > 0 {
       waiting.push(Batch { pack, count: count - run })
       for inner, each in to_open { @open(inner, run * each, is_loose: inner == source.pack) }
@@ -151,9 +141,9 @@ fn Planner.empty_one(self, pack: K) -> (Counts<K>, Counts<K>) {
   while sealed.take_outermost() is some((outer, count)) {
     to_open[outer] = count
     for item, each in @catalog.packs[outer] {
-      if @missing.has(item) {
+      if @needs.missing.has(item) {
         adjust(edit found, item, count * each)
-      } else if @useful.has(item) {
+      } else if @needs.useful.has(item) {
         sealed.add(item, count * each, @catalog.rank(item))
       }
     }
@@ -170,8 +160,8 @@ fn times_within<K: Key + Copy + Owned>(part: Counts<K>, whole: Counts<K>) -> Int
 
 // The useful packs that would come out of one pack and not be handed over, in the order to try.
 fn Planner.spare_packs_in(self, pack: K) -> List<Batch<K>> {
-  spare = excess(@catalog.packs[pack], @missing)
-  @in_turn(spare.keys().filter(inner => @useful.has(inner)))
+  spare = excess(@catalog.packs[pack], @needs.missing)
+  @in_turn(spare.keys().filter(inner => @needs.useful.has(inner)))
     .map(inner => Batch { pack: inner, count: spare[inner] })
 }
 
@@ -185,28 +175,8 @@ fn Planner.open(edit self, pack: K, count: Int, is_loose: Bool) {
 
   if not is_loose { adjust(edit @leftovers, pack, -count) }
   for item, each in @catalog.packs[pack] {
-    used = min(count * each, count_of(@missing, item))
-    adjust(edit @missing, item, -used)
-    adjust(edit @leftovers, item, count * each - used)
-    if used > 0 and not @is_needed(item) { @retire(item) }
+    adjust(edit @leftovers, item, @needs.supply(item, count * each))
   }
 
-  adjust(edit @openable, pack, -count)
-  if @useful.has(pack) and not @openable.has(pack) {
-    @useful.swap_remove(pack)
-    if not @is_needed(pack) { @retire(pack) }
-  }
-}
-
-// Tells the packs around an item that it's no longer needed.
-fn Planner.retire(edit self, item: K) {
-  var unneeded: List<K> = [item]
-  while unneeded.pop() is some(key) {
-    holders = @catalog.holders.get(key) else continue
-    for holder in holders {
-      if not @useful.has(holder) { continue }
-      adjust(edit @useful, holder, -1)
-      if not @is_needed(holder) { unneeded.push(holder) }
-    }
-  }
+  @needs.spend(pack, count)
 }

@@ -1,0 +1,174 @@
+// What a plan still has to find, and which packs are worth opening for it.
+
+part proofs/needs
+
+import ./catalog { Catalog }
+import ./counts { Counts, Packs, adjust, count_of, quantity }
+
+pub type Needs<K: Key + Copy + Owned> {
+  pub readonly catalog: read Catalog<K>,
+  // The part of the request that hasn't been found yet.
+  pub readonly missing: Counts<K>,
+  // The most packs of each kind that could still be opened.
+  pub readonly openable: Counts<K>,
+  // The packs that are worth opening, each with how many kinds of its contents are needed.
+  pub readonly useful: Counts<K>,
+}
+  claim every pack: K {
+    count_of(@useful, pack)
+      == if @openable.has(pack) { needed_kinds(@catalog.packs, @missing, @useful, pack) } else { 0 }
+  }
+
+// `packs` lists the openable packs, and maybe others, innermost first.
+pub fn Needs.new(
+  catalog: Catalog<K>,
+  take missing: Counts<K>,
+  take openable: Counts<K>,
+  packs: [K],
+) -> Needs<K> {
+  proved require catalog.is_innermost_first(packs) and every pack, _ in openable { packs.has(pack) }
+  claim identical(result.catalog, catalog)
+  claim identical(result.missing, missing) and identical(result.openable, openable)
+
+  var useful = Counts<K>()
+  for at, pack in packs {
+    invariant every key: K {
+      count_of(useful, key)
+        == if openable.has(key) and packs[..at].has(key) {
+          needed_kinds(catalog.packs, missing, useful, key)
+        } else {
+          0
+        }
+    }
+
+    if not openable.has(pack) { continue }
+    kinds = catalog.packs[pack].count((item, _) => missing.has(item) or useful.has(item))
+    spec before = useful
+    prove not packs[..at].has(pack)
+    prove kinds == needed_kinds(catalog.packs, missing, useful, pack)
+    adjust(edit useful, pack, kinds)
+    proof one_item_differs(catalog.packs, missing, useful, missing, before, pack)
+    prove every key in packs[..=at] { quantity(catalog.packs, key, pack) == 0 }
+  }
+
+  Needs { catalog, missing, openable, useful }
+}
+
+// Whether the item is wanted for itself, or for something inside it.
+pub fn Needs.has(self, key: K) -> Bool { @missing.has(key) or @useful.has(key) }
+
+// Uses as many of these items as are missing, and returns how many are left.
+pub fn Needs.supply(edit self, item: K, count: Int) -> Int {
+  require count >= 0
+  claim result == max(0, count - count_of(old @missing, item))
+  claim every key: K {
+    count_of(@missing, key)
+      == count_of(old @missing, key) - if key == item { count - result } else { 0 }
+  }
+
+  claim identical(@catalog, old @catalog) and identical(@openable, old @openable)
+  claim every pack, _ in @useful { (old @useful).has(pack) }
+
+  used = min(count, count_of(@missing, item))
+  adjust(edit @missing, item, -used)
+  proof one_item_differs(@catalog.packs, old @missing, @useful, @missing, @useful, item)
+  if used > 0 and not @missing.has(item) and not @useful.has(item) {
+    retire(edit @useful, @catalog, @missing, proof_only(@openable), item)
+  }
+
+  count - used
+}
+
+// Notes that these packs have been opened.
+pub fn Needs.spend(edit self, pack: K, count: Int) {
+  require 0 <= count <= count_of(@openable, pack)
+  claim every key: K {
+    count_of(@openable, key) == count_of(old @openable, key) - if key == pack { count } else { 0 }
+  }
+
+  claim identical(@catalog, old @catalog) and identical(@missing, old @missing)
+  claim every key, _ in @useful { (old @useful).has(key) }
+
+  adjust(edit @openable, pack, -count)
+  if @useful.has(pack) and not @openable.has(pack) {
+    @useful.swap_remove(pack)
+    proof one_item_differs(@catalog.packs, @missing, old @useful, @missing, @useful, pack)
+    if not @missing.has(pack) {
+      retire(edit @useful, @catalog, @missing, proof_only(@openable), pack)
+    }
+  }
+}
+
+// Tells the packs around an item that it's no longer needed.
+fn retire<K: Key + Copy + Owned>(
+  edit useful: Counts<K>,
+  catalog: Catalog<K>,
+  missing: Counts<K>,
+  openable: ProofOnly<Counts<K>>,
+  item: K,
+) {
+  spec packs = catalog.packs
+
+  proved require every pack: K {
+    count_of(useful, pack)
+      == if openable.has(pack) {
+        needed_kinds(packs, missing, useful, pack) + one_if_inside(packs, pack, item)
+      } else {
+        0
+      }
+  }
+
+  claim every pack: K {
+    count_of(useful, pack)
+      == if openable.has(pack) { needed_kinds(packs, missing, useful, pack) } else { 0 }
+  }
+
+  claim every pack, _ in useful { (old useful).has(pack) }
+
+  var unneeded: List<K> = [item]
+  while unneeded.pop() is some(key) {
+    invariant every pack, _ in useful { (old useful).has(pack) }
+    invariant every pack: K {
+      count_of(useful, pack)
+        == if openable.has(pack) {
+          needed_kinds(packs, missing, useful, pack) + kinds_inside(packs, pack, unneeded)
+        } else {
+          0
+        }
+    }
+
+    holders = catalog.holders.get(key) else continue
+    for holder in holders {
+      invariant every pack, _ in useful { (old useful).has(pack) }
+      invariant every pack: K {
+        count_of(useful, pack)
+          == if openable.has(pack) {
+            needed_kinds(packs, missing, useful, pack)
+              + kinds_inside(packs, pack, unneeded)
+              + if _rest.has(pack) { 1 } else { 0 }
+          } else {
+            0
+          }
+      }
+
+      if not useful.has(holder) { continue }
+      spec before = useful
+      adjust(edit useful, holder, -1)
+      proof one_item_differs(packs, missing, before, missing, useful, holder)
+      if not missing.has(holder) and not useful.has(holder) { unneeded.push(holder) }
+    }
+  }
+}
+
+// How many kinds of a pack's direct contents are missing, or worth opening.
+spec fn needed_kinds<K: Key + Copy>(
+  packs: Packs<K>,
+  missing: Counts<K>,
+  useful: Counts<K>,
+  pack: K,
+) -> Int {
+  claim result >= 0
+
+  contents = packs.get(pack) else return 0
+  contents.entry_list().count(entry => missing.has(entry.key) or useful.has(entry.key))
+}
