@@ -5,11 +5,12 @@
 pub module
 
 import ./core/counts { Counts, Packs, adjust, count_of, held, quantity, room_for, to_map }
+import ./core/openings { are_leftovers, can_follow, frees_enough }
 import ./core/planner { Policy }
 import ./core/problem
 import ./core/stock { Stock }
 
-pub type Batch<K: Owned> = planner.Batch<K>
+pub type Batch<K: Owned> = openings.Batch<K>
 pub type Plan<K: Key + Owned> = planner.Plan<K>
 pub type Problem<K: Key + Owned> = problem.Problem<K>
 
@@ -217,6 +218,13 @@ pub fn Bag.kept_sealed(self, pack: K) -> Int { count_of(@policy.kept, pack) }
 
 // Previews `withdraw`, and changes nothing. A request may name packs too, which leave sealed.
 pub fn Bag.plan(self, request: [(K, Int)]) -> Plan<K> fails Problem<K> {
+  // It only opens packs that are there, and then all of the request is loose.
+  claim if succeeds { can_follow(@stock, result.openings) }
+  claim if succeeds { frees_enough(@stock, tally(request), result.openings) }
+  claim if succeeds {
+    are_leftovers(@stock, tally(request), result.openings, result.leftovers)
+  }
+
   planner.plan(@stock, @policy, tally(request))
 }
 
@@ -332,8 +340,8 @@ spec fn has_opened<K: Key + Copy + Owned>(
 }
 
 // By how much these openings change an item's loose count.
-spec fn gained<K: Key + Copy + Owned>(packs: Packs<K>, openings: [Batch<K>], item: K) -> Int {
-  openings.sum(
+spec fn gained<K: Key + Copy + Owned>(packs: Packs<K>, batches: [Batch<K>], item: K) -> Int {
+  batches.sum(
     batch => batch.count * if item == batch.pack { -1 } else { quantity(packs, batch.pack, item) }
   )
 }

@@ -59,7 +59,7 @@ pub fn Needs.has(self, key: K) -> Bool { @missing.has(key) or @useful.has(key) }
 
 // Uses as many of these items as are missing, and returns how many are left.
 pub fn Needs.supply(edit self, item: K, count: Int) -> Int {
-  require count >= 0
+  proved require count >= 0
   claim result == max(0, count - count_of(old @missing, item))
   claim every key: K {
     count_of(@missing, key)
@@ -81,7 +81,7 @@ pub fn Needs.supply(edit self, item: K, count: Int) -> Int {
 
 // Notes that these packs have been opened.
 pub fn Needs.spend(edit self, pack: K, count: Int) {
-  require 0 <= count <= count_of(@openable, pack)
+  proved require 0 <= count <= count_of(@openable, pack)
   claim every key: K {
     count_of(@openable, key) == count_of(old @openable, key) - if key == pack { count } else { 0 }
   }

@@ -7,15 +7,16 @@
 // Counts can be far too large to go one at a time. So a run of packs that would all be emptied in
 // the same way is opened in one step, and only the pack that ends a run is looked at by itself.
 
-import ./catalog { Catalog }
-import ./counts { Counts, adjust, adjust_all, count_of, to_map }
+part proofs/planner
+
+import ./counts { Counts, Packs, adjust, adjust_all, count_of, held, quantity, to_map }
 import ./needs { Needs }
+import ./openings {
+  Batch, are_leftovers, can_follow, count_in, frees_enough, loose_after, released,
+}
 import ./pile { Pile }
 import ./problem { Problem }
 import ./stock { Stock }
-
-// Some packs of one kind.
-pub data Batch<K: Owned> { pack: K, count: Int }
 
 pub data Plan<K: Key + Owned> {
   // What to open, in order. A kind of pack may appear more than once.
@@ -40,15 +41,38 @@ pub data Policy<K: Key + Owned> {
 }
 
 type Planner<K: Key + Copy + Owned> {
-  catalog: read Catalog<K>,
+  stock: read Stock<K>,
+  wanted: read Counts<K>,
   preferred: read Set<K>,
   needs: Needs<K>,
   openings: List<Batch<K>> = [],
   leftovers: Counts<K> = Map(),
 }
+  claim identical(@needs.catalog, @stock.catalog)
+  claim can_follow(@stock, @openings)
+  claim every item: K {
+    count_of(@needs.missing, item)
+      == max(0, count_of(@wanted, item) - loose_after(@stock, @openings, item))
+  }
+  claim every item: K {
+    max(0, @spare(item) - count_in(@openings, item)) <= @untouched(item) <= @spare(item)
+  }
+  claim every method {
+    identical(@stock, old @stock)
+      and identical(@wanted, old @wanted)
+      and every pack, _ in @needs.useful { (old @needs).useful.has(pack) }
+  }
 
 pub fn plan<K: Key + Copy + Owned>(stock: Stock<K>, policy: Policy<K>, wanted: Counts<K>) -> Plan<K>
     fails Problem<K> {
+  claim if succeeds {
+    can_follow(stock, result.openings) and frees_enough(stock, wanted, result.openings)
+  }
+
+  claim if succeeds {
+    are_leftovers(stock, wanted, result.openings, result.leftovers)
+  }
+
   catalog = stock.catalog
   missing = excess(wanted, stock.loose)
   relevant = catalog.with_outer_packs(missing.keys())
@@ -58,19 +82,18 @@ pub fn plan<K: Key + Copy + Owned>(stock: Stock<K>, policy: Policy<K>, wanted: C
   openable = most_openable(stock, policy.kept, wanted, relevant)
 
   needs = Needs.new(catalog, missing, openable, relevant)
-  var planner = Planner { catalog, preferred: policy.preferred, needs }
-  for pack in planner.in_turn(planner.needs.useful.keys()) {
-    // A loose pack that was asked for is handed over whole.
-    spare = count_of(stock.loose, pack) - count_of(wanted, pack)
-    if spare > 0 { planner.draw_on(Batch { pack, count: spare }) }
-  }
-
+  var planner = Planner { stock, wanted, preferred: policy.preferred, needs }
+  planner.draw_on_all()
   if not planner.needs.missing.is_empty() { fail :short(to_map(planner.needs.missing)) }
   Plan { openings: planner.openings, leftovers: to_map(planner.leftovers) }
 }
 
 // By how much each count is greater than the one in `other`.
 fn excess<K: Key + Copy + Owned>(counts: Counts<K>, other: Counts<K>) -> Counts<K> {
+  claim every key: K {
+    count_of(result, key) == max(0, count_of(counts, key) - count_of(other, key))
+  }
+
   var more = Counts<K>()
   for key, count in counts {
     if count > count_of(other, key) { more[key] = count - count_of(other, key) }
@@ -107,45 +130,163 @@ fn most_openable<K: Key + Copy + Owned>(
 }
 
 fn Planner.in_turn(self, packs: [K]) -> List<K> {
-  packs.sorted_by(pack => (@preferred.position(pack) else @preferred.size, @catalog.rank(pack)))
+  claim is_permutation(result, packs)
+
+  packs.sorted_by(
+    pack => (@preferred.position(pack) else @preferred.size, @stock.catalog.rank(pack))
+  )
+}
+
+// Gives each kind of loose pack its turn.
+fn Planner.draw_on_all(edit self) {
+  proved require @openings.is_empty() and @leftovers.is_empty()
+
+  turns = @in_turn(@needs.useful.keys())
+  for at, pack in turns {
+    invariant @has_begun_as(old self) and @has_no_useful_leftovers()
+    invariant every later in turns[at..] { @untouched(later) == @spare(later) }
+
+    // A loose pack that was asked for is handed over whole.
+    spare = count_of(@stock.loose, pack) - count_of(@wanted, pack)
+    if spare > 0 { @draw_on(Batch { pack, count: spare }) }
+  }
 }
 
 // Opens as many of these loose packs as are needed, and the packs inside them. It keeps a stack of
 // its own, since packs can be nested to any depth.
 fn Planner.draw_on(edit self, source: Batch<K>) {
-  var waiting: List<Batch<K>> = [source]
-  while waiting.pop() is some(Batch { pack, count }) {
-    if count == 0 or not @needs.useful.has(pack) { continue }
+  proved require @has_no_useful_leftovers() and source.count == @untouched(source.pack)
+  claim @has_no_useful_leftovers() and @has_only_drawn_on(source.pack, old self)
 
-    (to_open, found) = @empty_one(pack)
-    run = min(
-      count,
-      min(times_within(found, @needs.missing), times_within(to_open, @needs.openable)),
-    )
-    if run > 0 {
-      waiting.push(Batch { pack, count: count - run })
-      for inner, each in to_open { @open(inner, run * each, is_loose: inner == source.pack) }
-    } else {
-      waiting.push(Batch { pack, count: count - 1 })
-      waiting.append(@spare_packs_in(pack).reversed())
-      @open(pack, 1, is_loose: pack == source.pack)
-    }
+  var waiting: List<Batch<K>> = [source]
+  while waiting.pop() is some(next) {
+    invariant @has_begun_as(old self) and @has_only_drawn_on(source.pack, old self)
+    invariant @has_waiting(waiting, source.pack)
+
+    if next.count == 0 or not @needs.useful.has(next.pack) { continue }
+    @open_some(edit waiting, next, source.pack)
   }
+}
+
+// Opens a run of these packs if it can, and otherwise one. What's left to try goes on the stack.
+fn Planner.open_some(edit self, edit waiting: List<Batch<K>>, next: Batch<K>, source: K) {
+  proved require @has_waiting(waiting + [next], source)
+  proved require next.count > 0 and @needs.useful.has(next.pack)
+  claim @has_waiting(waiting, source) and @has_only_drawn_on(source, old self)
+
+  Batch { pack, count } = next
+  prove every key: K {
+    count_in(waiting + [next], key) == count_in(waiting, key) + if key == pack { count } else { 0 }
+  }
+
+  prove count <= @at_hand(source, pack) and @is_within(pack, source)
+  prove every batch in waiting { batch.count >= 0 and @is_within(batch.pack, source) }
+  (to_open, found) = @empty_one(pack)
+  run = min(count, min(times_within(found, @needs.missing), times_within(to_open, @needs.openable)))
+  if run > 0 {
+    waiting.push(Batch { pack, count: count - run })
+    @open_run(pack, to_open, run, source)
+  } else {
+    waiting.push(Batch { pack, count: count - 1 })
+    @open_one(edit waiting, pack, source)
+  }
+}
+
+// Opens one pack, and puts the useful packs that come out of it on the stack.
+fn Planner.open_one(edit self, edit waiting: List<Batch<K>>, pack: K, source: K) {
+  proved require @needs.useful.has(pack) and @is_within(pack, source) and @at_hand(source, pack) > 0
+  proved require every batch in waiting { batch.count >= 0 and @is_within(batch.pack, source) }
+  claim every batch in waiting { batch.count >= 0 and @is_within(batch.pack, source) }
+  claim @has_only_drawn_on(source, old self)
+  claim every key, _ in @needs.useful {
+    @at_hand(source, key) - count_in(waiting, key)
+      == (old self).at_hand(source, key)
+        - count_in(old waiting, key)
+        - if key == pack { 1 } else { 0 }
+  }
+
+  inner = @spare_packs_in(pack)
+  prove every batch in inner { @is_within(batch.pack, source) }
+  stack_up(edit waiting, inner)
+  @open(pack, 1, source)
+}
+
+// Puts these on a stack, with the first on top.
+fn stack_up<K: Key + Copy + Owned>(edit stack: List<Batch<K>>, batches: [Batch<K>]) {
+  claim stack == old stack + batches.reversed()
+  claim every key: K {
+    count_in(stack, key) == count_in(old stack, key) + count_in(batches, key)
+  }
+
+  stack.append(batches.reversed())
 }
 
 // What it would take to get every missing item out of one pack, if the request had no end. Returns
 // the packs to open, outermost first and starting with that one, and the items that would be found.
 fn Planner.empty_one(self, pack: K) -> (Counts<K>, Counts<K>) {
+  spec packs = @stock.catalog.packs
+
+  proved require @needs.useful.has(pack)
+  claim @is_emptying(pack, result.0)
+  claim every item: K {
+    count_of(result.1, item)
+      == if @needs.missing.has(item) { held(packs, result.0, item) } else { 0 }
+  }
+
+  catalog = @stock.catalog
   var to_open = Counts<K>(), found = Counts<K>(), sealed = Pile<K>.new()
-  sealed.add(pack, 1, @catalog.rank(pack))
+  sealed.add(pack, 1, catalog.rank(pack))
   while sealed.take_outermost() is some((outer, count)) {
+    invariant sealed.is_ranked_by(catalog) and @is_outermost_first(to_open)
+    invariant every key, _ in to_open { @needs.useful.has(key) and @is_within(key, pack) }
+    invariant every key, _ in sealed.counts {
+      @is_within(key, pack)
+        and not to_open.has(key)
+        and every done, _ in to_open { catalog.rank(key) <= catalog.rank(done) }
+    }
+
+    invariant every item: K {
+      count_of(found, item) == if @needs.missing.has(item) { held(packs, to_open, item) } else { 0 }
+    }
+
+    invariant every item: K {
+      count_of(to_open, item) + count_of(sealed.counts, item)
+        == if item == pack {
+          1
+        } else if @is_only_useful(item) {
+          held(packs, to_open, item)
+        } else {
+          0
+        }
+    }
+
+    spec (was_found, was_sealed, was_open) = (found, sealed.counts, to_open)
     to_open[outer] = count
-    for item, each in @catalog.packs[outer] {
+    prove every item: K {
+      held(packs, to_open, item)
+        == held(packs, was_open, item) + count * quantity(packs, outer, item)
+    }
+
+    contents = catalog.packs[outer]
+    for item, each in contents {
+      invariant sealed.is_ranked_by(catalog)
+      invariant every key: K {
+        more = if _rest.has(key) { 0 } else { count * quantity(packs, outer, key) }
+        count_of(found, key)
+            == count_of(was_found, key) + (if @needs.missing.has(key) { more } else { 0 })
+          and count_of(sealed.counts, key)
+            == count_of(was_sealed, key) + if @is_only_useful(key) { more } else { 0 }
+      }
+
       if @needs.missing.has(item) {
         adjust(edit found, item, count * each)
       } else if @needs.useful.has(item) {
-        sealed.add(item, count * each, @catalog.rank(item))
+        sealed.add(item, count * each, catalog.rank(item))
       }
+    }
+
+    prove every key, _ in sealed.counts {
+      was_sealed.has(key) or catalog.rank(key) < catalog.rank(outer)
     }
   }
 
@@ -154,29 +295,122 @@ fn Planner.empty_one(self, pack: K) -> (Counts<K>, Counts<K>) {
 
 // How many times all of `part` fits in `whole`.
 fn times_within<K: Key + Copy + Owned>(part: Counts<K>, whole: Counts<K>) -> Int {
+  claim every key: K { result * count_of(part, key) <= count_of(whole, key) }
+
   part.map((key, count) => count_of(whole, key) / count).min()
     else panic("a useful pack has something to open and something to find")
 }
 
 // The useful packs that would come out of one pack and not be handed over, in the order to try.
 fn Planner.spare_packs_in(self, pack: K) -> List<Batch<K>> {
-  spare = excess(@catalog.packs[pack], @needs.missing)
-  @in_turn(spare.keys().filter(inner => @needs.useful.has(inner)))
-    .map(inner => Batch { pack: inner, count: spare[inner] })
-}
+  spec packs = @stock.catalog.packs
 
-// `is_loose` says that these packs were loose at the start, and didn't come out of others.
-fn Planner.open(edit self, pack: K, count: Int, is_loose: Bool) {
-  if edit @openings.last() is some(last) and last.pack == pack {
-    last.count += count
-  } else {
-    @openings.push(Batch { pack, count })
+  claim every batch in result { batch.count > 0 and quantity(packs, pack, batch.pack) > 0 }
+  claim every inner, _ in @needs.useful {
+    count_in(result, inner)
+      == max(0, quantity(packs, pack, inner) - count_of(@needs.missing, inner))
   }
 
-  if not is_loose { adjust(edit @leftovers, pack, -count) }
-  for item, each in @catalog.packs[pack] {
+  spare = excess(@stock.catalog.packs[pack], @needs.missing)
+  turns = @in_turn(spare.keys().filter(inner => @needs.useful.has(inner)))
+  prove are_distinct(turns)
+  prove every inner: K {
+    turns.has(inner) == (spare.has(inner) and @needs.useful.has(inner))
+  }
+
+  batches = turns.map(inner => Batch { pack: inner, count: spare[inner] })
+  prove every inner: K {
+    count_in(batches, inner) == if turns.has(inner) { count_of(spare, inner) } else { 0 }
+  } by {
+    count_in_distinct(batches, turns, spare, inner)
+  }
+
+  batches
+}
+
+// Empties a run of packs of one kind, each in the way that `to_open` says.
+fn Planner.open_run(edit self, pack: K, to_open: Counts<K>, run: Int, source: K) {
+  spec packs = old @stock.catalog.packs
+
+  proved require @is_emptying(pack, to_open) and @is_within(pack, source)
+  proved require 0 < run <= @at_hand(source, pack)
+  proved require every key: K {
+    run * count_of(to_open, key) <= count_of(@needs.openable, key)
+  }
+
+  proved require every item, count in @needs.missing { run * held(packs, to_open, item) <= count }
+  claim @has_only_drawn_on(source, old self)
+  claim every key, _ in @needs.useful {
+    @at_hand(source, key) == (old self).at_hand(source, key) - if key == pack { run } else { 0 }
+  }
+
+  for at in 0..to_open.size {
+    invariant @has_begun_as(old self) and @has_only_drawn_on(source, old self)
+    invariant @is_partway(old self, to_open, run, source, at)
+
+    spec before = self
+    proof ready_for_next(old self, self, pack, to_open, run, source, at)
+    @open(to_open.key_at(at), run * to_open.value_at(at), source)
+    proof one_further(old self, before, self, to_open, run, source, at)
+  }
+
+  proof run_is_done(old self, self, pack, to_open, run, source)
+}
+
+// Opens packs that came out of `source`, or are of that kind and were loose at the start.
+fn Planner.open(edit self, pack: K, count: Int, source: K) {
+  spec packs = old @stock.catalog.packs
+
+  proved require @can_open(pack, count, source)
+  claim @has_opened(old self, pack, count, source) and @has_only_drawn_on(source, old self)
+
+  note(edit @openings, pack, count, proof_only(@stock))
+  if pack != source { adjust(edit @leftovers, pack, -count) }
+  spec leftovers = @leftovers
+  contents = @stock.catalog.packs[pack]
+  for item, each in contents {
+    invariant identical(@needs.catalog, old @needs.catalog)
+      and identical(@needs.openable, old @needs.openable)
+    invariant every key, _ in @needs.useful { (old @needs).useful.has(key) }
+    invariant every key: K {
+      more = if _rest.has(key) { 0 } else { count * quantity(packs, pack, key) }
+      count_of(@needs.missing, key) == max(0, count_of(old @needs.missing, key) - more)
+        and count_of(@leftovers, key)
+          == count_of(leftovers, key) + max(0, more - count_of(old @needs.missing, key))
+    }
+
     adjust(edit @leftovers, item, @needs.supply(item, count * each))
   }
 
   @needs.spend(pack, count)
+}
+
+// Adds to a list of openings, as part of its last batch if that's of the same kind.
+fn note<K: Key + Copy + Owned>(
+  edit openings: List<Batch<K>>,
+  pack: K,
+  count: Int,
+  stock: ProofOnly<Stock<K>>,
+) {
+  spec packs = stock.catalog.packs
+
+  proved require can_follow(stock, openings)
+  proved require packs.has(pack) and 0 < count <= loose_after(stock, openings, pack)
+  claim can_follow(stock, openings)
+  claim every key: K {
+    count_in(openings, key) == count_in(old openings, key) + if key == pack { count } else { 0 }
+  }
+
+  claim every item: K {
+    released(packs, openings, item)
+      == released(packs, old openings, item) + count * quantity(packs, pack, item)
+  }
+
+  if edit openings.last() is some(last) and last.pack == pack {
+    last.count += count
+  } else {
+    openings.push(Batch { pack, count })
+  }
+
+  prove every at in 0..openings.size { openings[..at] == (old openings)[..at] }
 }

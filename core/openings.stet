@@ -1,0 +1,66 @@
+// A list of packs to open, and the rules that a plan's list has to keep. The rules are written from
+// the spec, in terms of someone who follows the list by hand, and share no code with the planner.
+
+import ./counts { Counts, Packs, count_of, quantity }
+import ./stock { Stock }
+
+// Some packs of one kind.
+pub data Batch<K: Owned> { pack: K, count: Int }
+
+// How many packs of one kind these batches have.
+pub spec fn count_in<K: Key + Owned>(batches: [Batch<K>], pack: K) -> Int {
+  batches.sum(batch => if batch.pack == pack { batch.count } else { 0 })
+}
+
+// How many of an item come out of these packs.
+pub spec fn released<K: Key + Owned>(packs: Packs<K>, openings: [Batch<K>], item: K) -> Int {
+  openings.sum(batch => batch.count * quantity(packs, batch.pack, item))
+}
+
+// How many of an item are loose once these packs have been opened.
+pub spec fn loose_after<K: Key + Copy + Owned>(
+  stock: Stock<K>,
+  openings: [Batch<K>],
+  item: K,
+) -> Int {
+  count_of(stock.loose, item)
+    + released(stock.catalog.packs, openings, item)
+    - count_in(openings, item)
+}
+
+// Each batch is of packs that are loose when its turn comes.
+pub spec fn can_follow<K: Key + Copy + Owned>(stock: Stock<K>, openings: [Batch<K>]) -> Bool {
+  opaque
+
+  every at, batch in openings {
+    stock.catalog.packs.has(batch.pack)
+      and 0 < batch.count <= loose_after(stock, openings[..at], batch.pack)
+  }
+}
+
+// Afterward, all that's wanted is loose.
+pub spec fn frees_enough<K: Key + Copy + Owned>(
+  stock: Stock<K>,
+  wanted: Counts<K>,
+  openings: [Batch<K>],
+) -> Bool {
+  every item: K { loose_after(stock, openings, item) >= count_of(wanted, item) }
+}
+
+// What's loose at the end is the leftovers, plus what was loose and spare at the start and is still
+// sealed. The list doesn't say whether a pack that it opens was loose or came out of another, so
+// for a kind that it opens this gives a range.
+pub spec fn are_leftovers<K: Key + Copy + Owned>(
+  stock: Stock<K>,
+  wanted: Counts<K>,
+  openings: [Batch<K>],
+  leftovers: Map<K, Int>,
+) -> Bool {
+  every item: K {
+    spare = max(0, count_of(stock.loose, item) - count_of(wanted, item))
+    untouched =
+      loose_after(stock, openings, item) - count_of(wanted, item) - (leftovers.get(item) else 0)
+    max(0, spare - count_in(openings, item)) <= untouched <= spare
+      and (leftovers.get(item) else 1) > 0
+  }
+}

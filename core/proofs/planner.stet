@@ -1,0 +1,242 @@
+// The terms and lemmas that the planner's helpers are proved with.
+
+part of planner
+
+// How many of an item were loose at the start, and weren't asked for.
+spec fn Planner.spare(self, item: K) -> Int {
+  max(0, count_of(@stock.loose, item) - count_of(@wanted, item))
+}
+
+// How many of those haven't been opened.
+spec fn Planner.untouched(self, item: K) -> Int {
+  loose_after(@stock, @openings, item)
+    + count_of(@needs.missing, item)
+    - count_of(@wanted, item)
+    - count_of(@leftovers, item)
+}
+
+// How many packs of a kind can be opened while it's the turn of `source`.
+spec fn Planner.at_hand(self, source: K, pack: K) -> Int {
+  if pack == source { @untouched(pack) } else { count_of(@leftovers, pack) }
+}
+
+spec fn Planner.is_within(self, pack: K, source: K) -> Bool {
+  pack == source or @stock.catalog.rank(pack) < @stock.catalog.rank(source)
+}
+
+spec fn Planner.is_only_useful(self, key: K) -> Bool {
+  @needs.useful.has(key) and not @needs.missing.has(key)
+}
+
+spec fn Planner.has_no_useful_leftovers(self) -> Bool {
+  every pack, _ in @needs.useful { count_of(@leftovers, pack) == 0 }
+}
+
+// This is the same plan, at a later point.
+spec fn Planner.has_begun_as(self, before: Planner<K>) -> Bool {
+  identical(@stock, before.stock)
+    and identical(@wanted, before.wanted)
+    and every pack, _ in @needs.useful { before.needs.useful.has(pack) }
+}
+
+spec fn Planner.has_only_drawn_on(self, source: K, before: Planner<K>) -> Bool {
+  count_of(@leftovers, source) == count_of(before.leftovers, source)
+    and every key: K { key == source or @untouched(key) == before.untouched(key) }
+}
+
+// The stack has just the useful packs that are at hand.
+spec fn Planner.has_waiting(self, waiting: [Batch<K>], source: K) -> Bool {
+  (every batch in waiting { batch.count >= 0 and @is_within(batch.pack, source) })
+    and every key, _ in @needs.useful { count_in(waiting, key) == @at_hand(source, key) }
+}
+
+spec fn Planner.can_open(self, pack: K, count: Int, source: K) -> Bool {
+  @stock.catalog.packs.has(pack)
+    and @is_within(pack, source)
+    and 0 < count <= min(@at_hand(source, pack), count_of(@needs.openable, pack))
+}
+
+spec fn Planner.has_opened(self, before: Planner<K>, pack: K, count: Int, source: K) -> Bool {
+  every key: K {
+    opened = if key == pack { count } else { 0 }
+    more = count * quantity(before.stock.catalog.packs, pack, key)
+    missing = count_of(before.needs.missing, key)
+    count_of(@needs.missing, key) == max(0, missing - more)
+      and count_of(@needs.openable, key) == count_of(before.needs.openable, key) - opened
+      and @at_hand(source, key) == before.at_hand(source, key) - opened + max(0, more - missing)
+  }
+}
+
+spec fn Planner.is_outermost_first(self, packs: Counts<K>) -> Bool {
+  every j in 0..packs.size {
+    every i in 0..j {
+      @stock.catalog.rank(packs.entry_list()[i].key)
+        >= @stock.catalog.rank(packs.entry_list()[j].key)
+    }
+  }
+}
+
+// `to_open` has one of `pack`, and all that come out that are useful and aren't handed over.
+spec fn Planner.is_emptying(self, pack: K, to_open: Counts<K>) -> Bool {
+  @is_outermost_first(to_open)
+    and (every key, _ in to_open { @needs.useful.has(key) and @is_within(key, pack) })
+    and every item: K {
+      count_of(to_open, item)
+        == if item == pack {
+          1
+        } else if @is_only_useful(item) {
+          held(@stock.catalog.packs, to_open, item)
+        } else {
+          0
+        }
+    }
+}
+
+// How many of an item come out of the first few kinds of pack in a run.
+spec fn run_yield<K: Key + Copy>(
+  packs: Packs<K>,
+  to_open: Counts<K>,
+  run: Int,
+  kinds: Int,
+  item: K,
+) -> Int {
+  require 0 <= kinds <= to_open.size
+
+  run * to_open.entry_list()[..kinds].sum(entry => entry.value * quantity(packs, entry.key, item))
+}
+
+// The first few kinds of pack in a run have been opened.
+spec fn Planner.is_partway(
+  self,
+  start: Planner<K>,
+  to_open: Counts<K>,
+  run: Int,
+  source: K,
+  kinds: Int,
+) -> Bool {
+  0 <= kinds <= to_open.size and every key: K {
+    opened = if to_open.position(key) is some(at) and at < kinds {
+      run * count_of(to_open, key)
+    } else {
+      0
+    }
+
+    more = run_yield(start.stock.catalog.packs, to_open, run, kinds, key)
+    missing = count_of(start.needs.missing, key)
+    count_of(@needs.missing, key) == max(0, missing - more)
+      and count_of(@needs.openable, key) == count_of(start.needs.openable, key) - opened
+      and @at_hand(source, key) == start.at_hand(source, key) - opened + max(0, more - missing)
+  }
+}
+
+// A pack's holders all come before it, so the run has brought out enough of it by its turn.
+proof fn ready_for_next<K: Key + Copy + Owned>(
+  start: Planner<K>,
+  now: Planner<K>,
+  pack: K,
+  to_open: Counts<K>,
+  run: Int,
+  source: K,
+  at: Int,
+) {
+  require 0 <= at < to_open.size
+    and now.has_begun_as(start)
+    and now.is_partway(start, to_open, run, source, at)
+  require start.is_emptying(pack, to_open) and start.is_within(pack, source)
+  require 0 < run <= start.at_hand(source, pack)
+  require every key: K {
+    run * count_of(to_open, key) <= count_of(start.needs.openable, key)
+  }
+
+  claim now.can_open(to_open.key_at(at), run * to_open.value_at(at), source)
+
+  packs = start.stock.catalog.packs
+  entries = to_open.entry_list()
+  next = entries[at].key
+  prove to_open.position(next) == at and count_of(to_open, next) == entries[at].value
+  prove every entry in entries[at..] { quantity(packs, entry.key, next) == 0 }
+  prove entries[at..].sum(entry => entry.value * quantity(packs, entry.key, next)) == 0
+  prove run_yield(packs, to_open, run, at, next) == run * held(packs, to_open, next)
+  prove start.at_hand(source, next) >= 0
+}
+
+proof fn one_further<K: Key + Copy + Owned>(
+  start: Planner<K>,
+  before: Planner<K>,
+  now: Planner<K>,
+  to_open: Counts<K>,
+  run: Int,
+  source: K,
+  at: Int,
+) {
+  require 0 <= at < to_open.size
+    and run > 0
+    and before.has_begun_as(start)
+    and before.is_partway(start, to_open, run, source, at)
+  require now.has_opened(before, to_open.key_at(at), run * to_open.value_at(at), source)
+  claim now.is_partway(start, to_open, run, source, at + 1)
+
+  packs = start.stock.catalog.packs
+  prove every key: K {
+    run_yield(packs, to_open, run, at + 1, key)
+      == run_yield(packs, to_open, run, at, key)
+        + run * to_open.value_at(at) * quantity(packs, to_open.key_at(at), key)
+  }
+
+  prove every key: K {
+    run * to_open.value_at(at) * quantity(packs, to_open.key_at(at), key) >= 0
+  }
+}
+
+proof fn run_is_done<K: Key + Copy + Owned>(
+  start: Planner<K>,
+  now: Planner<K>,
+  pack: K,
+  to_open: Counts<K>,
+  run: Int,
+  source: K,
+) {
+  require start.is_emptying(pack, to_open) and run > 0
+  require now.is_partway(start, to_open, run, source, to_open.size)
+  require every item, count in start.needs.missing {
+    run * held(start.stock.catalog.packs, to_open, item) <= count
+  }
+
+  claim every key, _ in start.needs.useful {
+    now.at_hand(source, key) == start.at_hand(source, key) - if key == pack { run } else { 0 }
+  } by {
+    packs = start.stock.catalog.packs
+    prove every entry in to_open.entry_list() { quantity(packs, entry.key, pack) == 0 }
+    prove held(packs, to_open, pack) == 0
+    prove held(packs, to_open, key) >= 0
+    prove run_yield(packs, to_open, run, to_open.size, key) == run * held(packs, to_open, key)
+    prove now.at_hand(source, key)
+      == start.at_hand(source, key)
+        - run * count_of(to_open, key)
+        + max(0, run * held(packs, to_open, key) - count_of(start.needs.missing, key))
+  }
+}
+
+spec fn are_distinct<K: Key>(keys: [K]) -> Bool {
+  every j in 0..keys.size {
+    every i in 0..j { keys[i] != keys[j] }
+  }
+}
+
+proof fn count_in_distinct<K: Key + Owned>(
+  batches: [Batch<K>],
+  packs: [K],
+  counts: Counts<K>,
+  pack: K,
+) {
+  require are_distinct(packs) and batches.size == packs.size
+  require every at, batch in batches {
+    batch.pack == packs[at] and batch.count == count_of(counts, packs[at])
+  }
+
+  claim count_in(batches, pack) == if packs.has(pack) { count_of(counts, pack) } else { 0 }
+
+  if packs.size > 0 {
+    count_in_distinct(batches[..packs.size - 1], packs[..packs.size - 1], counts, pack)
+  }
+}
