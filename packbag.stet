@@ -4,8 +4,8 @@
 
 pub module
 
-import ./core/counts { Counts, Packs, adjust, count_of, held, quantity, room_for, to_map }
-import ./core/openings { are_leftovers, can_follow, frees_enough }
+import ./core/counts { Counts, adjust, count_of, held, quantity, room_for, to_map }
+import ./core/openings { are_leftovers, can_follow, count_in, frees_enough, loose_after }
 import ./core/planner { Policy }
 import ./core/problem
 import ./core/stock { Stock }
@@ -240,8 +240,7 @@ pub fn Bag.withdraw(edit self, request: [(K, Int)]) -> Plan<K> fails Problem<K> 
   claim if succeeds { identical(result, (old self).plan(request)) }
   claim if succeeds {
     every item: K {
-      @loose(item)
-        == (old self).loose(item) + gained(packs, result.openings, item) - asked(request, item)
+      @loose(item) == loose_after(old @stock, result.openings, item) - asked(request, item)
     }
   }
 
@@ -263,9 +262,10 @@ pub fn Bag.withdraw(edit self, request: [(K, Int)]) -> Plan<K> fails Problem<K> 
   plan = @plan(request)
   wanted = tally(request)
   for at, batch in plan.openings {
-    invariant identical(@stock.catalog.packs, packs) and has_same_basic_totals(old self, self)
+    invariant identical(@stock.catalog, old @stock.catalog)
+      and has_same_basic_totals(old self, self)
     invariant every item: K {
-      @loose(item) == (old self).loose(item) + gained(packs, plan.openings[..at], item)
+      @loose(item) == loose_after(old @stock, plan.openings[..at], item)
     }
 
     @stock.open(batch.pack, batch.count)
@@ -337,13 +337,6 @@ spec fn has_opened<K: Key + Copy + Owned>(
         count * quantity(before.stock.catalog.packs, pack, item)
       }
   }
-}
-
-// By how much these openings change an item's loose count.
-spec fn gained<K: Key + Copy + Owned>(packs: Packs<K>, batches: [Batch<K>], item: K) -> Int {
-  batches.sum(
-    batch => batch.count * if item == batch.pack { -1 } else { quantity(packs, batch.pack, item) }
-  )
 }
 
 spec fn lack_of<K: Key>(missing: Map<K, Int>, item: K) -> Int { missing.get(item) else 0 }

@@ -1,6 +1,11 @@
 // What each kind of pack contains. A key that isn't defined here is a basic item.
 
-import ./counts { Counts, Packs, Positive, adjust, are_totals, count_of, held, quantity, room_for }
+part proofs/catalog
+
+import ./counts {
+  Counts, Packs, Positive, adjust, are_totals, count_of, directly_inside, held,
+  held_is_directly_inside, more_packs_hold_more, quantity, room_for,
+}
 import ./pile { Pile }
 import ./problem { Problem }
 
@@ -37,6 +42,28 @@ pub spec fn Catalog.is_innermost_first(self, keys: [K]) -> Bool {
   every j in 0..keys.size {
     every i in 0..j { keys[i] != keys[j] and @rank(keys[i]) <= @rank(keys[j]) }
   }
+}
+
+// How many of an item there are among these items and inside them, at any depth.
+pub spec fn Catalog.total_in(self, items: Counts<K>, item: K) -> Int {
+  opaque
+
+  claim result >= count_of(items, item)
+
+  @total_in_first(items, item, @packs.size)
+}
+
+// The same, leaving out those that are directly inside any but the first few kinds of pack.
+spec fn Catalog.total_in_first(self, items: Counts<K>, item: K, kinds: Int) -> Int {
+  require 0 <= kinds <= @packs.size
+  decreases (@depth(item), kinds)
+  claim result >= count_of(items, item)
+
+  if kinds == 0 { return count_of(items, item) }
+  pack = @packs.entry_list()[kinds - 1].key
+  each = quantity(@packs, pack, item)
+  inside = if each > 0 { @total_in_first(items, pack, @packs.size) * each } else { 0 }
+  @total_in_first(items, item, kinds - 1) + inside
 }
 
 // Defines a pack, or replaces its definition.

@@ -1,5 +1,7 @@
 // How many there are of each item. An item that there are none of has no entry.
 
+part proofs/counts
+
 pub type Positive = Int where it > 0
 pub type Counts<K: Key> = Map<K, Positive>
 
@@ -15,6 +17,9 @@ pub fn room_for<K: Key>(counts: Counts<K>, key: K) -> Int {
 
 // Adds to an item's count, or takes from it if the change is negative.
 pub fn adjust<K: Key + Copy + Owned>(edit counts: Counts<K>, key: K, change: Int) {
+  // No count is ever taken below zero.
+  proved require count_of(counts, key) + change >= 0
+
   claim every item: K {
     count_of(counts, item) == count_of(old counts, item) + if item == key { change } else { 0 }
   }
@@ -32,6 +37,8 @@ pub fn adjust<K: Key + Copy + Owned>(edit counts: Counts<K>, key: K, change: Int
 
 // Adds a multiple of other counts. A negative multiple takes them away.
 pub fn adjust_all<K: Key + Copy + Owned>(edit counts: Counts<K>, other: Counts<K>, times: Int) {
+  proved require every item: K { count_of(counts, item) + times * count_of(other, item) >= 0 }
+
   claim every item: K {
     count_of(counts, item) == count_of(old counts, item) + times * count_of(other, item)
   }
@@ -84,6 +91,15 @@ pub fn quantity<K: Key>(packs: Packs<K>, pack: K, item: K) -> Int {
 // How many of an item are directly inside the packs that are counted here.
 pub spec fn held<K: Key + Copy>(packs: Packs<K>, counts: Counts<K>, item: K) -> Int {
   counts.entry_list().sum(entry => entry.value * quantity(packs, entry.key, item))
+}
+
+// The same, where a function says how many there are of each pack.
+pub spec fn directly_inside<K: Key + Copy>(
+  packs: Packs<K>,
+  how_many: fn(K) -> Int,
+  item: K,
+) -> Int {
+  packs.entry_list().sum(entry => how_many(entry.key) * count_of(entry.value, item))
 }
 
 // Whether `totals` counts what's in `loose`, and all that's inside it at any depth. No pack

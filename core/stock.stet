@@ -44,8 +44,13 @@ pub fn Stock.add(edit self, items: Counts<K>) fails Problem<K> {
   adjust_all(edit @totals, gained, 1)
 }
 
-// The items have to be loose.
 pub fn Stock.remove(edit self, items: Counts<K>) {
+  proved require every item: K { count_of(items, item) <= count_of(@loose, item) }
+
+  claim every item: K {
+    count_of(@totals, item) == count_of(old @totals, item) - @catalog.total_in(items, item)
+  }
+
   claim every item: K {
     count_of(@loose, item) == count_of(old @loose, item) - count_of(items, item)
   }
@@ -57,14 +62,27 @@ pub fn Stock.remove(edit self, items: Counts<K>) {
   }
 
   lost = @catalog.totals_of(items) catch _ { panic("the bag's own totals fit in an Int") }
+  prove every item: K {
+    @catalog.total_in(items, item) == count_of(lost, item) <= count_of(@totals, item)
+  } by {
+    @catalog.totals_are_unique(items, lost, item)
+    @catalog.totals_are_unique(@loose, @totals, item)
+    @catalog.more_items_total_more(items, @loose, item)
+  }
+
   adjust_all(edit @loose, items, -1)
   adjust_all(edit @totals, lost, -1)
 }
 
 // Replaces loose packs with their contents. A negative count does the opposite, and repacks.
-// Whatever is used up has to be loose.
 pub fn Stock.open(edit self, pack: K, count: Int) {
   require @catalog.packs.has(pack)
+
+  // Whatever is used up has to be loose.
+  proved require count <= count_of(@loose, pack)
+  proved require every item: K {
+    count_of(@loose, item) + count * quantity(@catalog.packs, pack, item) >= 0
+  }
 
   claim every item: K {
     count_of(@loose, item)

@@ -1,0 +1,67 @@
+part of catalog
+
+// Going outward through packs makes this smaller, so it bounds an induction.
+pub spec fn Catalog.depth(self, key: K) -> Int {
+  claim result >= 0
+  claim every pack: K {
+    quantity(@packs, pack, key) == 0 or @last_rank - @rank(pack) < result
+  }
+
+  @last_rank - @rank(key)
+}
+
+pub proof fn Catalog.total_in_adds_up(self, items: Counts<K>, item: K) {
+  claim @total_in(items, item)
+    == count_of(items, item) + directly_inside(@packs, pack => @total_in(items, pack), item)
+
+  @first_add_up(items, item, @packs.size)
+}
+
+proof fn Catalog.first_add_up(self, items: Counts<K>, item: K, kinds: Int) {
+  require 0 <= kinds <= @packs.size
+  decreases kinds
+  claim @total_in_first(items, item, kinds)
+    == count_of(items, item) + @packs.entry_list()[..kinds]
+      .sum(entry => @total_in(items, entry.key) * count_of(entry.value, item))
+
+  if kinds > 0 {
+    @first_add_up(items, item, kinds - 1)
+    last = @packs.entry_list()[kinds - 1]
+    prove quantity(@packs, last.key, item) == count_of(last.value, item)
+    prove @total_in(items, last.key) == @total_in_first(items, last.key, @packs.size)
+  }
+}
+
+// There's only one set of totals.
+pub proof fn Catalog.totals_are_unique(self, items: Counts<K>, totals: Counts<K>, item: K) {
+  require are_totals(@packs, items, totals)
+  decreases @depth(item)
+  claim count_of(totals, item) == @total_in(items, item)
+
+  prove every pack: K {
+    if quantity(@packs, pack, item) > 0 { count_of(totals, pack) == @total_in(items, pack) }
+  } by {
+    @totals_are_unique(items, totals, pack)
+  }
+
+  @total_in_adds_up(items, item)
+  held_is_directly_inside(@packs, totals, item)
+  more_packs_hold_more(@packs, pack => count_of(totals, pack), pack => @total_in(items, pack), item)
+  more_packs_hold_more(@packs, pack => @total_in(items, pack), pack => count_of(totals, pack), item)
+}
+
+pub proof fn Catalog.more_items_total_more(self, fewer: Counts<K>, more: Counts<K>, item: K) {
+  require every key: K { count_of(fewer, key) <= count_of(more, key) }
+  decreases @depth(item)
+  claim @total_in(fewer, item) <= @total_in(more, item)
+
+  prove every pack: K {
+    if quantity(@packs, pack, item) > 0 { @total_in(fewer, pack) <= @total_in(more, pack) }
+  } by {
+    @more_items_total_more(fewer, more, pack)
+  }
+
+  @total_in_adds_up(fewer, item)
+  @total_in_adds_up(more, item)
+  more_packs_hold_more(@packs, pack => @total_in(fewer, pack), pack => @total_in(more, pack), item)
+}

@@ -1,0 +1,104 @@
+// `held` and `released` add up over different lists. These lemmas put both in one form, so that
+// they can be compared.
+
+part of counts
+
+// The terms of one kind of pack can be taken out of the sum.
+pub proof fn one_kind_differs<K: Key + Copy>(
+  packs: Packs<K>,
+  fewer: fn(K) -> Int,
+  more: fn(K) -> Int,
+  pack: K,
+  item: K,
+) {
+  require every other: K { other == pack or fewer(other) == more(other) }
+  claim directly_inside(packs, more, item)
+    == directly_inside(packs, fewer, item)
+      + (more(pack) - fewer(pack)) * quantity(packs, pack, item)
+
+  if packs.position(pack) is some(at) {
+    sum_differs_at(
+      packs.entry_list(),
+      at,
+      entry => fewer(entry.key) * count_of(entry.value, item),
+      entry => more(entry.key) * count_of(entry.value, item),
+    )
+  } else {
+    sum_same(
+      packs.entry_list(),
+      entry => fewer(entry.key) * count_of(entry.value, item),
+      entry => more(entry.key) * count_of(entry.value, item),
+    )
+  }
+}
+
+pub proof fn more_packs_hold_more<K: Key + Copy>(
+  packs: Packs<K>,
+  fewer: fn(K) -> Int,
+  more: fn(K) -> Int,
+  item: K,
+) {
+  require every pack: K {
+    quantity(packs, pack, item) == 0 or fewer(pack) <= more(pack)
+  }
+
+  claim directly_inside(packs, fewer, item) <= directly_inside(packs, more, item)
+
+  prove every entry in packs.entry_list() {
+    quantity(packs, entry.key, item) == count_of(entry.value, item)
+  }
+
+  sum_le(
+    packs.entry_list(),
+    entry => fewer(entry.key) * count_of(entry.value, item),
+    entry => more(entry.key) * count_of(entry.value, item),
+  )
+}
+
+pub proof fn insides_add_up<K: Key + Copy>(
+  packs: Packs<K>,
+  a: fn(K) -> Int,
+  b: fn(K) -> Int,
+  item: K,
+) {
+  claim directly_inside(packs, pack => a(pack) + b(pack), item)
+    == directly_inside(packs, a, item) + directly_inside(packs, b, item)
+}
+
+pub proof fn held_is_directly_inside<K: Key + Copy>(packs: Packs<K>, counts: Counts<K>, item: K) {
+  claim held(packs, counts, item) == directly_inside(packs, pack => count_of(counts, pack), item)
+
+  first_are_directly_inside(packs, counts, counts.size, item)
+  sum_same(
+    packs.entry_list(),
+    entry => count_in_first(counts, counts.size, entry.key) * count_of(entry.value, item),
+    entry => count_of(counts, entry.key) * count_of(entry.value, item),
+  )
+}
+
+spec fn count_in_first<K: Key>(counts: Counts<K>, kinds: Int, key: K) -> Int {
+  if counts.position(key) is some(at) and at < kinds { count_of(counts, key) } else { 0 }
+}
+
+proof fn first_are_directly_inside<K: Key + Copy>(
+  packs: Packs<K>,
+  counts: Counts<K>,
+  kinds: Int,
+  item: K,
+) {
+  require 0 <= kinds <= counts.size
+  decreases kinds
+  claim counts.entry_list()[..kinds].sum(entry => entry.value * quantity(packs, entry.key, item))
+    == directly_inside(packs, pack => count_in_first(counts, kinds, pack), item)
+
+  if kinds > 0 {
+    first_are_directly_inside(packs, counts, kinds - 1, item)
+    one_kind_differs(
+      packs,
+      pack => count_in_first(counts, kinds - 1, pack),
+      pack => count_in_first(counts, kinds, pack),
+      counts.entry_list()[kinds - 1].key,
+      item,
+    )
+  }
+}
