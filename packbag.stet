@@ -5,7 +5,9 @@
 pub module
 
 import ./core/counts { Counts, adjust, count_of, held, quantity, room_for, to_map }
-import ./core/openings { are_leftovers, can_follow, count_in, frees_enough, loose_after }
+import ./core/openings {
+  are_leftovers, can_follow, count_in, frees_enough, keeps_sealed, loose_after,
+}
 import ./core/planner { Policy }
 import ./core/problem
 import ./core/stock { Stock }
@@ -225,6 +227,10 @@ pub fn Bag.plan(self, request: [(K, Int)]) -> Plan<K> fails Problem<K> {
     are_leftovers(@stock, tally(request), result.openings, result.leftovers)
   }
 
+  claim if succeeds {
+    keeps_sealed(@stock, @policy.kept, tally(request), result.openings)
+  }
+
   planner.plan(@stock, @policy, tally(request))
 }
 
@@ -254,7 +260,7 @@ pub fn Bag.withdraw(edit self, request: [(K, Int)]) -> Plan<K> fails Problem<K> 
     }
   }
 
-  // This is checked on every call, since nothing is proved about the planner.
+  // Each kind that it opens still has its number to keep sealed.
   claim if succeeds {
     every batch in result.openings { @total(batch.pack) >= (old self).kept_sealed(batch.pack) }
   }
@@ -268,14 +274,16 @@ pub fn Bag.withdraw(edit self, request: [(K, Int)]) -> Plan<K> fails Problem<K> 
       @loose(item) == loose_after(old @stock, plan.openings[..at], item)
     }
 
+    invariant every item: K {
+      @total(item) == (old self).total(item) - count_in(plan.openings[..at], item)
+    }
+
     @stock.open(batch.pack, batch.count)
   }
 
   @stock.remove(wanted)
-  if plan.openings.any(batch => @total(batch.pack) < @kept_sealed(batch.pack)) {
-    panic("the plan opened a pack that was to be kept sealed")
-  }
-
+  prove every batch in plan.openings { batch.count > 0 }
+  prove every batch in plan.openings { count_in(plan.openings, batch.pack) > 0 }
   plan
 }
 

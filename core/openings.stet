@@ -1,7 +1,12 @@
 // A list of packs to open, and the rules that a plan's list has to keep. The rules are written from
 // the spec, in terms of someone who follows the list by hand, and share no code with the planner.
 
-import ./counts { Counts, Packs, count_of, quantity }
+part proofs/openings
+
+import ./counts {
+  Counts, Packs, count_of, directly_inside, held_is_directly_inside, insides_add_up,
+  more_packs_hold_more, one_kind_differs, quantity,
+}
 import ./stock { Stock }
 
 // Some packs of one kind.
@@ -45,6 +50,19 @@ pub spec fn frees_enough<K: Key + Copy + Owned>(
   openings: [Batch<K>],
 ) -> Bool {
   every item: K { loose_after(stock, openings, item) >= count_of(wanted, item) }
+}
+
+// Each kind that's opened still has its number to keep sealed, once the request has left the bag.
+pub spec fn keeps_sealed<K: Key + Copy + Owned>(
+  stock: Stock<K>,
+  kept: Counts<K>,
+  wanted: Counts<K>,
+  openings: [Batch<K>],
+) -> Bool {
+  every pack: K {
+    staying = count_of(stock.totals, pack) - stock.catalog.total_in(wanted, pack)
+    count_in(openings, pack) == 0 or staying - count_in(openings, pack) >= count_of(kept, pack)
+  }
 }
 
 // What's loose at the end is the leftovers, plus what was loose and spare at the start and is still

@@ -9,10 +9,11 @@
 
 part proofs/planner
 
-import ./counts { Counts, Packs, adjust, adjust_all, count_of, held, quantity, to_map }
+import ./counts { Counts, Packs, adjust, count_of, held, quantity, to_map }
+import ./limits { has_all_holders, most_openable, stays_within }
 import ./needs { Needs }
 import ./openings {
-  Batch, are_leftovers, can_follow, count_in, frees_enough, loose_after, released,
+  Batch, are_leftovers, can_follow, count_in, frees_enough, keeps_sealed, loose_after, released,
 }
 import ./pile { Pile }
 import ./problem { Problem }
@@ -57,11 +58,7 @@ type Planner<K: Key + Copy + Owned> {
   claim every item: K {
     max(0, @spare(item) - count_in(@openings, item)) <= @untouched(item) <= @spare(item)
   }
-  claim every method {
-    identical(@stock, old @stock)
-      and identical(@wanted, old @wanted)
-      and every pack, _ in @needs.useful { (old @needs).useful.has(pack) }
-  }
+  claim every method { @has_begun_as(old self) }
 
 pub fn plan<K: Key + Copy + Owned>(stock: Stock<K>, policy: Policy<K>, wanted: Counts<K>) -> Plan<K>
     fails Problem<K> {
@@ -73,19 +70,40 @@ pub fn plan<K: Key + Copy + Owned>(stock: Stock<K>, policy: Policy<K>, wanted: C
     are_leftovers(stock, wanted, result.openings, result.leftovers)
   }
 
-  catalog = stock.catalog
+  claim if succeeds { keeps_sealed(stock, policy.kept, wanted, result.openings) }
+
   missing = excess(wanted, stock.loose)
-  relevant = catalog.with_outer_packs(missing.keys())
-    .keys()
-    .filter(key => catalog.packs.has(key) and stock.totals.has(key))
-    .sorted_by(pack => catalog.rank(pack))
+  relevant = packs_around(stock, missing)
   openable = most_openable(stock, policy.kept, wanted, relevant)
 
-  needs = Needs.new(catalog, missing, openable, relevant)
+  needs = Needs.new(stock.catalog, missing, openable, relevant)
   var planner = Planner { stock, wanted, preferred: policy.preferred, needs }
+  spec start = planner
   planner.draw_on_all()
+  prove stays_within(planner.openings, start.needs.openable)
   if not planner.needs.missing.is_empty() { fail :short(to_map(planner.needs.missing)) }
   Plan { openings: planner.openings, leftovers: to_map(planner.leftovers) }
+}
+
+// The packs in the bag that are among these items or have one inside, innermost first.
+fn packs_around<K: Key + Copy + Owned>(stock: Stock<K>, items: Counts<K>) -> List<K> {
+  claim stock.catalog.is_innermost_first(result) and has_all_holders(stock, result)
+  claim every item, _ in items {
+    every pack, _ in stock.totals {
+      quantity(stock.catalog.packs, pack, item) == 0 or result.has(pack)
+    }
+  }
+
+  catalog = stock.catalog
+  around = catalog.with_outer_packs(items.keys())
+  packs = around.keys()
+    .filter(key => catalog.packs.has(key) and stock.totals.has(key))
+    .sorted_by(pack => catalog.rank(pack))
+  prove every key: K {
+    packs.has(key) == (around.has(key) and catalog.packs.has(key) and stock.totals.has(key))
+  }
+
+  packs
 }
 
 // By how much each count is greater than the one in `other`.
@@ -100,33 +118,6 @@ fn excess<K: Key + Copy + Owned>(counts: Counts<K>, other: Counts<K>) -> Counts<
   }
 
   more
-}
-
-// How many of each of these packs would be opened if every one were that could be. Those that are
-// handed over, by themselves or inside others, are neither opened nor kept. The packs come
-// innermost first, and include all those in the bag that contain one of them.
-fn most_openable<K: Key + Copy + Owned>(
-  stock: Stock<K>,
-  kept: Counts<K>,
-  wanted: Counts<K>,
-  packs: [K],
-) -> Counts<K> {
-  claim every pack, _ in result { packs.has(pack) }
-
-  var openable = Counts<K>(), released = Counts<K>(), leaving_inside = Counts<K>()
-  for pack in reverse packs {
-    reachable = count_of(stock.loose, pack) + count_of(released, pack)
-    handed_over = min(reachable, count_of(wanted, pack))
-    leaving = handed_over + count_of(leaving_inside, pack)
-    staying = count_of(stock.totals, pack) - leaving
-    count = min(reachable - handed_over, max(0, staying - count_of(kept, pack)))
-
-    adjust(edit openable, pack, count)
-    adjust_all(edit released, stock.catalog.packs[pack], count)
-    adjust_all(edit leaving_inside, stock.catalog.packs[pack], leaving)
-  }
-
-  openable
 }
 
 fn Planner.in_turn(self, packs: [K]) -> List<K> {

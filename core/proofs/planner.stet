@@ -32,11 +32,16 @@ spec fn Planner.has_no_useful_leftovers(self) -> Bool {
   every pack, _ in @needs.useful { count_of(@leftovers, pack) == 0 }
 }
 
+spec fn Planner.limit(self, pack: K) -> Int {
+  count_in(@openings, pack) + count_of(@needs.openable, pack)
+}
+
 // This is the same plan, at a later point.
 spec fn Planner.has_begun_as(self, before: Planner<K>) -> Bool {
   identical(@stock, before.stock)
     and identical(@wanted, before.wanted)
-    and every pack, _ in @needs.useful { before.needs.useful.has(pack) }
+    and (every pack, _ in @needs.useful { before.needs.useful.has(pack) })
+    and every pack: K { @limit(pack) == before.limit(pack) }
 }
 
 spec fn Planner.has_only_drawn_on(self, source: K, before: Planner<K>) -> Bool {

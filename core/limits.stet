@@ -1,0 +1,94 @@
+// How many packs of each kind a withdrawal may open, given those that are kept sealed.
+
+part proofs/limits
+
+import ./counts {
+  Counts, adjust, adjust_all, count_of, held, held_is_directly_inside, more_packs_hold_more,
+  quantity,
+}
+import ./openings {
+  Batch, can_follow, count_in, counts_are_not_negative, frees_enough, keeps_sealed, loose_after,
+  released, released_is_directly_inside, totals_cover,
+}
+import ./stock { Stock }
+
+// How many of each of these packs would be opened if every one were that could be. Those that are
+// handed over, by themselves or inside others, are neither opened nor kept.
+pub fn most_openable<K: Key + Copy + Owned>(
+  stock: Stock<K>,
+  kept: Counts<K>,
+  wanted: Counts<K>,
+  packs: [K],
+) -> Counts<K> {
+  spec contents = stock.catalog.packs
+
+  proved require stock.catalog.is_innermost_first(packs) and has_all_holders(stock, packs)
+  claim every pack, _ in result { packs.has(pack) }
+
+  // Of the ways to meet the request, these limits allow just those that keep enough sealed.
+  claim every way: List<Batch<K>> {
+    if can_follow(stock, way) and frees_enough(stock, wanted, way) {
+      if keeps_sealed(stock, kept, wanted, way) {
+        every pack in packs { count_in(way, pack) <= count_of(result, pack) }
+      } else {
+        not stays_within(way, result)
+      }
+    }
+  }
+
+  var openable = Counts<K>(), coming_out = Counts<K>()
+  var leaving = Counts<K>(), leaving_inside = Counts<K>()
+  for at, pack in reverse packs {
+    invariant every item: K {
+      count_of(coming_out, item) == held(contents, openable, item)
+        and count_of(leaving_inside, item) == held(contents, leaving, item)
+    }
+
+    invariant are_limits(stock, kept, wanted, packs[at..], openable, leaving)
+
+    prove not packs[at + 1..].has(pack)
+    prove every outer in packs[at..] { quantity(contents, pack, outer) == 0 }
+    prove every key: K {
+      packs[at..].has(key) == (key == pack or packs[at + 1..].has(key))
+    }
+
+    reachable = count_of(stock.loose, pack) + count_of(coming_out, pack)
+    handed_over = min(reachable, count_of(wanted, pack))
+    gone = handed_over + count_of(leaving_inside, pack)
+    staying = count_of(stock.totals, pack) - gone
+    count = min(reachable - handed_over, max(0, staying - count_of(kept, pack)))
+
+    adjust(edit openable, pack, count)
+    adjust_all(edit coming_out, stock.catalog.packs[pack], count)
+    adjust(edit leaving, pack, gone)
+    adjust_all(edit leaving_inside, stock.catalog.packs[pack], gone)
+  }
+
+  prove every way: List<Batch<K>> {
+    every pack in packs {
+      if can_follow(stock, way)
+          and frees_enough(stock, wanted, way)
+          and (stays_within(way, openable) or keeps_sealed(stock, kept, wanted, way)) {
+        count_of(leaving, pack) == stock.catalog.total_in(wanted, pack)
+          and count_in(way, pack) <= count_of(openable, pack)
+      }
+    }
+  } by {
+    limits_fit(stock, kept, wanted, packs, openable, leaving, way, pack)
+  }
+
+  openable
+}
+
+// Whether the list has every pack in the bag that contains one of its own.
+pub spec fn has_all_holders<K: Key + Copy + Owned>(stock: Stock<K>, packs: [K]) -> Bool {
+  every inner in packs {
+    every outer, _ in stock.totals {
+      quantity(stock.catalog.packs, outer, inner) == 0 or packs.has(outer)
+    }
+  }
+}
+
+pub spec fn stays_within<K: Key + Owned>(openings: [Batch<K>], limits: Counts<K>) -> Bool {
+  every pack: K { count_in(openings, pack) <= count_of(limits, pack) }
+}
