@@ -5,9 +5,7 @@
 pub module
 
 import ./core/counts { Counts, adjust, count_of, held, quantity, room_for, to_map }
-import ./core/openings {
-  are_leftovers, can_follow, count_in, frees_enough, keeps_sealed, loose_after,
-}
+import ./core/openings { are_leftovers, count_in, loose_after, meets }
 import ./core/planner { Policy }
 import ./core/problem
 import ./core/stock { Stock }
@@ -220,15 +218,15 @@ pub fn Bag.kept_sealed(self, pack: K) -> Int { count_of(@policy.kept, pack) }
 
 // Previews `withdraw`, and changes nothing. A request may name packs too, which leave sealed.
 pub fn Bag.plan(self, request: [(K, Int)]) -> Plan<K> fails Problem<K> {
-  // It only opens packs that are there, and then all of the request is loose.
-  claim if succeeds { can_follow(@stock, result.openings) }
-  claim if succeeds { frees_enough(@stock, tally(request), result.openings) }
+  // It opens packs that are there and aren't kept sealed, until all of the request is loose.
+  claim if succeeds { meets(@stock, @policy.kept, tally(request), result.openings) }
   claim if succeeds {
     are_leftovers(@stock, tally(request), result.openings, result.leftovers)
   }
 
-  claim if succeeds {
-    keeps_sealed(@stock, @policy.kept, tally(request), result.openings)
+  // A request that can be met in any way is never refused.
+  claim if fails and tally(request) returns wanted {
+    every way: List<Batch<K>> { not meets(@stock, @policy.kept, wanted, way) }
   }
 
   planner.plan(@stock, @policy, tally(request))
@@ -308,6 +306,8 @@ fn tally_one<K: Key + Copy + Owned>(key: K, count: Int) -> Counts<K> fails Probl
 
 // Adds up a list in which an item may appear more than once.
 fn tally<K: Key + Copy + Owned>(amounts: [(K, Int)]) -> Counts<K> fails Problem<K> {
+  claim succeeds
+    == every (key, count) in amounts { count >= 0 and asked(amounts, key) <= Int.max_value() }
   claim if succeeds {
     every item: K { count_of(result, item) == asked(amounts, item) }
   }

@@ -65,6 +65,18 @@ pub spec fn keeps_sealed<K: Key + Copy + Owned>(
   }
 }
 
+// Whether these openings are one way to meet a request.
+pub spec fn meets<K: Key + Copy + Owned>(
+  stock: Stock<K>,
+  kept: Counts<K>,
+  wanted: Counts<K>,
+  openings: [Batch<K>],
+) -> Bool {
+  can_follow(stock, openings)
+    and frees_enough(stock, wanted, openings)
+    and keeps_sealed(stock, kept, wanted, openings)
+}
+
 // What's loose at the end is the leftovers, plus what was loose and spare at the start and is still
 // sealed. The list doesn't say whether a pack that it opens was loose or came out of another, so
 // for a kind that it opens this gives a range.

@@ -9,11 +9,12 @@
 
 part proofs/planner
 
-import ./counts { Counts, Packs, adjust, count_of, held, quantity, to_map }
+import ./counts { Counts, Packs, adjust, count_of, held, more_packs_hold_more, quantity, to_map }
 import ./limits { has_all_holders, most_openable, stays_within }
 import ./needs { Needs }
 import ./openings {
-  Batch, are_leftovers, can_follow, count_in, frees_enough, keeps_sealed, loose_after, released,
+  Batch, are_leftovers, can_follow, count_in, counts_are_not_negative, frees_enough, keeps_sealed,
+  loose_after, meets, released_is_directly_inside, totals_cover, released,
 }
 import ./pile { Pile }
 import ./problem { Problem }
@@ -58,19 +59,22 @@ type Planner<K: Key + Copy + Owned> {
   claim every item: K {
     max(0, @spare(item) - count_in(@openings, item)) <= @untouched(item) <= @spare(item)
   }
+  claim every item, _ in @needs.missing {
+    count_in(@openings, item) == 0 and count_of(@stock.loose, item) < count_of(@wanted, item)
+  }
   claim every method { @has_begun_as(old self) }
 
 pub fn plan<K: Key + Copy + Owned>(stock: Stock<K>, policy: Policy<K>, wanted: Counts<K>) -> Plan<K>
     fails Problem<K> {
-  claim if succeeds {
-    can_follow(stock, result.openings) and frees_enough(stock, wanted, result.openings)
-  }
-
+  claim if succeeds { meets(stock, policy.kept, wanted, result.openings) }
   claim if succeeds {
     are_leftovers(stock, wanted, result.openings, result.leftovers)
   }
 
-  claim if succeeds { keeps_sealed(stock, policy.kept, wanted, result.openings) }
+  // It's only refused if no way of opening packs would do.
+  claim if fails {
+    every way: List<Batch<K>> { not meets(stock, policy.kept, wanted, way) }
+  }
 
   missing = excess(wanted, stock.loose)
   relevant = packs_around(stock, missing)
@@ -81,7 +85,22 @@ pub fn plan<K: Key + Copy + Owned>(stock: Stock<K>, policy: Policy<K>, wanted: C
   spec start = planner
   planner.draw_on_all()
   prove stays_within(planner.openings, start.needs.openable)
-  if not planner.needs.missing.is_empty() { fail :short(to_map(planner.needs.missing)) }
+  if not planner.needs.missing.is_empty() {
+    spec lacking = planner.needs.missing.entry_list()[0].key
+    prove planner.needs.missing.has(lacking)
+    prove every item, _ in planner.needs.missing { start.needs.missing.has(item) }
+    prove every pack, _ in planner.needs.useful { relevant.has(pack) }
+    prove planner.has_needed_holders(relevant)
+    prove every way: List<Batch<K>> { not meets(stock, policy.kept, wanted, way) } by {
+      if meets(stock, policy.kept, wanted, way) {
+        prove every pack in relevant { count_in(way, pack) <= planner.limit(pack) }
+        no_way_releases_more(planner, relevant, way, lacking)
+      }
+    }
+
+    fail :short(to_map(planner.needs.missing))
+  }
+
   Plan { openings: planner.openings, leftovers: to_map(planner.leftovers) }
 }
 
@@ -131,11 +150,13 @@ fn Planner.in_turn(self, packs: [K]) -> List<K> {
 // Gives each kind of loose pack its turn.
 fn Planner.draw_on_all(edit self) {
   proved require @openings.is_empty() and @leftovers.is_empty()
+  claim @has_no_useful_leftovers() and every pack, _ in @needs.useful { @untouched(pack) == 0 }
 
   turns = @in_turn(@needs.useful.keys())
   for at, pack in turns {
     invariant @has_begun_as(old self) and @has_no_useful_leftovers()
     invariant every later in turns[at..] { @untouched(later) == @spare(later) }
+    invariant every done in turns[..at] { not @needs.useful.has(done) or @untouched(done) == 0 }
 
     // A loose pack that was asked for is handed over whole.
     spare = count_of(@stock.loose, pack) - count_of(@wanted, pack)
@@ -148,6 +169,7 @@ fn Planner.draw_on_all(edit self) {
 fn Planner.draw_on(edit self, source: Batch<K>) {
   proved require @has_no_useful_leftovers() and source.count == @untouched(source.pack)
   claim @has_no_useful_leftovers() and @has_only_drawn_on(source.pack, old self)
+  claim if @needs.useful.has(source.pack) { @untouched(source.pack) == 0 }
 
   var waiting: List<Batch<K>> = [source]
   while waiting.pop() is some(next) {

@@ -55,3 +55,10 @@ proof fn one_item_differs<K: Key + Copy>(
     }
   }
 }
+
+pub proof fn Needs.holder_is_useful(self, pack: K, item: K) {
+  require @openable.has(pack) and quantity(@catalog.packs, pack, item) > 0 and @has(item)
+  claim @useful.has(pack)
+
+  prove needed_kinds(@catalog.packs, @missing, @useful, pack) > 0
+}

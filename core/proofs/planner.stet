@@ -245,3 +245,59 @@ proof fn count_in_distinct<K: Key + Owned>(
     count_in_distinct(batches[..packs.size - 1], packs[..packs.size - 1], counts, pack)
   }
 }
+
+// Whether the list has every pack in the bag that directly contains something that's needed.
+spec fn Planner.has_needed_holders(self, packs: [K]) -> Bool {
+  every key: K {
+    every pack, _ in @stock.totals {
+      not @needs.has(key) or quantity(@stock.catalog.packs, pack, key) == 0 or packs.has(pack)
+    }
+  }
+}
+
+// Once every pack has had its turn, as many of each needed item have come out as ever could. A pack
+// around it has reached its limit, or else is useful too, and then none of that kind is left.
+proof fn no_way_releases_more<K: Key + Copy + Owned>(
+  done: Planner<K>,
+  relevant: [K],
+  way: [Batch<K>],
+  item: K,
+) {
+  spec stock = done.stock
+
+  require done.has_no_useful_leftovers()
+    and every pack, _ in done.needs.useful { done.untouched(pack) == 0 }
+  require can_follow(stock, way) and frees_enough(stock, done.wanted, way) and done.needs.has(item)
+  require every pack in relevant { count_in(way, pack) <= done.limit(pack) }
+  require done.has_needed_holders(relevant)
+  decreases stock.catalog.depth(item)
+
+  claim loose_after(stock, way, item) + count_in(way, item)
+    <= loose_after(stock, done.openings, item) + count_in(done.openings, item)
+  claim not done.needs.missing.has(item)
+
+  packs = stock.catalog.packs
+  prove every pack: K {
+    if quantity(packs, pack, item) > 0 { count_in(way, pack) <= count_in(done.openings, pack) }
+  } by {
+    if not stock.totals.has(pack) {
+      totals_cover(stock, done.wanted, way, pack)
+      counts_are_not_negative(stock, done.openings, pack)
+    } else {
+      if done.needs.openable.has(pack) {
+        done.needs.holder_is_useful(pack, item)
+        no_way_releases_more(done, relevant, way, pack)
+      }
+    }
+  }
+
+  released_is_directly_inside(packs, way, item)
+  released_is_directly_inside(packs, done.openings, item)
+  more_packs_hold_more(
+    packs,
+    pack => count_in(way, pack),
+    pack => count_in(done.openings, pack),
+    item,
+  )
+  counts_are_not_negative(stock, way, item)
+}
