@@ -5,7 +5,7 @@
 pub module
 
 import ./core/counts { Counts, adjust, count_of, held, quantity, room_for, to_map }
-import ./core/openings { are_leftovers, count_in, loose_after, meets }
+import ./core/openings { are_leftovers, count_in, loose_after, meets, opens_only_for_needs }
 import ./core/planner { Policy }
 import ./core/problem
 import ./core/stock { Stock }
@@ -222,6 +222,11 @@ pub fn Bag.plan(self, request: [(K, Int)]) -> Plan<K> fails Problem<K> {
   claim if succeeds { meets(@stock, @policy.kept, tally(request), result.openings) }
   claim if succeeds {
     are_leftovers(@stock, tally(request), result.openings, result.leftovers)
+  }
+
+  // A pack is opened only when something inside it is still needed.
+  claim if succeeds {
+    opens_only_for_needs(@stock, tally(request), result.openings)
   }
 
   // A request that can be met in any way is never refused.

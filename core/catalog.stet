@@ -44,6 +44,14 @@ pub spec fn Catalog.is_innermost_first(self, keys: [K]) -> Bool {
   }
 }
 
+// Whether a pack has this item in it, at any depth.
+pub spec fn Catalog.has_inside(self, pack: K, item: K) -> Bool {
+  decreases @rank(pack)
+
+  contents = @packs.get(pack) else return false
+  any inner, _ in contents { inner == item or @has_inside(inner, item) }
+}
+
 // How many of an item there are among these items and inside them, at any depth.
 pub spec fn Catalog.total_in(self, items: Counts<K>, item: K) -> Int {
   opaque

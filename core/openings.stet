@@ -77,6 +77,33 @@ pub spec fn meets<K: Key + Copy + Owned>(
     and keeps_sealed(stock, kept, wanted, openings)
 }
 
+// Each pack has something inside it of which, when it's opened, fewer are loose than are wanted.
+pub spec fn opens_only_for_needs<K: Key + Copy + Owned>(
+  stock: Stock<K>,
+  wanted: Counts<K>,
+  openings: [Batch<K>],
+) -> Bool {
+  opaque
+
+  every at, batch in openings {
+    is_needed_after(stock, wanted, openings[..at], batch.pack, batch.count - 1)
+  }
+}
+
+// Whether a pack is still needed after these openings, and then `more` of its own kind.
+pub spec fn is_needed_after<K: Key + Copy + Owned>(
+  stock: Stock<K>,
+  wanted: Counts<K>,
+  openings: [Batch<K>],
+  pack: K,
+  more: Int,
+) -> Bool {
+  any item: K {
+    loose = loose_after(stock, openings, item) + more * quantity(stock.catalog.packs, pack, item)
+    stock.catalog.has_inside(pack, item) and loose < count_of(wanted, item)
+  }
+}
+
 // What's loose at the end is the leftovers, plus what was loose and spare at the start and is still
 // sealed. The list doesn't say whether a pack that it opens was loose or came out of another, so
 // for a kind that it opens this gives a range.

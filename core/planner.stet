@@ -13,8 +13,9 @@ import ./counts { Counts, Packs, adjust, count_of, held, more_packs_hold_more, q
 import ./limits { has_all_holders, most_openable, stays_within }
 import ./needs { Needs }
 import ./openings {
-  Batch, are_leftovers, can_follow, count_in, counts_are_not_negative, frees_enough, keeps_sealed,
-  loose_after, meets, released_is_directly_inside, totals_cover, released,
+  Batch, are_leftovers, can_follow, count_in, counts_are_not_negative, frees_enough,
+  is_needed_after, keeps_sealed, opens_only_for_needs, loose_after, meets,
+  released_is_directly_inside, totals_cover, released,
 }
 import ./pile { Pile }
 import ./problem { Problem }
@@ -51,7 +52,7 @@ type Planner<K: Key + Copy + Owned> {
   leftovers: Counts<K> = Map(),
 }
   claim identical(@needs.catalog, @stock.catalog)
-  claim can_follow(@stock, @openings)
+  claim can_follow(@stock, @openings) and opens_only_for_needs(@stock, @wanted, @openings)
   claim every item: K {
     count_of(@needs.missing, item)
       == max(0, count_of(@wanted, item) - loose_after(@stock, @openings, item))
@@ -70,6 +71,8 @@ pub fn plan<K: Key + Copy + Owned>(stock: Stock<K>, policy: Policy<K>, wanted: C
   claim if succeeds {
     are_leftovers(stock, wanted, result.openings, result.leftovers)
   }
+
+  claim if succeeds { opens_only_for_needs(stock, wanted, result.openings) }
 
   // It's only refused if no way of opening packs would do.
   claim if fails {
@@ -363,6 +366,7 @@ fn Planner.open_run(edit self, pack: K, to_open: Counts<K>, run: Int, source: K)
 
     spec before = self
     proof ready_for_next(old self, self, pack, to_open, run, source, at)
+    proof still_needed(old self, self, pack, to_open, run, source, at, at)
     @open(to_open.key_at(at), run * to_open.value_at(at), source)
     proof one_further(old self, before, self, to_open, run, source, at)
   }
@@ -374,10 +378,14 @@ fn Planner.open_run(edit self, pack: K, to_open: Counts<K>, run: Int, source: K)
 fn Planner.open(edit self, pack: K, count: Int, source: K) {
   spec packs = old @stock.catalog.packs
 
-  proved require @can_open(pack, count, source)
+  proved require @can_open(pack, count, source) and @needs_all(pack, count)
   claim @has_opened(old self, pack, count, source) and @has_only_drawn_on(source, old self)
 
-  note(edit @openings, pack, count, proof_only(@stock))
+  prove is_needed_after(@stock, @wanted, @openings, pack, count - 1) by {
+    last_is_needed(self, pack, count)
+  }
+
+  note(edit @openings, pack, count, proof_only(@stock), proof_only(@wanted))
   if pack != source { adjust(edit @leftovers, pack, -count) }
   spec leftovers = @leftovers
   contents = @stock.catalog.packs[pack]
@@ -404,12 +412,14 @@ fn note<K: Key + Copy + Owned>(
   pack: K,
   count: Int,
   stock: ProofOnly<Stock<K>>,
+  wanted: ProofOnly<Counts<K>>,
 ) {
   spec packs = stock.catalog.packs
 
-  proved require can_follow(stock, openings)
+  proved require can_follow(stock, openings) and opens_only_for_needs(stock, wanted, openings)
+  proved require is_needed_after(stock, wanted, openings, pack, count - 1)
   proved require packs.has(pack) and 0 < count <= loose_after(stock, openings, pack)
-  claim can_follow(stock, openings)
+  claim can_follow(stock, openings) and opens_only_for_needs(stock, wanted, openings)
   claim every key: K {
     count_in(openings, key) == count_in(old openings, key) + if key == pack { count } else { 0 }
   }
@@ -421,9 +431,14 @@ fn note<K: Key + Copy + Owned>(
 
   if edit openings.last() is some(last) and last.pack == pack {
     last.count += count
+    proof batches_merge(stock, wanted, old openings, count - 1)
   } else {
     openings.push(Batch { pack, count })
   }
 
-  prove every at in 0..openings.size { openings[..at] == (old openings)[..at] }
+  spec at = openings.size - 1
+  prove openings[..at] == (old openings)[..at] and openings[at].pack == pack
+  prove 0 < openings[at].count <= loose_after(stock, openings[..at], pack)
+  prove is_needed_after(stock, wanted, openings[..at], pack, openings[at].count - 1)
+  proof only_last_is_new(stock, wanted, old openings, openings)
 }

@@ -65,3 +65,22 @@ pub proof fn Catalog.more_items_total_more(self, fewer: Counts<K>, more: Counts<
   @total_in_adds_up(more, item)
   more_packs_hold_more(@packs, pack => @total_in(fewer, pack), pack => @total_in(more, pack), item)
 }
+
+pub proof fn Catalog.is_not_inside_itself(self, pack: K) {
+  claim not @has_inside(pack, pack)
+
+  @outranks_contents(pack, pack)
+}
+
+proof fn Catalog.outranks_contents(self, pack: K, item: K) {
+  decreases @rank(pack)
+  claim if @has_inside(pack, item) { @rank(item) < @rank(pack) }
+
+  if @packs.get(pack) is some(contents) {
+    prove every inner, _ in contents {
+      not @has_inside(inner, item) or @rank(item) < @rank(inner)
+    } by {
+      @outranks_contents(inner, item)
+    }
+  }
+}

@@ -62,3 +62,28 @@ pub proof fn Needs.holder_is_useful(self, pack: K, item: K) {
 
   prove needed_kinds(@catalog.packs, @missing, @useful, pack) > 0
 }
+
+// One of a useful pack's direct contents that's needed.
+pub spec fn Needs.reason_for(self, pack: K) -> K {
+  opaque
+
+  require @useful.has(pack)
+  claim quantity(@catalog.packs, pack, result) > 0 and @has(result)
+
+  entries = @catalog.packs[pack].entry_list()
+  at = entries.find_where(entry => @missing.has(entry.key) or @useful.has(entry.key))
+    else return pack
+  entries[at].key
+}
+
+// Following those reasons inward leads to something that's missing.
+pub spec fn Needs.sought_in(self, pack: K) -> K {
+  opaque
+
+  require @useful.has(pack)
+  decreases @catalog.rank(pack)
+  claim @missing.has(result) and @catalog.has_inside(pack, result)
+
+  inner = @reason_for(pack)
+  if @missing.has(inner) { inner } else { @sought_in(inner) }
+}
