@@ -104,6 +104,33 @@ pub spec fn is_needed_after<K: Key + Copy + Owned>(
   }
 }
 
+// The last rule alone would let a plan open every case, and only then a box. This one says that for
+// each kind that it opens, one pack fewer wouldn't have covered its use of something inside.
+pub spec fn opens_none_in_vain<K: Key + Copy + Owned>(
+  stock: Stock<K>,
+  wanted: Counts<K>,
+  openings: [Batch<K>],
+) -> Bool {
+  opaque
+
+  every pack: K {
+    count_in(openings, pack) == 0
+      or any item: K { needs_last_for(stock, wanted, openings, pack, item) }
+  }
+}
+
+pub spec fn needs_last_for<K: Key + Copy + Owned>(
+  stock: Stock<K>,
+  wanted: Counts<K>,
+  openings: [Batch<K>],
+  pack: K,
+  item: K,
+) -> Bool {
+  each = quantity(stock.catalog.packs, pack, item)
+  used = max(0, count_of(wanted, item) - count_of(stock.loose, item)) + count_in(openings, item)
+  each > 0 and (count_in(openings, pack) - 1) * each < used
+}
+
 // What's loose at the end is the leftovers, plus what was loose and spare at the start and is still
 // sealed. The list doesn't say whether a pack that it opens was loose or came out of another, so
 // for a kind that it opens this gives a range.

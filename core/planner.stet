@@ -7,15 +7,16 @@
 // Counts can be far too large to go one at a time. So a run of packs that would all be emptied in
 // the same way is opened in one step, and only the pack that ends a run is looked at by itself.
 
-part proofs/planner
+part proofs/planner, proofs/waste
 
+import ./catalog { Catalog }
 import ./counts { Counts, Packs, adjust, count_of, held, more_packs_hold_more, quantity, to_map }
 import ./limits { has_all_holders, most_openable, stays_within }
 import ./needs { Needs }
 import ./openings {
   Batch, are_leftovers, can_follow, count_in, counts_are_not_negative, frees_enough,
-  is_needed_after, keeps_sealed, opens_only_for_needs, loose_after, meets,
-  released_is_directly_inside, totals_cover, released,
+  is_needed_after, keeps_sealed, needs_last_for, opens_none_in_vain, opens_only_for_needs,
+  loose_after, meets, released_is_directly_inside, totals_cover, released,
 }
 import ./pile { Pile }
 import ./problem { Problem }
@@ -73,6 +74,7 @@ pub fn plan<K: Key + Copy + Owned>(stock: Stock<K>, policy: Policy<K>, wanted: C
   }
 
   claim if succeeds { opens_only_for_needs(stock, wanted, result.openings) }
+  claim if succeeds { opens_none_in_vain(stock, wanted, result.openings) }
 
   // It's only refused if no way of opening packs would do.
   claim if fails {
@@ -144,6 +146,7 @@ fn excess<K: Key + Copy + Owned>(counts: Counts<K>, other: Counts<K>) -> Counts<
 
 fn Planner.in_turn(self, packs: [K]) -> List<K> {
   claim is_permutation(result, packs)
+  claim if are_distinct(packs) { are_distinct(result) }
 
   packs.sorted_by(
     pack => (@preferred.position(pack) else @preferred.size, @stock.catalog.rank(pack))
@@ -153,11 +156,13 @@ fn Planner.in_turn(self, packs: [K]) -> List<K> {
 // Gives each kind of loose pack its turn.
 fn Planner.draw_on_all(edit self) {
   proved require @openings.is_empty() and @leftovers.is_empty()
+  claim opens_none_in_vain(@stock, @wanted, @openings)
   claim @has_no_useful_leftovers() and every pack, _ in @needs.useful { @untouched(pack) == 0 }
 
+  proof thrifty_at_first(self)
   turns = @in_turn(@needs.useful.keys())
   for at, pack in turns {
-    invariant @has_begun_as(old self) and @has_no_useful_leftovers()
+    invariant @has_begun_as(old self) and @has_no_useful_leftovers() and @is_thrifty([])
     invariant every later in turns[at..] { @untouched(later) == @spare(later) }
     invariant every done in turns[..at] { not @needs.useful.has(done) or @untouched(done) == 0 }
 
@@ -165,76 +170,83 @@ fn Planner.draw_on_all(edit self) {
     spare = count_of(@stock.loose, pack) - count_of(@wanted, pack)
     if spare > 0 { @draw_on(Batch { pack, count: spare }) }
   }
+
+  proof thrifty_at_last(self)
 }
 
 // Opens as many of these loose packs as are needed, and the packs inside them. It keeps a stack of
 // its own, since packs can be nested to any depth.
 fn Planner.draw_on(edit self, source: Batch<K>) {
   proved require @has_no_useful_leftovers() and source.count == @untouched(source.pack)
+  proved require @is_thrifty([])
+  claim @is_thrifty([])
   claim @has_no_useful_leftovers() and @has_only_drawn_on(source.pack, old self)
   claim if @needs.useful.has(source.pack) { @untouched(source.pack) == 0 }
 
+  proof thrifty_after_push(self, source)
   var waiting: List<Batch<K>> = [source]
   while waiting.pop() is some(next) {
     invariant @has_begun_as(old self) and @has_only_drawn_on(source.pack, old self)
-    invariant @has_waiting(waiting, source.pack)
+    invariant @has_waiting(waiting, source.pack) and @is_thrifty(waiting)
 
-    if next.count == 0 or not @needs.useful.has(next.pack) { continue }
-    @open_some(edit waiting, next, source.pack)
+    if next.count > 0 and @needs.useful.has(next.pack) {
+      @open_some(edit waiting, next, source.pack)
+    } else {
+      proof thrifty_after_skip(self, waiting, next)
+    }
   }
 }
 
 // Opens a run of these packs if it can, and otherwise one. What's left to try goes on the stack.
 fn Planner.open_some(edit self, edit waiting: List<Batch<K>>, next: Batch<K>, source: K) {
-  proved require @has_waiting(waiting + [next], source)
+  proved require @has_waiting(waiting + [next], source) and @is_thrifty(waiting + [next])
   proved require next.count > 0 and @needs.useful.has(next.pack)
   claim @has_waiting(waiting, source) and @has_only_drawn_on(source, old self)
+  claim @is_thrifty(waiting)
 
-  Batch { pack, count } = next
-  prove every key: K {
-    count_in(waiting + [next], key) == count_in(waiting, key) + if key == pack { count } else { 0 }
-  }
-
-  prove count <= @at_hand(source, pack) and @is_within(pack, source)
-  prove every batch in waiting { batch.count >= 0 and @is_within(batch.pack, source) }
+  pack = next.pack
+  proof top_is_at_hand(self, waiting, next, source)
   (to_open, found) = @empty_one(pack)
-  run = min(count, min(times_within(found, @needs.missing), times_within(to_open, @needs.openable)))
-  if run > 0 {
-    waiting.push(Batch { pack, count: count - run })
-    @open_run(pack, to_open, run, source)
-  } else {
-    waiting.push(Batch { pack, count: count - 1 })
-    @open_one(edit waiting, pack, source)
+  run = min(
+    next.count,
+    min(times_within(found, @needs.missing), times_within(to_open, @needs.openable)),
+  )
+  if run == 0 {
+    @open_one(edit waiting, next, source)
+    return
   }
+
+  left = Batch { pack, count: next.count - run }
+  prove every item, count in @needs.missing {
+    run * held(@stock.catalog.packs, to_open, item) <= count
+  }
+
+  @open_run(pack, to_open, run, source)
+  prove every key: K { @is_thrifty_with(waiting + [left], key) } by {
+    thrifty_after_run(old self, self, waiting, next, left, to_open, run, key)
+  }
+
+  waiting.push(left)
 }
 
-// Opens one pack, and puts the useful packs that come out of it on the stack.
-fn Planner.open_one(edit self, edit waiting: List<Batch<K>>, pack: K, source: K) {
-  proved require @needs.useful.has(pack) and @is_within(pack, source) and @at_hand(source, pack) > 0
-  proved require every batch in waiting { batch.count >= 0 and @is_within(batch.pack, source) }
-  claim every batch in waiting { batch.count >= 0 and @is_within(batch.pack, source) }
-  claim @has_only_drawn_on(source, old self)
-  claim every key, _ in @needs.useful {
-    @at_hand(source, key) - count_in(waiting, key)
-      == (old self).at_hand(source, key)
-        - count_in(old waiting, key)
-        - if key == pack { 1 } else { 0 }
+// Opens one of these packs, and puts the useful packs that come out of it on top of the others.
+fn Planner.open_one(edit self, edit waiting: List<Batch<K>>, next: Batch<K>, source: K) {
+  proved require @has_waiting(waiting + [next], source) and @is_thrifty(waiting + [next])
+  proved require next.count > 0 and @needs.useful.has(next.pack)
+  claim @has_waiting(waiting, source) and @has_only_drawn_on(source, old self)
+  claim @is_thrifty(waiting)
+
+  proof top_is_at_hand(self, waiting, next, source)
+  left = Batch { pack: next.pack, count: next.count - 1 }
+  inner = @spare_packs_in(next.pack)
+  @open(next.pack, 1, source)
+  proof waiting_after_one(old self, self, waiting, next, left, inner, source)
+  prove every key: K { @is_thrifty_with(waiting + [left] + inner, key) } by {
+    thrifty_after_one(old self, self, waiting, next, left, inner, source, key)
   }
 
-  inner = @spare_packs_in(pack)
-  prove every batch in inner { @is_within(batch.pack, source) }
-  stack_up(edit waiting, inner)
-  @open(pack, 1, source)
-}
-
-// Puts these on a stack, with the first on top.
-fn stack_up<K: Key + Copy + Owned>(edit stack: List<Batch<K>>, batches: [Batch<K>]) {
-  claim stack == old stack + batches.reversed()
-  claim every key: K {
-    count_in(stack, key) == count_in(old stack, key) + count_in(batches, key)
-  }
-
-  stack.append(batches.reversed())
+  waiting.push(left)
+  waiting.append(inner)
 }
 
 // What it would take to get every missing item out of one pack, if the request had no end. Returns
@@ -317,22 +329,21 @@ fn times_within<K: Key + Copy + Owned>(part: Counts<K>, whole: Counts<K>) -> Int
     else panic("a useful pack has something to open and something to find")
 }
 
-// The useful packs that would come out of one pack and not be handed over, in the order to try.
+// The useful packs that would come out of one pack and not be handed over. The last is to be tried
+// first.
 fn Planner.spare_packs_in(self, pack: K) -> List<Batch<K>> {
-  spec packs = @stock.catalog.packs
-
-  claim every batch in result { batch.count > 0 and quantity(packs, pack, batch.pack) > 0 }
-  claim every inner, _ in @needs.useful {
-    count_in(result, inner)
-      == max(0, quantity(packs, pack, inner) - count_of(@needs.missing, inner))
-  }
+  claim @are_spare_packs(pack, result)
 
   spare = excess(@stock.catalog.packs[pack], @needs.missing)
-  turns = @in_turn(spare.keys().filter(inner => @needs.useful.has(inner)))
-  prove are_distinct(turns)
+  useful = spare.keys().filter(inner => @needs.useful.has(inner))
+  prove are_distinct(useful)
   prove every inner: K {
-    turns.has(inner) == (spare.has(inner) and @needs.useful.has(inner))
+    useful.has(inner) == (spare.has(inner) and @needs.useful.has(inner))
   }
+
+  turns = @in_turn(useful).reversed()
+  prove are_distinct(turns)
+  prove every inner: K { turns.has(inner) == useful.has(inner) }
 
   batches = turns.map(inner => Batch { pack: inner, count: spare[inner] })
   prove every inner: K {
@@ -355,7 +366,7 @@ fn Planner.open_run(edit self, pack: K, to_open: Counts<K>, run: Int, source: K)
   }
 
   proved require every item, count in @needs.missing { run * held(packs, to_open, item) <= count }
-  claim @has_only_drawn_on(source, old self)
+  claim @has_only_drawn_on(source, old self) and @has_run(old self, to_open, run)
   claim every key, _ in @needs.useful {
     @at_hand(source, key) == (old self).at_hand(source, key) - if key == pack { run } else { 0 }
   }

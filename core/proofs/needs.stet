@@ -87,3 +87,19 @@ pub spec fn Needs.sought_in(self, pack: K) -> K {
   inner = @reason_for(pack)
   if @missing.has(inner) { inner } else { @sought_in(inner) }
 }
+
+// Whether a pack is useful depends only on what's missing, and on it and the packs inside it.
+pub proof fn Needs.stays_useful(self, later: Needs<K>, pack: K) {
+  require @useful.has(pack) and identical(later.catalog, @catalog)
+  require every item, _ in @missing { later.missing.has(item) }
+  require every key, _ in @openable {
+    @catalog.rank(key) > @catalog.rank(pack) or later.openable.has(key)
+  }
+
+  decreases @catalog.rank(pack)
+  claim later.useful.has(pack)
+
+  inner = @reason_for(pack)
+  if not @missing.has(inner) { @stays_useful(later, inner) }
+  later.holder_is_useful(pack, inner)
+}

@@ -79,6 +79,24 @@ spec fn Planner.has_opened(self, before: Planner<K>, pack: K, count: Int, source
   }
 }
 
+spec fn Planner.has_run(self, before: Planner<K>, to_open: Counts<K>, run: Int) -> Bool {
+  every key: K {
+    count_in(@openings, key) == count_in(before.openings, key) + run * count_of(to_open, key)
+  }
+}
+
+// The batches are just the useful packs that would come out of one pack and not be handed over.
+spec fn Planner.are_spare_packs(self, pack: K, batches: [Batch<K>]) -> Bool {
+  packs = @stock.catalog.packs
+  (every batch in batches {
+    batch.count > 0 and quantity(packs, pack, batch.pack) > 0 and @needs.useful.has(batch.pack)
+  })
+    and every inner, _ in @needs.useful {
+      count_in(batches, inner)
+        == max(0, quantity(packs, pack, inner) - count_of(@needs.missing, inner))
+    }
+}
+
 spec fn Planner.is_outermost_first(self, packs: Counts<K>) -> Bool {
   every j in 0..packs.size {
     every i in 0..j {
@@ -138,6 +156,44 @@ spec fn Planner.is_partway(
     count_of(@needs.missing, key) == max(0, missing - more)
       and count_of(@needs.openable, key) == count_of(start.needs.openable, key) - opened
       and @at_hand(source, key) == start.at_hand(source, key) - opened + max(0, more - missing)
+  }
+}
+
+proof fn top_is_at_hand<K: Key + Copy + Owned>(
+  planner: Planner<K>,
+  rest: [Batch<K>],
+  next: Batch<K>,
+  source: K,
+) {
+  require planner.has_waiting(rest + [next], source) and planner.needs.useful.has(next.pack)
+  claim next.count <= planner.at_hand(source, next.pack) and planner.is_within(next.pack, source)
+  claim every batch in rest { batch.count >= 0 and planner.is_within(batch.pack, source) }
+  claim every key, _ in planner.needs.useful {
+    planner.at_hand(source, key)
+      == count_in(rest, key) + if key == next.pack { next.count } else { 0 }
+  }
+}
+
+proof fn waiting_after_one<K: Key + Copy + Owned>(
+  start: Planner<K>,
+  now: Planner<K>,
+  rest: [Batch<K>],
+  next: Batch<K>,
+  left: Batch<K>,
+  inner: [Batch<K>],
+  source: K,
+) {
+  require start.has_waiting(rest + [next], source) and now.has_begun_as(start)
+  require start.needs.useful.has(next.pack) and now.has_opened(start, next.pack, 1, source)
+  require start.are_spare_packs(next.pack, inner)
+  require next.count > 0 and left.pack == next.pack and left.count == next.count - 1
+  claim now.has_waiting(rest + [left] + inner, source)
+
+  top_is_at_hand(start, rest, next, source)
+  prove every batch in inner { now.is_within(batch.pack, source) }
+  prove every key: K {
+    count_in(rest + [left] + inner, key)
+      == count_in(rest, key) + count_in(inner, key) + if key == next.pack { left.count } else { 0 }
   }
 }
 
