@@ -70,10 +70,22 @@ pub fn Bag.inside(self, key: K) -> Int {
 pub fn Bag.total(self, key: K) -> Int { count_of(@stock.totals, key) }
 
 // Every item that's loose, in no particular order.
-pub fn Bag.loose_counts(self) -> Map<K, Int> { to_map(@stock.loose) }
+pub fn Bag.loose_counts(self) -> Map<K, Int> {
+  claim every key: K {
+    result.get(key) == if @loose(key) > 0 { some(@loose(key)) } else { none }
+  }
+
+  to_map(@stock.loose)
+}
 
 // Every item that the bag has, loose or inside packs, in no particular order.
-pub fn Bag.total_counts(self) -> Map<K, Int> { to_map(@stock.totals) }
+pub fn Bag.total_counts(self) -> Map<K, Int> {
+  claim every key: K {
+    result.get(key) == if @total(key) > 0 { some(@total(key)) } else { none }
+  }
+
+  to_map(@stock.totals)
+}
 
 // Puts in loose items, which may be sealed packs.
 pub fn Bag.add(edit self, key: K, count: Int) fails Problem<K> {
@@ -145,6 +157,13 @@ pub fn Bag.allow_repacking(edit self, pack: K, is_allowed: Bool = true) fails Pr
 
 // The largest count that `repack` would accept.
 pub fn Bag.most_repackable(self, pack: K) -> Int {
+  claim if @repackable.has(pack) and @stock.catalog.packs.get(pack) is some(contents) {
+    (every item, each in contents { result * each <= @loose(item) })
+      and any item, each in contents { (result + 1) * each > @loose(item) }
+  } else {
+    result == 0
+  }
+
   if not @repackable.has(pack) { return 0 }
   @stock.catalog.packs[pack].map((item, each) => @loose(item) / each).min()
     else panic("no pack is empty")

@@ -31,6 +31,8 @@ pub data Plan<K: Key + Owned> {
 
 // How many packs of each kind are opened altogether.
 pub fn Plan.opened<K: Key + Copy + Owned>(self) -> Map<K, Int> {
+  claim every pack: K { (result.get(pack) else 0) == count_in(@openings, pack) }
+
   var counts = Map<K, Int>()
   for batch in @openings { counts.get_or_insert(batch.pack, 0) += batch.count }
   counts
