@@ -104,8 +104,9 @@ pub spec fn is_needed_after<K: Key + Copy + Owned>(
   }
 }
 
-// The last rule alone would let a plan open every case, and only then a box. This one says that for
-// each kind that it opens, one pack fewer wouldn't have covered its use of something inside.
+// `opens_only_for_needs` alone would let a plan open every case, and only then a box. This one says
+// that for each kind that it opens, one pack fewer wouldn't have covered its use of something
+// inside.
 pub spec fn opens_none_in_vain<K: Key + Copy + Owned>(
   stock: Stock<K>,
   wanted: Counts<K>,

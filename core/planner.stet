@@ -56,17 +56,20 @@ type Planner<K: Key + Copy + Owned> {
 }
   claim identical(@needs.catalog, @stock.catalog)
   claim can_follow(@stock, @openings) and opens_only_for_needs(@stock, @wanted, @openings)
+  // What's missing is just what wouldn't be loose after these openings.
   claim every item: K {
     count_of(@needs.missing, item)
       == max(0, count_of(@wanted, item) - loose_after(@stock, @openings, item))
   }
+  // Whatever else would be loose is either a leftover or was spare from the start.
   claim every item: K {
     max(0, @spare(item) - count_in(@openings, item)) <= @untouched(item) <= @spare(item)
   }
+  // An item that's missing has been from the start, so none of it has been opened.
   claim every item, _ in @needs.missing {
     count_in(@openings, item) == 0 and count_of(@stock.loose, item) < count_of(@wanted, item)
   }
-  claim every method { @has_begun_as(old self) }
+  claim every method { @continues(old self) }
 
 pub fn plan<K: Key + Copy + Owned>(stock: Stock<K>, policy: Policy<K>, wanted: Counts<K>) -> Plan<K>
     fails Problem<K> {
@@ -93,18 +96,7 @@ pub fn plan<K: Key + Copy + Owned>(stock: Stock<K>, policy: Policy<K>, wanted: C
   planner.draw_on_all()
   prove stays_within(planner.openings, start.needs.openable)
   if not planner.needs.missing.is_empty() {
-    spec lacking = planner.needs.missing.entry_list()[0].key
-    prove planner.needs.missing.has(lacking)
-    prove every item, _ in planner.needs.missing { start.needs.missing.has(item) }
-    prove every pack, _ in planner.needs.useful { relevant.has(pack) }
-    prove planner.has_needed_holders(relevant)
-    prove every way: List<Batch<K>> { not meets(stock, policy.kept, wanted, way) } by {
-      if meets(stock, policy.kept, wanted, way) {
-        prove every pack in relevant { count_in(way, pack) <= planner.limit(pack) }
-        no_way_releases_more(planner, relevant, way, lacking)
-      }
-    }
-
+    proof no_way_meets(planner, policy.kept, relevant, start.needs.missing, start.needs.openable)
     fail :short(to_map(planner.needs.missing))
   }
 
@@ -164,7 +156,7 @@ fn Planner.draw_on_all(edit self) {
   proof thrifty_at_first(self)
   turns = @in_turn(@needs.useful.keys())
   for at, pack in turns {
-    invariant @has_begun_as(old self) and @has_no_useful_leftovers() and @is_thrifty([])
+    invariant @continues(old self) and @has_no_useful_leftovers() and @is_thrifty([])
     invariant every later in turns[at..] { @untouched(later) == @spare(later) }
     invariant every done in turns[..at] { not @needs.useful.has(done) or @untouched(done) == 0 }
 
@@ -188,7 +180,7 @@ fn Planner.draw_on(edit self, source: Batch<K>) {
   proof thrifty_after_push(self, source)
   var waiting: List<Batch<K>> = [source]
   while waiting.pop() is some(next) {
-    invariant @has_begun_as(old self) and @has_only_drawn_on(source.pack, old self)
+    invariant @continues(old self) and @has_only_drawn_on(source.pack, old self)
     invariant @has_waiting(waiting, source.pack) and @is_thrifty(waiting)
 
     if next.count > 0 and @needs.useful.has(next.pack) {
@@ -374,7 +366,7 @@ fn Planner.open_run(edit self, pack: K, to_open: Counts<K>, run: Int, source: K)
   }
 
   for at in 0..to_open.size {
-    invariant @has_begun_as(old self) and @has_only_drawn_on(source, old self)
+    invariant @continues(old self) and @has_only_drawn_on(source, old self)
     invariant @is_partway(old self, to_open, run, source, at)
 
     spec before = self

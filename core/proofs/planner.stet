@@ -37,7 +37,7 @@ spec fn Planner.limit(self, pack: K) -> Int {
 }
 
 // This is the same plan, at a later point.
-spec fn Planner.has_begun_as(self, before: Planner<K>) -> Bool {
+spec fn Planner.continues(self, before: Planner<K>) -> Bool {
   identical(@stock, before.stock)
     and identical(@wanted, before.wanted)
     and (every pack, _ in @needs.useful { before.needs.useful.has(pack) })
@@ -183,7 +183,7 @@ proof fn waiting_after_one<K: Key + Copy + Owned>(
   inner: [Batch<K>],
   source: K,
 ) {
-  require start.has_waiting(rest + [next], source) and now.has_begun_as(start)
+  require start.has_waiting(rest + [next], source) and now.continues(start)
   require start.needs.useful.has(next.pack) and now.has_opened(start, next.pack, 1, source)
   require start.are_spare_packs(next.pack, inner)
   require next.count > 0 and left.pack == next.pack and left.count == next.count - 1
@@ -208,7 +208,7 @@ proof fn ready_for_next<K: Key + Copy + Owned>(
   at: Int,
 ) {
   require 0 <= at < to_open.size
-    and now.has_begun_as(start)
+    and now.continues(start)
     and now.is_partway(start, to_open, run, source, at)
   require start.is_emptying(pack, to_open) and start.is_within(pack, source)
   require 0 < run <= start.at_hand(source, pack)
@@ -264,7 +264,7 @@ proof fn still_needed<K: Key + Copy + Owned>(
   spec packs = start.stock.catalog.packs
 
   require 0 <= kinds <= at < to_open.size and run > 0
-  require now.has_begun_as(start) and now.is_partway(start, to_open, run, source, kinds)
+  require now.continues(start) and now.is_partway(start, to_open, run, source, kinds)
   require start.is_emptying(pack, to_open)
   require every key: K {
     run * count_of(to_open, key) <= count_of(start.needs.openable, key)
@@ -364,7 +364,7 @@ proof fn one_further<K: Key + Copy + Owned>(
 ) {
   require 0 <= at < to_open.size
     and run > 0
-    and before.has_begun_as(start)
+    and before.continues(start)
     and before.is_partway(start, to_open, run, source, at)
   require now.has_opened(before, to_open.key_at(at), run * to_open.value_at(at), source)
   claim now.is_partway(start, to_open, run, source, at + 1)
@@ -440,6 +440,51 @@ spec fn Planner.has_needed_holders(self, packs: [K]) -> Bool {
     every pack, _ in @stock.totals {
       not @needs.has(key) or quantity(@stock.catalog.packs, pack, key) == 0 or packs.has(pack)
     }
+  }
+}
+
+// If something's still missing once every pack has had its turn, the request can't be met.
+proof fn no_way_meets<K: Key + Copy + Owned>(
+  done: Planner<K>,
+  kept: Counts<K>,
+  relevant: [K],
+  sought: Counts<K>,
+  limits: Counts<K>,
+) {
+  spec stock = done.stock
+
+  require done.has_no_useful_leftovers()
+    and every pack, _ in done.needs.useful { done.untouched(pack) == 0 }
+  require every item: K {
+    count_of(sought, item) == max(0, count_of(done.wanted, item) - count_of(stock.loose, item))
+  }
+
+  require has_all_holders(stock, relevant) and every item, _ in sought {
+    every pack, _ in stock.totals {
+      quantity(stock.catalog.packs, pack, item) == 0 or relevant.has(pack)
+    }
+  }
+
+  require every pack: K { done.limit(pack) == count_of(limits, pack) }
+  require every pack, _ in limits { relevant.has(pack) }
+  require every way: List<Batch<K>> {
+    if meets(stock, kept, done.wanted, way) {
+      every pack in relevant { count_in(way, pack) <= count_of(limits, pack) }
+    }
+  }
+
+  require not done.needs.missing.is_empty()
+
+  claim every way: List<Batch<K>> { not meets(stock, kept, done.wanted, way) } by {
+    lacking = done.needs.missing.entry_list()[0].key
+    prove done.needs.missing.has(lacking)
+    prove every item, _ in done.needs.missing { sought.has(item) }
+    prove every pack, _ in done.needs.useful { relevant.has(pack) } by {
+      counts_are_not_negative(stock, done.openings, pack)
+    }
+
+    prove done.has_needed_holders(relevant)
+    no_way_releases_more(done, relevant, way, lacking)
   }
 }
 

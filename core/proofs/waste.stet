@@ -142,7 +142,7 @@ proof fn thrifty_after_run<K: Key + Copy + Owned>(
 ) {
   spec catalog = start.stock.catalog
 
-  require start.is_thrifty_with(rest + [next], pack) and now.has_begun_as(start)
+  require start.is_thrifty_with(rest + [next], pack) and now.continues(start)
   require start.is_emptying(next.pack, to_open) and now.has_run(start, to_open, run)
   require every item, count in start.needs.missing {
     run * held(catalog.packs, to_open, item) <= count
@@ -210,7 +210,7 @@ proof fn thrifty_after_one<K: Key + Copy + Owned>(
   spec catalog = start.stock.catalog
   spec stack = rest + [left] + inner
 
-  require start.is_thrifty_with(rest + [next], pack) and now.has_begun_as(start)
+  require start.is_thrifty_with(rest + [next], pack) and now.continues(start)
   require start.needs.useful.has(next.pack) and now.has_opened(start, next.pack, 1, source)
   require start.are_spare_packs(next.pack, inner)
   require next.count > 0 and left.pack == next.pack and left.count == next.count - 1
