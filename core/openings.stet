@@ -4,8 +4,8 @@
 part proofs/openings
 
 import ./counts {
-  Counts, Packs, count_of, directly_inside, held_is_directly_inside, insides_add_up,
-  more_packs_hold_more, one_kind_differs, quantity,
+  Counts, Packs, count_of, directly_inside, held_is_directly_inside, more_packs_hold_more,
+  one_kind_differs, quantity,
 }
 import ./stock { Stock }
 

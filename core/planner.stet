@@ -336,7 +336,6 @@ fn Planner.spare_packs_in(self, pack: K) -> List<Batch<K>> {
   }
 
   turns = @in_turn(useful).reversed()
-  prove are_distinct(turns)
   prove every inner: K { turns.has(inner) == useful.has(inner) }
 
   batches = turns.map(inner => Batch { pack: inner, count: spare[inner] })
@@ -367,6 +366,8 @@ fn Planner.open_run(edit self, pack: K, to_open: Counts<K>, run: Int, source: K)
 
   for at in 0..to_open.size {
     invariant @continues(old self) and @has_only_drawn_on(source, old self)
+
+    // The counts are those at the start, changed by the kinds of pack that are done.
     invariant @is_partway(old self, to_open, run, source, at)
 
     spec before = self

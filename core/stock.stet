@@ -62,6 +62,8 @@ pub fn Stock.remove(edit self, items: Counts<K>) {
   }
 
   lost = @catalog.totals_of(items) catch _ { panic("the bag's own totals fit in an Int") }
+
+  // Only loose items leave, so what's lost is within the bag's totals.
   prove every item: K {
     @catalog.total_in(items, item) == count_of(lost, item) <= count_of(@totals, item)
   } by {

@@ -27,7 +27,6 @@ proof fn Catalog.first_add_up(self, items: Counts<K>, item: K, kinds: Int) {
   if kinds > 0 {
     @first_add_up(items, item, kinds - 1)
     last = @packs.entry_list()[kinds - 1]
-    prove quantity(@packs, last.key, item) == count_of(last.value, item)
     prove @total_in(items, last.key) == @total_in_first(items, last.key, @packs.size)
   }
 }
@@ -62,6 +61,8 @@ pub proof fn Catalog.more_items_total_more(self, fewer: Counts<K>, more: Counts<
   }
 
   @total_in_adds_up(fewer, item)
+
+  // Both totals add up over the same outer packs.
   @total_in_adds_up(more, item)
   more_packs_hold_more(@packs, pack => @total_in(fewer, pack), pack => @total_in(more, pack), item)
 }

@@ -15,21 +15,6 @@ pub proof fn one_kind_differs<K: Key + Copy>(
   claim directly_inside(packs, more, item)
     == directly_inside(packs, fewer, item)
       + (more(pack) - fewer(pack)) * quantity(packs, pack, item)
-
-  if packs.position(pack) is some(at) {
-    sum_differs_at(
-      packs.entry_list(),
-      at,
-      entry => fewer(entry.key) * count_of(entry.value, item),
-      entry => more(entry.key) * count_of(entry.value, item),
-    )
-  } else {
-    sum_same(
-      packs.entry_list(),
-      entry => fewer(entry.key) * count_of(entry.value, item),
-      entry => more(entry.key) * count_of(entry.value, item),
-    )
-  }
 }
 
 pub proof fn more_packs_hold_more<K: Key + Copy>(
@@ -47,33 +32,12 @@ pub proof fn more_packs_hold_more<K: Key + Copy>(
   prove every entry in packs.entry_list() {
     quantity(packs, entry.key, item) == count_of(entry.value, item)
   }
-
-  sum_le(
-    packs.entry_list(),
-    entry => fewer(entry.key) * count_of(entry.value, item),
-    entry => more(entry.key) * count_of(entry.value, item),
-  )
-}
-
-pub proof fn insides_add_up<K: Key + Copy>(
-  packs: Packs<K>,
-  a: fn(K) -> Int,
-  b: fn(K) -> Int,
-  item: K,
-) {
-  claim directly_inside(packs, pack => a(pack) + b(pack), item)
-    == directly_inside(packs, a, item) + directly_inside(packs, b, item)
 }
 
 pub proof fn held_is_directly_inside<K: Key + Copy>(packs: Packs<K>, counts: Counts<K>, item: K) {
   claim held(packs, counts, item) == directly_inside(packs, pack => count_of(counts, pack), item)
 
   first_are_directly_inside(packs, counts, counts.size, item)
-  sum_same(
-    packs.entry_list(),
-    entry => count_in_first(counts, counts.size, entry.key) * count_of(entry.value, item),
-    entry => count_of(counts, entry.key) * count_of(entry.value, item),
-  )
 }
 
 spec fn count_in_first<K: Key>(counts: Counts<K>, kinds: Int, key: K) -> Int {

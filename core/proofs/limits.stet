@@ -73,8 +73,6 @@ proof fn limits_fit<K: Key + Copy + Owned>(
     pack => count_of(leaving, pack),
     item,
   )
-  prove catalog.total_in(wanted, item)
-    == count_of(wanted, item) + held(catalog.packs, leaving, item)
 
   held_is_directly_inside(catalog.packs, openable, item)
   released_is_directly_inside(catalog.packs, way, item)
@@ -84,7 +82,6 @@ proof fn limits_fit<K: Key + Copy + Owned>(
     pack => count_of(openable, pack),
     item,
   )
-  prove released(catalog.packs, way, item) <= held(catalog.packs, openable, item)
   counts_are_not_negative(stock, way, item)
   prove loose_after(stock, way, item) >= count_of(wanted, item)
 }

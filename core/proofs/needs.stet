@@ -36,31 +36,12 @@ proof fn one_item_differs<K: Key + Copy>(
     needed_kinds(packs, now_missing, now_useful, pack)
       == needed_kinds(packs, missing, useful, pack)
         - if is_dropped { one_if_inside(packs, pack, item) } else { 0 }
-  } by {
-    if packs.get(pack) is some(contents) {
-      if contents.position(item) is some(at) {
-        count_differs_at(
-          contents.entry_list(),
-          at,
-          entry => missing.has(entry.key) or useful.has(entry.key),
-          entry => now_missing.has(entry.key) or now_useful.has(entry.key),
-        )
-      } else {
-        count_same(
-          contents.entry_list(),
-          entry => missing.has(entry.key) or useful.has(entry.key),
-          entry => now_missing.has(entry.key) or now_useful.has(entry.key),
-        )
-      }
-    }
   }
 }
 
 pub proof fn Needs.holder_is_useful(self, pack: K, item: K) {
   require @openable.has(pack) and quantity(@catalog.packs, pack, item) > 0 and @has(item)
   claim @useful.has(pack)
-
-  prove needed_kinds(@catalog.packs, @missing, @useful, pack) > 0
 }
 
 // One of a useful pack's direct contents that's needed.

@@ -8,8 +8,6 @@ pub proof fn counts_are_not_negative<K: Key + Copy + Owned>(
   require can_follow(stock, openings)
   claim count_in(openings, key) >= 0
   claim stock.catalog.packs.has(key) or count_in(openings, key) == 0
-
-  prove every batch in openings { batch.count > 0 and stock.catalog.packs.has(batch.pack) }
 }
 
 pub proof fn released_is_directly_inside<K: Key + Copy + Owned>(
@@ -58,12 +56,6 @@ pub proof fn totals_cover<K: Key + Copy + Owned>(
   catalog.total_in_adds_up(wanted, item)
   released_is_directly_inside(catalog.packs, openings, item)
   held_is_directly_inside(catalog.packs, stock.totals, item)
-  insides_add_up(
-    catalog.packs,
-    pack => count_in(openings, pack),
-    pack => catalog.total_in(wanted, pack),
-    item,
-  )
   more_packs_hold_more(
     catalog.packs,
     pack => count_in(openings, pack) + catalog.total_in(wanted, pack),

@@ -477,7 +477,6 @@ proof fn no_way_meets<K: Key + Copy + Owned>(
 
   claim every way: List<Batch<K>> { not meets(stock, kept, done.wanted, way) } by {
     lacking = done.needs.missing.entry_list()[0].key
-    prove done.needs.missing.has(lacking)
     prove every item, _ in done.needs.missing { sought.has(item) }
     prove every pack, _ in done.needs.useful { relevant.has(pack) } by {
       counts_are_not_negative(stock, done.openings, pack)
@@ -515,7 +514,6 @@ proof fn no_way_releases_more<K: Key + Copy + Owned>(
   } by {
     if not stock.totals.has(pack) {
       totals_cover(stock, done.wanted, way, pack)
-      counts_are_not_negative(stock, done.openings, pack)
     } else {
       if done.needs.openable.has(pack) {
         done.needs.holder_is_useful(pack, item)
@@ -525,6 +523,8 @@ proof fn no_way_releases_more<K: Key + Copy + Owned>(
   }
 
   released_is_directly_inside(packs, way, item)
+
+  // The plan has opened at least as many of each pack that holds the item.
   released_is_directly_inside(packs, done.openings, item)
   more_packs_hold_more(
     packs,

@@ -50,8 +50,6 @@ spec fn Planner.is_thrifty(self, stack: [Batch<K>]) -> Bool {
 proof fn thrifty_at_first<K: Key + Copy + Owned>(planner: Planner<K>) {
   require planner.openings.is_empty()
   claim planner.is_thrifty([])
-
-  prove every pack: K { planner.is_thrifty_with([], pack) }
 }
 
 proof fn thrifty_at_last<K: Key + Copy + Owned>(planner: Planner<K>) {
@@ -78,9 +76,6 @@ proof fn thrifty_after_push<K: Key + Copy + Owned>(planner: Planner<K>, source: 
 
   prove every pack: K { planner.is_thrifty_with([source], pack) } by {
     prove planner.is_thrifty_with([], pack)
-    prove every item: K {
-      not planner.is_used_for([], pack, item) or planner.is_used_for([source], pack, item)
-    }
   }
 }
 
@@ -99,17 +94,12 @@ proof fn thrifty_after_skip<K: Key + Copy + Owned>(
       pending(planner.stock.catalog, rest + [next], pack, item)
         <= pending(planner.stock.catalog, rest, pack, item)
     }
-
-    prove every item: K {
-      not planner.is_used_for(rest + [next], pack, item) or planner.is_used_for(rest, pack, item)
-    }
   }
 }
 
 // All of a missing item that came out has been handed over.
 proof fn missing_has_credit<K: Key + Copy + Owned>(planner: Planner<K>, pack: K) {
   claim every item, count in planner.needs.missing { planner.credit(pack, item) >= count } by {
-    prove every batch in planner.openings { batch.count > 0 }
     one_kind_releases_less(planner.stock.catalog.packs, planner.openings, pack, item)
   }
 }
@@ -287,6 +277,5 @@ proof fn pending_adds_up<K: Key + Copy + Owned>(
 
   if inner.size > 0 {
     pending_adds_up(catalog, stack, inner[..inner.size - 1], pack, item)
-    prove (stack + inner)[..stack.size + inner.size - 1] == stack + inner[..inner.size - 1]
   }
 }
