@@ -24,3 +24,4 @@
 - Packs that a withdrawal hands over, whole or inside others, don't count toward the number to keep sealed.
 - Repacking makes one layer: a case is made from loose boxes, and not from loose pieces.
 - A count that wouldn't fit in an Int is refused as `:too_many`, whether it's a total in the bag, a sum in a list, or what a repack would need.
+- A call with several faults is refused for the first of these: a key that isn't a pack, a negative count, repacking that isn't allowed, a shortage, and packs that are kept sealed.

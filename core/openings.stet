@@ -1,5 +1,5 @@
 // A list of packs to open, and the rules that a plan's list has to keep. The rules are written from
-// the spec, in terms of someone who follows the list by hand, and share no code with the planner.
+// the spec, in terms of someone who follows the list by hand, and call nothing in the planner.
 
 part proofs/openings
 
