@@ -4,8 +4,6 @@
 // It opens one pack by the rule, and then repeats whatever that did for as long as the same items
 // are missing and the same packs are worth opening.
 
-import arrays
-
 // Each pack contains only lower keys.
 pub const key_count = 7
 
@@ -93,7 +91,7 @@ fn Rule.most_repeats(self, before: Outcome, after: Outcome, at_most: i128) -> i1
     middle = (low + high + 1) / 2
     trial = repeated(before, after, middle)
     is_alike = @worth_opening(trial) == @worth_opening(before)
-      and arrays.map(trial.missing, n => n > 0) == arrays.map(before.missing, n => n > 0)
+      and trial.missing.map(n => n > 0) == before.missing.map(n => n > 0)
     if is_alike { low = middle } else { high = middle - 1 }
   }
 
