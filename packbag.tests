@@ -207,6 +207,15 @@ test "a kind that's kept sealed is never opened, but can leave whole" {
   expect bag.keep_sealed("bolt") fails :not_a_pack("bolt")
 }
 
+test "a kind that's kept sealed is never opened, however many there are" {
+  var bag = Bag<Text>.new()
+  bag.define("sleeve", [("card", 1)])
+  bag.add("sleeve", each(1, 1 << 32, Int.max_value()))
+  bag.keep_sealed("sleeve")
+  expect bag.open("sleeve", 1) fails :kept_sealed("sleeve")
+  expect bag.plan([("card", 1)]) fails :short(missing) and missing == Map.of_pairs([("card", 1)])
+}
+
 test "a number to keep counts packs inside others, and not those that leave" {
   var bag = hardware([("case", 1), ("box", 2)])
   bag.keep_sealed("box", 3)
