@@ -34,6 +34,31 @@ test "someone who follows a plan by hand only opens packs that have something th
   for (item, count) in request { expect by_hand.remove(item, count) succeeds }
 }
 
+test "no pack is opened ahead of its turn, however long the order is" (seed: Int) {
+  var rng = random.new(seed), bag = Bag<Int>.new()
+  var defined = List.filled_by(100, at => at + 1)
+  rng.shuffle(edit defined)
+  for pack in defined {
+    bag.define(pack, [(0, 1)])
+    bag.add(pack, 1)
+  }
+
+  // This may list a pack more than once.
+  preferred = List.filled_by(rng.below(150), _ => 1 + rng.below(100))
+  bag.prefer(preferred)
+  var turns = List<Int>()
+  for pack in preferred + defined { turns.push_unique(pack) }
+
+  needed = 1 + rng.below(100)
+  expect one_by_one(bag.plan([(0, needed)])) == turns[..needed]
+
+  // The order is the same for packs that come out of another.
+  bag.define(101, defined.sorted().map(pack => (pack, 1)))
+  bag.allow_repacking(101)
+  bag.repack(101, 1)
+  expect one_by_one(bag.plan([(0, needed)])) == [101] + turns[..needed]
+}
+
 test "the worlds have plenty of refusals, and of plans that open several kinds" {
   var refused = 0, mixed = 0
   for seed in 0..500 {
