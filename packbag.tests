@@ -168,6 +168,18 @@ test "packs are opened in the order of preference, and then inner ones first" {
   expect bag.prefer(["case", "bolt"]) fails :not_a_pack("bolt")
 }
 
+test "the packs in a kit are opened in the order of preference, even if all are needed" {
+  var bag = Bag<Text>.new()
+  bag.define("strip", [("pill", 2)])
+  bag.define("tub", [("pill", 100)])
+  bag.define("kit", [("strip", 1), ("tub", 1)])
+  bag.add("kit", 3)
+  bag.prefer(["strip", "tub"])
+  expect steps(bag.plan([("pill", 101)])) == "1 kit, 1 strip, 1 tub"
+  expect steps(bag.plan([("pill", 102)])) == "1 kit, 1 strip, 1 tub"
+  expect steps(bag.plan([("pill", 306)])) == "3 kit, 3 strip, 3 tub"
+}
+
 test "a preferred pack stays sealed if nothing inside it is needed" {
   var bag = hardware([("case", 3), ("kit", 1)])
   bag.prefer(["case"])
