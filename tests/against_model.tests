@@ -110,6 +110,11 @@ fn compare_plans(bag: Bag<Int>, model: Model, request: [(Int, Int)]) {
   if expected.missing.is_empty() {
     plan = bag.plan(request)
     expect plan.opened() == expected.opened and plan.leftovers == expected.leftovers
+
+    // A kind that comes out of several others may wait for them all. The rest keep their turns.
+    kinds = expected.opened.keys()
+    expect plan.opened().keys().filter(kind => has_one_route(model, kinds, kind))
+      == kinds.filter(kind => has_one_route(model, kinds, kind))
   } else {
     // Only part of a refused request could leave the bag, and the model takes it that all would. So
     // it's asked about that part, which has to be all that can be had.
@@ -121,6 +126,11 @@ fn compare_plans(bag: Bag<Int>, model: Model, request: [(Int, Int)]) {
       expect not can_meet(model, tally(part.into_list() + [(item, 1)]))
     }
   }
+}
+
+fn has_one_route(model: Model, opened: [Int], kind: Int) -> Bool {
+  holders = opened.filter(pack => model.packs[pack].has(kind))
+  holders.size <= 1 and holders.all(pack => has_one_route(model, opened, pack))
 }
 
 fn shortage(bag: Bag<Int>, request: [(Int, Int)]) -> Tally {

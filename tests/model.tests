@@ -128,7 +128,8 @@ pub fn Model.keep_sealed(edit self, pack: Int, count: Int) fails Problem<Int> {
   @kept[pack] = count
 }
 
-// A withdrawal that's under way. Items leave the model as soon as they're found.
+// A withdrawal that's under way. Items leave the model as soon as they're found. `opened` has each
+// kind in the order that it was first opened.
 pub data Withdrawal { missing: Tally, opened: Tally = Map(), leftovers: Tally = Map() }
 
 // Opens one pack at a time. If anything is still missing at the end, it changes nothing.
