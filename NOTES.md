@@ -24,7 +24,7 @@
 - `prefer`, `keep_sealed` and `allow_repacking` refuse a key that isn't a pack yet.
 - Packs that a withdrawal hands over, whole or inside others, don't count toward the number to keep sealed.
 - A plan or a withdrawal that only kept packs could meet is refused as `:short`, by the items that it can't get at. Only `open` fails with `:kept_sealed`.
-- Packs that would all be emptied in the same way are listed together in a plan, as in 2 cases and then 8 boxes.
+- Packs that would all be emptied in the same way are listed together in a plan, as in 2 cases and then 8 boxes. There, a kind that comes out of several others is listed after them all, even if it's preferred.
 - Repacking makes one layer: a case is made from loose boxes, and not from loose pieces.
 - A count that wouldn't fit in an Int is refused as `:too_many`, whether it's a total in the bag, a sum in a list, or what a repack would need.
 - A call with several faults is refused for the first of these: a key that isn't a pack, a negative count, repacking that isn't allowed, a shortage, and packs that are kept sealed.

@@ -180,6 +180,14 @@ test "the packs in a kit are opened in the order of preference, even if all are 
   expect steps(bag.plan([("pill", 306)])) == "3 kit, 3 strip, 3 tub"
 }
 
+test "a kind that's inside several packs of a run is listed after them all" {
+  var bag = hardware([])
+  bag.define("pallet", [("box", 1), ("case", 1), ("kit", 1)])
+  bag.add("pallet", 2)
+  bag.prefer(["box", "case", "kit"])
+  expect steps(bag.plan([("bolt", 124)])) == "2 pallet, 2 case, 2 kit, 12 box"
+}
+
 test "a preferred pack stays sealed if nothing inside it is needed" {
   var bag = hardware([("case", 3), ("kit", 1)])
   bag.prefer(["case"])

@@ -10,7 +10,9 @@
 part proofs/planner, proofs/waste
 
 import ./catalog { Catalog }
-import ./counts { Counts, Packs, adjust, count_of, held, more_packs_hold_more, quantity, to_map }
+import ./counts {
+  Counts, Packs, adjust, adjust_all, count_of, held, more_packs_hold_more, quantity, to_map,
+}
 import ./limits { has_all_holders, most_openable, stays_within }
 import ./needs { Needs }
 import ./openings {
@@ -215,7 +217,7 @@ fn Planner.open_some(edit self, edit waiting: List<Batch<K>>, next: Batch<K>, so
     run * held(@stock.catalog.packs, to_open, item) <= count
   }
 
-  @open_run(pack, to_open, run, source)
+  @open_run(pack, @in_opening_order(pack, to_open), run, source)
   prove every key: K { @is_thrifty_with(waiting + [left], key) } by {
     thrifty_after_run(old self, self, waiting, next, left, to_open, run, key)
   }
@@ -244,7 +246,7 @@ fn Planner.open_one(edit self, edit waiting: List<Batch<K>>, next: Batch<K>, sou
 }
 
 // What it would take to get every missing item out of one pack, if the request had no end. Returns
-// the packs to open, outermost first and starting with that one, and the items that would be found.
+// the packs to open, including that one, and the items that would be found.
 fn Planner.empty_one(self, pack: K) -> (Counts<K>, Counts<K>) {
   spec packs = @stock.catalog.packs
 
@@ -259,7 +261,7 @@ fn Planner.empty_one(self, pack: K) -> (Counts<K>, Counts<K>) {
   var to_open = Counts<K>(), found = Counts<K>(), sealed = Pile<K>.new()
   sealed.add(pack, 1, catalog.rank(pack))
   while sealed.take_outermost() is some((outer, count)) {
-    invariant sealed.is_ranked_by(catalog) and @is_outermost_first(to_open)
+    invariant sealed.is_ranked_by(catalog)
     invariant every key, _ in to_open { @needs.useful.has(key) and @is_within(key, pack) }
     invariant every key, _ in sealed.counts {
       @is_within(key, pack)
@@ -315,6 +317,67 @@ fn Planner.empty_one(self, pack: K) -> (Counts<K>, Counts<K>) {
   (to_open, found)
 }
 
+// Puts the packs that it takes to empty one in the order of their turns, each followed by those
+// inside it. A kind that's inside several of them waits for the last.
+fn Planner.in_opening_order(self, pack: K, to_open: Counts<K>) -> Counts<K> {
+  spec packs = @stock.catalog.packs
+
+  proved require @is_emptying(pack, to_open)
+  claim has_holders_first(packs, result)
+  claim every key: K {
+    count_of(result, key) == count_of(to_open, key)
+      and held(packs, result, key) == held(packs, to_open, key)
+  }
+
+  catalog = @stock.catalog
+  var ordered = Counts<K>(), unlisted = copy to_open, still_inside = Counts<K>()
+  for at in 0..to_open.size {
+    invariant every item: K {
+      count_of(still_inside, item) == run_yield(packs, to_open, 1, at, item)
+    }
+
+    adjust_all(edit still_inside, catalog.packs[to_open.key_at(at)], to_open.value_at(at))
+  }
+
+  prove every entry in to_open.entry_list() { quantity(packs, entry.key, pack) == 0 }
+  prove held(packs, to_open, pack) == 0
+  var ready: List<K> = [pack]
+  while not unlisted.is_empty() {
+    invariant has_holders_first(packs, ordered)
+    invariant every key: K {
+      count_of(ordered, key) + count_of(unlisted, key) == count_of(to_open, key)
+        and held(packs, ordered, key) + held(packs, unlisted, key) == held(packs, to_open, key)
+        and count_of(still_inside, key) == held(packs, unlisted, key)
+    }
+
+    invariant every key, _ in ordered { not unlisted.has(key) and not still_inside.has(key) }
+    invariant every key in ready { not still_inside.has(key) }
+
+    outer = ready.pop() else panic("no pack contains itself")
+    count = unlisted[outer]
+    contents = catalog.packs[outer]
+    prove every item: K {
+      count * quantity(packs, outer, item) <= count_of(still_inside, item)
+    }
+
+    prove every key, _ in ordered { quantity(packs, outer, key) == 0 }
+    spec was_ordered = ordered
+    ordered[outer] = count
+    prove every item: K {
+      held(packs, ordered, item)
+        == held(packs, was_ordered, item) + count * quantity(packs, outer, item)
+    }
+
+    adjust(edit unlisted, outer, -count)
+    adjust_all(edit still_inside, contents, -count)
+
+    freed = contents.keys().filter(inner => unlisted.has(inner) and not still_inside.has(inner))
+    ready.append(@in_turn(freed).reversed())
+  }
+
+  ordered
+}
+
 // How many times all of `part` fits in `whole`.
 fn times_within<K: Key + Copy + Owned>(part: Counts<K>, whole: Counts<K>) -> Int {
   claim every key: K { result * count_of(part, key) <= count_of(whole, key) }
@@ -353,6 +416,7 @@ fn Planner.open_run(edit self, pack: K, to_open: Counts<K>, run: Int, source: K)
   spec packs = old @stock.catalog.packs
 
   proved require @is_emptying(pack, to_open) and @is_within(pack, source)
+  proved require has_holders_first(packs, to_open)
   proved require 0 < run <= @at_hand(source, pack)
   proved require every key: K {
     run * count_of(to_open, key) <= count_of(@needs.openable, key)

@@ -97,29 +97,27 @@ spec fn Planner.are_spare_packs(self, pack: K, batches: [Batch<K>]) -> Bool {
     }
 }
 
-spec fn Planner.is_outermost_first(self, packs: Counts<K>) -> Bool {
-  every j in 0..packs.size {
+// None of these comes before a pack that directly contains it.
+spec fn has_holders_first<K: Key + Copy>(packs: Packs<K>, to_open: Counts<K>) -> Bool {
+  every j in 0..to_open.size {
     every i in 0..j {
-      @stock.catalog.rank(packs.entry_list()[i].key)
-        >= @stock.catalog.rank(packs.entry_list()[j].key)
+      quantity(packs, to_open.entry_list()[j].key, to_open.entry_list()[i].key) == 0
     }
   }
 }
 
 // `to_open` has one of `pack`, and all that come out that are useful and aren't handed over.
 spec fn Planner.is_emptying(self, pack: K, to_open: Counts<K>) -> Bool {
-  @is_outermost_first(to_open)
-    and (every key, _ in to_open { @needs.useful.has(key) and @is_within(key, pack) })
-    and every item: K {
-      count_of(to_open, item)
-        == if item == pack {
-          1
-        } else if @is_only_useful(item) {
-          held(@stock.catalog.packs, to_open, item)
-        } else {
-          0
-        }
-    }
+  (every key, _ in to_open { @needs.useful.has(key) and @is_within(key, pack) }) and every item: K {
+    count_of(to_open, item)
+      == if item == pack {
+        1
+      } else if @is_only_useful(item) {
+        held(@stock.catalog.packs, to_open, item)
+      } else {
+        0
+      }
+  }
 }
 
 // How many of an item come out of the first few kinds of pack in a run.
@@ -211,6 +209,7 @@ proof fn ready_for_next<K: Key + Copy + Owned>(
     and now.continues(start)
     and now.is_partway(start, to_open, run, source, at)
   require start.is_emptying(pack, to_open) and start.is_within(pack, source)
+  require has_holders_first(start.stock.catalog.packs, to_open)
   require 0 < run <= start.at_hand(source, pack)
   require every key: K {
     run * count_of(to_open, key) <= count_of(start.needs.openable, key)
@@ -265,7 +264,7 @@ proof fn still_needed<K: Key + Copy + Owned>(
 
   require 0 <= kinds <= at < to_open.size and run > 0
   require now.continues(start) and now.is_partway(start, to_open, run, source, kinds)
-  require start.is_emptying(pack, to_open)
+  require start.is_emptying(pack, to_open) and has_holders_first(packs, to_open)
   require every key: K {
     run * count_of(to_open, key) <= count_of(start.needs.openable, key)
   }
