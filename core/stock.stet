@@ -67,6 +67,7 @@ pub fn Stock.remove(edit self, items: Counts<K>) {
   prove every item: K {
     @catalog.total_in(items, item) == count_of(lost, item) <= count_of(@totals, item)
   } by {
+    // `lost` is the total of the items, as `@totals` is of all that's loose.
     @catalog.totals_are_unique(items, lost, item)
     @catalog.totals_are_unique(@loose, @totals, item)
     @catalog.more_items_total_more(items, @loose, item)

@@ -24,11 +24,7 @@ proof fn Catalog.first_add_up(self, items: Counts<K>, item: K, kinds: Int) {
     == count_of(items, item) + @packs.entry_list()[..kinds]
       .sum(entry => @total_in(items, entry.key) * count_of(entry.value, item))
 
-  if kinds > 0 {
-    @first_add_up(items, item, kinds - 1)
-    last = @packs.entry_list()[kinds - 1]
-    prove @total_in(items, last.key) == @total_in_first(items, last.key, @packs.size)
-  }
+  if kinds > 0 { @first_add_up(items, item, kinds - 1) }
 }
 
 // There's only one set of totals.
