@@ -1,10 +1,11 @@
 # Notes
 
 ## Open questions
-- **Is the order of preference followed even where skipping a pack would open fewer?** Taken as yes. With a preferred strip of 2 and a tub of 100, a request for 13 opens the strip and then the tub, since its pieces were still needed when the strip's turn came. That happens in the default order too: a box is opened for bolts even if a kit that has to be opened for its nut has enough of them. The alternative is to drop the openings that the finished plan can do without.
-- **Do loose inner packs count as "loose items", to be used before a preferred outer pack?** Taken as no. Someone who prefers cases to boxes, and takes one box's worth three times, gets three cases opened. The alternative is to use up loose boxes first, whatever the order says.
-- **Does "keep some packs sealed" mean some kinds, or some number?** Both are offered. It only stops packs from being opened, so a kept pack can still be taken out whole, down to the last one. So with 3 boxes of 10 and 2 to keep, a request for 10 bolts and a box is refused, but asking for the bolts and then the box succeeds and leaves 1. The alternative is to refuse to hand over kept packs too.
-- **Where is repacking "allowed"?** Taken as a choice for each kind of pack, which is off until the user turns it on.
+None. The owner has settled these:
+- A plan leaves sealed every pack that it can do without, even a preferred one. So loose boxes go before a preferred case, if they're enough.
+- Keeping sealed takes a kind or a number, and only stops packs from being opened. A kept pack may still leave whole, down to the last one.
+- Repacking is off for each kind until the user allows it.
+- The costs that README.md gives for very wide kits and widely shared pieces are acceptable.
 
 ## Rules that always hold
 1. Opening and repacking never change the total of any basic item.
@@ -13,7 +14,8 @@
 4. A request that can't be met changes nothing, and one that can be met is never refused.
 5. No pack contains itself, directly or through others.
 6. Packs that I keep sealed are never opened.
-7. A withdrawal does exactly what its preview showed.
+7. A withdrawal does exactly what its preview showed, and I can follow its openings by hand, in the order listed.
+8. No plan opens a pack that could have stayed sealed with nothing more opened in its place.
 
 ## Other rules
 - An item that's listed twice in a request or a definition is added up. A count of 0 is ignored, and a negative one is refused.
@@ -25,6 +27,11 @@
 - Packs that a withdrawal hands over, whole or inside others, don't count toward the number to keep sealed.
 - A plan or a withdrawal that only kept packs could meet is refused as `:short`, by the items that it can't get at. Only `open` fails with `:kept_sealed`.
 - Packs that would all be emptied in the same way are listed together in a plan, as in 2 cases and then 8 boxes. There, a kind that comes out of several others is listed after them all, even if it's preferred.
+- Where one pack or another could stay sealed, but not both, the one whose turn came later does. Among packs that are listed together, that's the one that's listed later.
+- The openings that remain keep their order. Of a batch that's no longer all loose at its place, the loose packs stay there, and the others move to just after the batches that free them. No batch is empty, and neighboring batches of one kind are joined.
+- Packs of one kind are alike. So a loose box can be opened at its place even if the request names a box, so long as a later opening frees one to hand over.
+- If moved openings free one kind by so many routes that it would be listed more times in a row of them than the plan has batches, it waits behind the other moved ones. Otherwise the list could grow with the counts.
+- An item's leftover is the smaller of how many came out of the opened packs and how many are loose at the end.
 - Repacking makes one layer: a case is made from loose boxes, and not from loose pieces.
 - A count that wouldn't fit in an Int is refused as `:too_many`, whether it's a total in the bag, a sum in a list, or what a repack would need.
 - A call with several faults is refused for the first of these: a key that isn't a pack, a negative count, repacking that isn't allowed, a shortage, and packs that are kept sealed.
