@@ -135,6 +135,13 @@ test "a preview lists the openings and leftovers, and the withdrawal follows it"
   expect bag.loose_counts() == Map.of_pairs([("case", 1), ("box", 2), ("bolt", 8)])
 }
 
+test "packs that were loose at the start count as opened first, in the leftovers" {
+  var bag = hardware([("box", 1), ("kit", 1)])
+  bag.prefer(["kit"])
+  plan = bag.plan([("bolt", 12), ("nut", 5)])
+  expect steps(plan) == "1 kit, 1 box" and plan.leftovers == Map.of_pairs([("box", 1)])
+}
+
 test "a pack that was asked for is handed over whole" {
   var bag = hardware([("case", 1), ("box", 1)])
   expect steps(bag.withdraw([("bolt", 1), ("box", 2)])) == "1 case, 1 box"

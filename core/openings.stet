@@ -132,9 +132,7 @@ pub spec fn needs_last_for<K: Key + Copy + Owned>(
   each > 0 and (count_in(openings, pack) - 1) * each < used
 }
 
-// What's loose at the end is the leftovers, plus what was loose and spare at the start and is still
-// sealed. The list doesn't say whether a pack that it opens was loose or came out of another, so
-// for a kind that it opens this gives a range.
+// An item's leftover is the smaller of how many came out and how many are loose at the end.
 pub spec fn are_leftovers<K: Key + Copy + Owned>(
   stock: Stock<K>,
   wanted: Counts<K>,
@@ -142,10 +140,8 @@ pub spec fn are_leftovers<K: Key + Copy + Owned>(
   leftovers: Map<K, Int>,
 ) -> Bool {
   every item: K {
-    spare = max(0, count_of(stock.loose, item) - count_of(wanted, item))
-    untouched =
-      loose_after(stock, openings, item) - count_of(wanted, item) - (leftovers.get(item) else 0)
-    max(0, spare - count_in(openings, item)) <= untouched <= spare
+    at_end = loose_after(stock, openings, item) - count_of(wanted, item)
+    (leftovers.get(item) else 0) == min(released(stock.catalog.packs, openings, item), at_end)
       and (leftovers.get(item) else 1) > 0
   }
 }

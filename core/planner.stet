@@ -23,11 +23,13 @@ import ./openings {
 import ./pile { Pile }
 import ./problem { Problem }
 import ./stock { Stock }
+import ./surplus { Surplus }
 
 pub data Plan<K: Key + Owned> {
   // What to open, in order. A kind of pack may appear more than once.
   openings: List<Batch<K>>,
   // What comes out of those packs and stays in the bag, including inner packs that stay sealed.
+  // Whatever was loose at the start counts as used first.
   leftovers: Map<K, Int>,
 }
 
@@ -102,7 +104,8 @@ pub fn plan<K: Key + Copy + Owned>(stock: Stock<K>, policy: Policy<K>, wanted: C
     fail :short(to_map(planner.needs.missing))
   }
 
-  Plan { openings: planner.openings, leftovers: to_map(planner.leftovers) }
+  leftovers = Surplus.new(stock, wanted, planner.openings).leftovers()
+  Plan { openings: planner.openings, leftovers }
 }
 
 // The packs in the bag that are among these items or have one inside, innermost first.

@@ -38,16 +38,22 @@ pub fn Shelf.withdraw(self, request: Row) -> Outcome {
   for key in 0..key_count { rule.limits[key] = totals[key] - leaving[key] - @kept[key] }
 
   var outcome = Outcome { missing: request }
-  _ = rule.use_up(edit outcome, @loose)
+  rule.use_up(edit outcome, @loose)
+  for item in 0..key_count {
+    var came_out: i128 = 0
+    for pack in 0..key_count { came_out += outcome.opened[pack] * @contents[pack][item] }
+    at_end = @loose[item] + came_out - outcome.opened[item] - request[item]
+    outcome.leftovers[item] = min(came_out, at_end)
+  }
+
   outcome
 }
 
 // `limits` says how many packs of each kind can be spared.
 type Rule { contents: [Row; key_count], limits: Row, turns: List<Int> }
 
-// Hands over those of these items that are missing, and opens those that are needed. Returns the
-// rest.
-fn Rule.use_up(self, edit outcome: Outcome, items: Row) -> Row {
+// Hands over those of these items that are missing, and opens those that are needed.
+fn Rule.use_up(self, edit outcome: Outcome, items: Row) {
   var rest = items
   for key in 0..key_count {
     used = min(rest[key], outcome.missing[key])
@@ -59,16 +65,13 @@ fn Rule.use_up(self, edit outcome: Outcome, items: Row) -> Row {
     while rest[pack] > 0 and @worth_opening(outcome)[pack] {
       before = outcome
       outcome.opened[pack] += 1
-      left = @use_up(edit outcome, @contents[pack])
-      for key in 0..key_count { outcome.leftovers[key] += left[key] }
+      @use_up(edit outcome, @contents[pack])
 
       repeats = @most_repeats(before, outcome, rest[pack] - 1)
       outcome = repeated(before, outcome, repeats)
       rest[pack] -= 1 + repeats
     }
   }
-
-  rest
 }
 
 fn Rule.worth_opening(self, outcome: Outcome) -> [Bool; key_count] {
@@ -104,7 +107,6 @@ fn repeated(before: Outcome, after: Outcome, times: i128) -> Outcome {
   for key in 0..key_count {
     outcome.missing[key] += times * (after.missing[key] - before.missing[key])
     outcome.opened[key] += times * (after.opened[key] - before.opened[key])
-    outcome.leftovers[key] += times * (after.leftovers[key] - before.leftovers[key])
   }
 
   outcome

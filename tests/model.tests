@@ -141,10 +141,17 @@ pub fn Model.withdraw(edit self, request: Tally) -> Withdrawal {
 
   loose = trial.loose
   for pack in @in_turn() {
-    _ = trial.open_while_needed(edit withdrawal, pack, count_in(loose, pack))
+    trial.open_while_needed(edit withdrawal, pack, count_in(loose, pack))
   }
 
-  if withdrawal.missing.is_empty() { self = trial }
+  if not withdrawal.missing.is_empty() { return withdrawal }
+  came_out = tally(withdrawal.opened.into_list().flat_map(((pack, count)) => {
+    @packs[pack].map((item, quantity) => (item, count * quantity))
+  }))
+
+  withdrawal.leftovers =
+    tally(came_out.map((item, count) => (item, min(count, count_in(trial.loose, item)))))
+  self = trial
   withdrawal
 }
 
@@ -162,8 +169,7 @@ fn Model.hand_over(edit self, edit withdrawal: Withdrawal, item: Int, count: Int
   count - used
 }
 
-// Returns how many it opened.
-fn Model.open_while_needed(edit self, edit withdrawal: Withdrawal, pack: Int, count: Int) -> Int {
+fn Model.open_while_needed(edit self, edit withdrawal: Withdrawal, pack: Int, count: Int) {
   var opened = 0
   while opened < count and @is_worth_opening(withdrawal, pack) {
     opened += 1
@@ -176,13 +182,9 @@ fn Model.open_while_needed(edit self, edit withdrawal: Withdrawal, pack: Int, co
     }
 
     for inner in @in_turn() {
-      change(edit spare, inner, -@open_while_needed(edit withdrawal, inner, count_in(spare, inner)))
+      @open_while_needed(edit withdrawal, inner, count_in(spare, inner))
     }
-
-    for item, left in spare { change(edit withdrawal.leftovers, item, left) }
   }
-
-  opened
 }
 
 fn Model.is_worth_opening(self, withdrawal: Withdrawal, pack: Int) -> Bool {
