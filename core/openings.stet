@@ -12,6 +12,34 @@ import ./stock { Stock }
 // Some packs of one kind.
 pub data Batch<K: Owned> { pack: K, count: Int }
 
+// Adds to a list of openings, as part of its last batch if that's of the same kind.
+pub fn note<K: Key + Copy + Owned>(
+  edit openings: List<Batch<K>>,
+  pack: K,
+  count: Int,
+  stock: ProofOnly<Stock<K>>,
+) {
+  spec packs = stock.catalog.packs
+
+  proved require can_follow(stock, openings)
+  proved require packs.has(pack) and 0 < count <= loose_after(stock, openings, pack)
+  claim can_follow(stock, openings)
+  claim every key: K {
+    count_in(openings, key) == count_in(old openings, key) + if key == pack { count } else { 0 }
+  }
+
+  claim every item: K {
+    released(packs, openings, item)
+      == released(packs, old openings, item) + count * quantity(packs, pack, item)
+  }
+
+  if edit openings.last() is some(last) and last.pack == pack {
+    last.count += count
+  } else {
+    openings.push(Batch { pack, count })
+  }
+}
+
 // How many packs of one kind these batches have.
 pub spec fn count_in<K: Key + Owned>(batches: [Batch<K>], pack: K) -> Int {
   batches.sum(batch => if batch.pack == pack { batch.count } else { 0 })

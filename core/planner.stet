@@ -18,7 +18,7 @@ import ./needs { Needs }
 import ./openings {
   Batch, are_leftovers, can_follow, count_in, counts_are_not_negative, frees_enough,
   is_needed_after, keeps_sealed, needs_last_for, opens_none_in_vain, opens_only_for_needs,
-  loose_after, meets, released_is_directly_inside, totals_cover, released,
+  loose_after, meets, note, released_is_directly_inside, totals_cover, released,
 }
 import ./pile { Pile }
 import ./problem { Problem }
@@ -458,7 +458,7 @@ fn Planner.open(edit self, pack: K, count: Int, source: K) {
     last_is_needed(self, pack, count)
   }
 
-  note(edit @openings, pack, count, proof_only(@stock), proof_only(@wanted))
+  note(edit @openings, pack, count, proof_only(@stock))
   if pack != source { adjust(edit @leftovers, pack, -count) }
   spec leftovers = @leftovers
   contents = @stock.catalog.packs[pack]
@@ -477,41 +477,4 @@ fn Planner.open(edit self, pack: K, count: Int, source: K) {
   }
 
   @needs.spend(pack, count)
-}
-
-// Adds to a list of openings, as part of its last batch if that's of the same kind.
-fn note<K: Key + Copy + Owned>(
-  edit openings: List<Batch<K>>,
-  pack: K,
-  count: Int,
-  stock: ProofOnly<Stock<K>>,
-  wanted: ProofOnly<Counts<K>>,
-) {
-  spec packs = stock.catalog.packs
-
-  proved require can_follow(stock, openings) and opens_only_for_needs(stock, wanted, openings)
-  proved require is_needed_after(stock, wanted, openings, pack, count - 1)
-  proved require packs.has(pack) and 0 < count <= loose_after(stock, openings, pack)
-  claim can_follow(stock, openings) and opens_only_for_needs(stock, wanted, openings)
-  claim every key: K {
-    count_in(openings, key) == count_in(old openings, key) + if key == pack { count } else { 0 }
-  }
-
-  claim every item: K {
-    released(packs, openings, item)
-      == released(packs, old openings, item) + count * quantity(packs, pack, item)
-  }
-
-  if edit openings.last() is some(last) and last.pack == pack {
-    last.count += count
-    proof batches_merge(stock, wanted, old openings, count - 1)
-  } else {
-    openings.push(Batch { pack, count })
-  }
-
-  spec at = openings.size - 1
-  prove openings[..at] == (old openings)[..at] and openings[at].pack == pack
-  prove 0 < openings[at].count <= loose_after(stock, openings[..at], pack)
-  prove is_needed_after(stock, wanted, openings[..at], pack, openings[at].count - 1)
-  proof only_last_is_new(stock, wanted, old openings, openings)
 }
