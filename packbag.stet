@@ -6,7 +6,7 @@ pub module
 
 import ./core/counts { Counts, adjust, count_of, held, quantity, room_for, to_map }
 import ./core/openings {
-  are_leftovers, count_in, loose_after, meets, opens_none_in_vain, opens_only_for_needs,
+  are_leftovers, count_in, has_none_to_spare, loose_after, meets, opens_only_for_needs,
 }
 import ./core/planner { Policy }
 import ./core/problem
@@ -250,7 +250,8 @@ pub fn Bag.plan(self, request: [(K, Int)]) -> Plan<K> fails Problem<K> {
     opens_only_for_needs(@stock, tally(request), result.openings)
   }
 
-  claim if succeeds { opens_none_in_vain(@stock, tally(request), result.openings) }
+  // No pack is opened that could have stayed sealed with nothing more opened in its place.
+  claim if succeeds { has_none_to_spare(@stock, tally(request), result.openings) }
 
   // A request that can be met in any way is never refused.
   claim if fails and tally(request) returns wanted {

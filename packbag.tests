@@ -169,7 +169,10 @@ test "packs are opened in the order of preference, and then inner ones first" {
   expect steps(bag.plan([("bolt", 11)])) == "1 box, 1 case, 1 box"
   bag.prefer(["kit"])
   expect steps(bag.plan([("bolt", 2)])) == "1 kit"
-  expect steps(bag.plan([("bolt", 23)])) == "1 kit, 2 box, 1 case, 1 box"
+  expect steps(bag.plan([("bolt", 31)])) == "1 kit, 2 box, 1 case, 1 box"
+
+  // Three boxes are enough for these, so the kit stays sealed.
+  expect steps(bag.plan([("bolt", 23)])) == "1 box, 1 case, 2 box"
   bag.prefer(["box", "kit", "box"])
   expect steps(bag.plan([("bolt", 11)])) == "1 box, 1 kit"
   expect bag.prefer(["case", "bolt"]) fails :not_a_pack("bolt")

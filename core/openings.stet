@@ -132,6 +132,25 @@ pub spec fn is_needed_after<K: Key + Copy + Owned>(
   }
 }
 
+// Of the ways to free the request that open no more of any kind, none opens fewer of one.
+pub spec fn has_none_to_spare<K: Key + Copy + Owned>(
+  stock: Stock<K>,
+  wanted: Counts<K>,
+  openings: [Batch<K>],
+) -> Bool {
+  opaque
+
+  every way: List<Batch<K>> {
+    if frees_enough(stock, wanted, way) and opens_no_more(way, openings) {
+      opens_no_more(openings, way)
+    }
+  }
+}
+
+pub spec fn opens_no_more<K: Key + Owned>(openings: [Batch<K>], other: [Batch<K>]) -> Bool {
+  every pack: K { count_in(openings, pack) <= count_in(other, pack) }
+}
+
 // `opens_only_for_needs` alone would let a plan open every case, and only then a box. This one says
 // that for each kind that it opens, one pack fewer wouldn't have covered its use of something
 // inside.

@@ -4,6 +4,9 @@
 // of loose pack has its turn, and one is opened for as long as something inside it is missing. The
 // packs that come out of it are treated in the same way, before another is opened.
 //
+// That gives a draft. A pack that's opened later may make an earlier one unnecessary, so the plan
+// is the draft without the openings that it can spare.
+//
 // Counts can be far too large to go one at a time. So a run of packs that would all be emptied in
 // the same way is opened in one step, and only the pack that ends a run is looked at by itself.
 
@@ -14,11 +17,13 @@ import ./counts {
   Counts, Packs, adjust, adjust_all, count_of, held, more_packs_hold_more, quantity, to_map,
 }
 import ./limits { has_all_holders, most_openable, stays_within }
+import ./lineup { line_up }
 import ./needs { Needs }
 import ./openings {
   Batch, are_leftovers, can_follow, count_in, counts_are_not_negative, frees_enough,
-  is_needed_after, keeps_sealed, needs_last_for, opens_none_in_vain, opens_only_for_needs,
-  loose_after, meets, note, released_is_directly_inside, totals_cover, released,
+  has_none_to_spare, is_needed_after, keeps_sealed, needs_last_for, opens_none_in_vain,
+  opens_only_for_needs, loose_after, meets, note, released_is_directly_inside, totals_cover,
+  released,
 }
 import ./pile { Pile }
 import ./problem { Problem }
@@ -83,9 +88,26 @@ pub fn plan<K: Key + Copy + Owned>(stock: Stock<K>, policy: Policy<K>, wanted: C
   }
 
   claim if succeeds { opens_only_for_needs(stock, wanted, result.openings) }
-  claim if succeeds { opens_none_in_vain(stock, wanted, result.openings) }
+  claim if succeeds { has_none_to_spare(stock, wanted, result.openings) }
 
   // It's only refused if no way of opening packs would do.
+  claim if fails {
+    every way: List<Batch<K>> { not meets(stock, policy.kept, wanted, way) }
+  }
+
+  var openings = draft(stock, policy, wanted)
+  var surplus = Surplus.new(stock, wanted, openings)
+  if surplus.trim(edit openings) { openings = line_up(stock, openings) }
+  Plan { openings, leftovers: surplus.leftovers() }
+}
+
+// The openings that the order of preference gives, some of which may turn out to be unnecessary.
+pub fn draft<K: Key + Copy + Owned>(
+  stock: Stock<K>,
+  policy: Policy<K>,
+  wanted: Counts<K>,
+) -> List<Batch<K>> fails Problem<K> {
+  claim if succeeds { meets(stock, policy.kept, wanted, result) }
   claim if fails {
     every way: List<Batch<K>> { not meets(stock, policy.kept, wanted, way) }
   }
@@ -104,8 +126,7 @@ pub fn plan<K: Key + Copy + Owned>(stock: Stock<K>, policy: Policy<K>, wanted: C
     fail :short(to_map(planner.needs.missing))
   }
 
-  leftovers = Surplus.new(stock, wanted, planner.openings).leftovers()
-  Plan { openings: planner.openings, leftovers }
+  planner.openings
 }
 
 // The packs in the bag that are among these items or have one inside, innermost first.

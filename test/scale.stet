@@ -60,8 +60,8 @@ fn many_routes() {
 // and most of its cases and boxes are kept sealed.
 fn large_counts() {
   products = 10_000
-  (cases, boxes, spare_cases) = (15_000_000_000_000_000, 4_000_000_000_000_000, 1 << 47)
-  spare_boxes = 12 * spare_cases + (1 << 50)
+  (cases, boxes, spare_cases) = (15_250_000_000_000_000, 1 << 50, 1 << 47)
+  spare_boxes = 12 * spare_cases + boxes
   var bag = Bag<Int>.new()
   for n in 0..products {
     (piece, box, case) = (3 * n, 3 * n + 1, 3 * n + 2)
@@ -76,7 +76,8 @@ fn large_counts() {
   bag.prefer(List.filled_by(products, n => 3 * n + 2))
   for n in 0..products {
     (piece, box, case) = (3 * n, 3 * n + 1, 3 * n + 2)
-    confirm(bag.plan([(piece, 600 * spare_cases - 599)]).opened()[case] == spare_cases)
+    preview = bag.plan([(piece, 600 * spare_cases - 599)])
+    confirm(preview.opened()[case] == (12 * spare_cases - 11 - boxes).ceil_div(12))
     opened = bag.withdraw([(piece, 50 * spare_boxes - 7)]).opened()
     confirm(opened[case] == spare_cases and opened[box] == spare_boxes)
     confirm(shortage(bag, piece, 9) == 2)

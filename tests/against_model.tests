@@ -1,8 +1,9 @@
 // Takes the same steps with a real bag and with the model, and compares them after each one.
 
-import packbag { Bag, Problem }
+import packbag { Bag, Plan, Problem }
 import random
 import ./model { Model, Tally, change, checked_tally, count_in, tally }
+import ./sparing_model { draft_for, finish }
 
 const key_count = 8
 
@@ -105,15 +106,15 @@ fn expect_cycle(chain: [Int], model: Model, pack: Int, contents: Tally) {
 }
 
 fn compare_plans(bag: Bag<Int>, model: Model, request: [(Int, Int)]) {
-  var trial = copy model
-  expected = trial.withdraw(tally(request))
+  expected = model.draft(tally(request))
   if expected.missing.is_empty() {
-    plan = bag.plan(request)
-    expect plan.opened() == expected.opened and plan.leftovers == expected.leftovers
+    draft = Plan { openings: draft_for(model, tally(request)), leftovers: Map() }
+    expect draft.opened() == expected.opened
+    expect bag.plan(request) == finish(model, tally(request), draft.openings)
 
     // A kind that comes out of several others may wait for them all. The rest keep their turns.
     kinds = expected.opened.keys()
-    expect plan.opened().keys().filter(kind => has_one_route(model, kinds, kind))
+    expect draft.opened().keys().filter(kind => has_one_route(model, kinds, kind))
       == kinds.filter(kind => has_one_route(model, kinds, kind))
   } else {
     // Only part of a refused request could leave the bag, and the model takes it that all would. So
@@ -138,8 +139,14 @@ fn shortage(bag: Bag<Int>, request: [(Int, Int)]) -> Tally {
   Map()
 }
 
-fn can_meet(take model: Model, request: Tally) -> Bool {
-  model.withdraw(request).missing.is_empty()
+fn can_meet(model: Model, request: Tally) -> Bool { model.draft(request).missing.is_empty() }
+
+fn withdraw(edit model: Model, request: Tally) fails Problem<Int> {
+  missing = model.draft(request).missing
+  if not missing.is_empty() { fail :short(missing) }
+  plan = finish(model, request, draft_for(model, request))
+  for batch in plan.openings { model.open(batch.pack, batch.count) }
+  for item, count in request { model.remove(item, count) }
 }
 
 // Takes a step, and returns why it was refused, if it was.
@@ -154,10 +161,7 @@ fn model_refusal(edit model: Model, step: Step) -> Problem<Int>? {
       :repack(pack, count) => model.repack(pack, count)
       :prefer(packs) => model.prefer(packs.map(pack => Int(pack)))
       :keep_sealed(pack, count) => model.keep_sealed(pack, count)
-      :withdraw(request) => {
-        missing = model.withdraw(checked_tally(widened(request))).missing
-        if not missing.is_empty() { return :short(missing) }
-      }
+      :withdraw(request) => withdraw(edit model, checked_tally(widened(request)))
     }
   } catch problem {
     return problem

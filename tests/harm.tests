@@ -11,7 +11,8 @@ data World { bag: Bag<Int>, model: Model, request: List<(Int, Int)> }
 
 test "a request is refused only if no way of opening packs would meet it" {
   world = random_world(each(0..2000))
-  if can_be_met(world.model, tally(world.request), key_count - 1, []) {
+  totals = world.bag.total_counts()
+  if can_be_met(world.model, tally(world.request), key_count - 1, [], totals) {
     _ = world.bag.plan(world.request)
   } else {
     expect world.bag.plan(world.request) fails :short(_)
@@ -32,6 +33,16 @@ test "someone who follows a plan by hand only opens packs that have something th
   }
 
   for (item, count) in request { expect by_hand.remove(item, count) succeeds }
+}
+
+test "no pack is opened that could have stayed sealed with nothing more opened in its place" {
+  World { bag, model, request } = random_world(each(0..2000))
+  opened = (bag.plan(request) catch :short(_) { return }).opened()
+  for pack, count in opened {
+    var most = copy opened
+    most[pack] = count - 1
+    expect not can_be_met(model, tally(request), key_count - 1, [], most)
+  }
 }
 
 test "no pack is opened ahead of its turn, however long the order is" (seed: Int) {
@@ -78,8 +89,9 @@ fn one_by_one(plan: Plan<Int>) -> List<Int> {
   plan.openings.flat_map(batch => List.filled(batch.count, batch.pack))
 }
 
-// Tries opening every possible number of this pack, and then of each lower one.
-fn can_be_met(model: Model, request: Tally, pack: Int, opened: [Int]) -> Bool {
+// Tries opening every possible number of this pack, up to its count in `most`, and then of each
+// lower one.
+fn can_be_met(model: Model, request: Tally, pack: Int, opened: [Int], most: Tally) -> Bool {
   var trial = copy model
   if pack < 2 {
     for item, count in request {
@@ -89,11 +101,13 @@ fn can_be_met(model: Model, request: Tally, pack: Int, opened: [Int]) -> Bool {
     return opened.all(kind => trial.total(kind) >= count_in(model.kept, kind))
   }
 
-  if can_be_met(trial, request, pack - 1, opened) { return true }
-  loop {
+  if can_be_met(trial, request, pack - 1, opened, most) { return true }
+  for _ in 0..count_in(most, pack) {
     trial.open(pack, 1) catch _ { return false }
-    if can_be_met(trial, request, pack - 1, opened + [pack]) { return true }
+    if can_be_met(trial, request, pack - 1, opened + [pack], most) { return true }
   }
+
+  false
 }
 
 fn random_world(seed: Int) -> World {
@@ -107,7 +121,7 @@ fn random_world(seed: Int) -> World {
   }
 
   for key in 0..key_count {
-    count = rng.below(3)
+    count = rng.below(if key < 2 { 3 } else { 4 })
     bag.add(key, count)
     model.add(key, count)
   }

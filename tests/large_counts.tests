@@ -1,8 +1,10 @@
 // Plans with counts up to the largest Int, an order of preference and numbers to keep sealed.
 
-import packbag { Bag }
+import packbag { Bag, Plan }
 import random
 import ./leaping_model { Row, Shelf, key_count, zeros }
+import ./model { Model, tally }
+import ./sparing_model { draft_for, finish }
 
 // Keys below this are basic.
 const first_pack = 2
@@ -17,15 +19,15 @@ test "the large worlds are often refused, and often changed by their preferences
   var refused = 0, huge = 0, by_preference = 0, by_limits = 0
   for seed in 0..200 {
     World { shelf, request, .. } = random_world(seed)
-    outcome = shelf.withdraw(request)
+    outcome = shelf.draft(request)
     if outcome.missing != zeros {
       refused += 1
       continue
     }
 
     if outcome.opened.any(count => count > 1 << 53) { huge += 1 }
-    if Shelf { ..shelf, preferred: [] }.withdraw(request) != outcome { by_preference += 1 }
-    if Shelf { ..shelf, kept: zeros }.withdraw(request) != outcome { by_limits += 1 }
+    if Shelf { ..shelf, preferred: [] }.draft(request) != outcome { by_preference += 1 }
+    if Shelf { ..shelf, kept: zeros }.draft(request) != outcome { by_limits += 1 }
   }
 
   expect min(refused, huge) >= 20 and min(by_preference, by_limits) >= 20
@@ -41,18 +43,33 @@ fn compare(take world: World) {
   for key in 0..key_count {
     var more = copy part
     more[key] += 1
-    expect missing[key] == 0 or shelf.withdraw(more).missing != zeros
+    expect missing[key] == 0 or shelf.draft(more).missing != zeros
   }
 
-  expected = shelf.withdraw(part)
-  plan = world.bag.withdraw(listed(part))
-  expect expected.missing == zeros
-  expect row_of(plan.opened()) == expected.opened and row_of(plan.leftovers) == expected.leftovers
+  expected = shelf.draft(part)
+  (model, request) = (model_of(shelf), tally(listed(part)))
+  draft = Plan { openings: draft_for(model, request), leftovers: Map() }
+  expect expected.missing == zeros and row_of(draft.opened()) == expected.opened
 
+  plan = world.bag.withdraw(listed(part))
+  expect plan == finish(model, request, draft.openings)
+
+  opened = row_of(plan.opened())
   (totals, gone) = (shelf.totals_of(shelf.loose), shelf.totals_of(part))
   for key in 0..key_count {
-    expect world.bag.total(key) == totals[key] - gone[key] - expected.opened[key]
-    expect expected.opened[key] == 0 or world.bag.total(key) >= shelf.kept[key]
+    expect world.bag.total(key) == totals[key] - gone[key] - opened[key]
+    expect opened[key] == 0 or world.bag.total(key) >= shelf.kept[key]
+  }
+}
+
+fn model_of(shelf: Shelf) -> Model {
+  defined = List.filled_by(key_count - first_pack, at => first_pack + at)
+  Model {
+    packs: Map.of(defined, pack => (pack, tally(listed(shelf.contents[pack])))),
+    loose: tally(listed(shelf.loose)),
+    defined,
+    preferred: shelf.preferred,
+    kept: tally(listed(shelf.kept)),
   }
 }
 

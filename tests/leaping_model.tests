@@ -2,7 +2,8 @@
 // code with the real one, and its numbers are too wide to overflow.
 //
 // It opens one pack by the rule, and then repeats whatever that did for as long as the same items
-// are missing and the same packs are worth opening.
+// are missing and the same packs are worth opening. That gives a draft, and
+// sparing_model.tests does the rest.
 
 // Each pack contains only lower keys.
 pub const key_count = 7
@@ -19,7 +20,7 @@ pub data Shelf {
   preferred: List<Int> = [],
 }
 
-pub data Outcome { missing: Row, opened: Row = zeros, leftovers: Row = zeros }
+pub data Outcome { missing: Row, opened: Row = zeros }
 
 // Counts these items and all that's inside them.
 pub fn Shelf.totals_of(self, items: Row) -> Row {
@@ -31,7 +32,7 @@ pub fn Shelf.totals_of(self, items: Row) -> Row {
   totals
 }
 
-pub fn Shelf.withdraw(self, request: Row) -> Outcome {
+pub fn Shelf.draft(self, request: Row) -> Outcome {
   (totals, leaving) = (@totals_of(@loose), @totals_of(request))
   var rule = Rule { contents: @contents, limits: zeros, turns: [] }
   for pack in @preferred + List.filled_by(key_count, key => key) { rule.turns.push_unique(pack) }
@@ -39,13 +40,6 @@ pub fn Shelf.withdraw(self, request: Row) -> Outcome {
 
   var outcome = Outcome { missing: request }
   rule.use_up(edit outcome, @loose)
-  for item in 0..key_count {
-    var came_out: i128 = 0
-    for pack in 0..key_count { came_out += outcome.opened[pack] * @contents[pack][item] }
-    at_end = @loose[item] + came_out - outcome.opened[item] - request[item]
-    outcome.leftovers[item] = min(came_out, at_end)
-  }
-
   outcome
 }
 

@@ -128,12 +128,12 @@ pub fn Model.keep_sealed(edit self, pack: Int, count: Int) fails Problem<Int> {
   @kept[pack] = count
 }
 
-// A withdrawal that's under way. Items leave the model as soon as they're found. `opened` has each
-// kind in the order that it was first opened.
-pub data Withdrawal { missing: Tally, opened: Tally = Map(), leftovers: Tally = Map() }
+// A withdrawal that's being drafted. Items leave the model as soon as they're found. `opened` has
+// each kind in the order that it was first opened.
+pub data Withdrawal { missing: Tally, opened: Tally = Map() }
 
-// Opens one pack at a time. If anything is still missing at the end, it changes nothing.
-pub fn Model.withdraw(edit self, request: Tally) -> Withdrawal {
+// Opens one pack at a time, for as long as it's needed then. sparing_model.tests does the rest.
+pub fn Model.draft(self, request: Tally) -> Withdrawal {
   var trial = copy self, withdrawal = Withdrawal { missing: request }
   for item, _ in request {
     _ = trial.hand_over(edit withdrawal, item, count_in(@loose, item))
@@ -144,14 +144,6 @@ pub fn Model.withdraw(edit self, request: Tally) -> Withdrawal {
     trial.open_while_needed(edit withdrawal, pack, count_in(loose, pack))
   }
 
-  if not withdrawal.missing.is_empty() { return withdrawal }
-  came_out = tally(withdrawal.opened.into_list().flat_map(((pack, count)) => {
-    @packs[pack].map((item, quantity) => (item, count * quantity))
-  }))
-
-  withdrawal.leftovers =
-    tally(came_out.map((item, count) => (item, min(count, count_in(trial.loose, item)))))
-  self = trial
   withdrawal
 }
 
