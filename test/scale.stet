@@ -31,6 +31,36 @@ fn wide_kit() {
   confirm(plan.opened()[0] == (kinds * 1_001).ceil_div(30))
 }
 
+// The same boxes come out of preferred crates, which kits that are needed for their labels then
+// make unnecessary. So every batch of boxes has to move.
+fn wide_kit_to_spare() {
+  kinds = 2_000
+  (crate, kit, label) = (0, kinds + 1, kinds + 2)
+  boxes = List.filled_by(kinds, at => (-at - 1, 3))
+  var bag = Bag<Int>.new()
+  for n in 1..=kinds { bag.define(-n, [(n, 10)]) }
+  bag.define(crate, boxes)
+  bag.define(kit, boxes + [(label, 1)])
+  for pack in [crate, kit] { bag.add(pack, 1_000_000_000) }
+
+  pieces = List.filled_by(kinds, at => (at + 1, (at + 1) * 1_001))
+  plan = bag.withdraw(pieces + [(label, 100_000)])
+  confirm(plan.openings[0].pack == kit and bag.loose(crate) == 1_000_000_000)
+}
+
+// A screw is in 100,000 kinds of kit, and a tub that comes last has enough for all but one.
+fn shared_piece() {
+  kinds = 100_000
+  tub = kinds + 1
+  var bag = Bag<Int>.new()
+  for pack in 1..=tub {
+    bag.define(pack, [(0, if pack == tub { kinds } else { 1 })])
+    bag.add(pack, 1)
+  }
+
+  confirm(bag.withdraw([(0, kinds + 1)]).openings.map(batch => batch.pack) == [1, tub])
+}
+
 // Each layer holds the next, and the innermost holds two pieces.
 fn deep_nesting() {
   depth = 2_000
@@ -102,6 +132,8 @@ fn timed<E>(name: Str, run: fn() fails E) fails E {
 fn main() {
   timed("many products", many_products)
   timed("wide kit", wide_kit)
+  timed("wide kit to spare", wide_kit_to_spare)
+  timed("shared piece", shared_piece)
   timed("deep nesting", deep_nesting)
   timed("many routes", many_routes)
   timed("large counts", large_counts)
