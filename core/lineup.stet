@@ -1,8 +1,13 @@
 // Puts openings in an order that can be followed by hand. Each keeps its place, unless it isn't
 // loose there, and then it waits for the opening that frees it.
 
-import ./counts { Counts, Positive, adjust, count_of }
-import ./openings { Batch, note }
+part proofs/lineup
+
+import ./counts { Counts, Positive, adjust, count_of, more_packs_hold_more, quantity }
+import ./openings {
+  Batch, can_follow, count_in, loose_after, note, opens_no_more, released,
+  released_is_directly_inside,
+}
 import ./stock { Stock }
 
 type Lineup<K: Key + Copy + Owned> {
@@ -24,8 +29,23 @@ type Turn<K: Owned> { delay: Int, place: Int, pack: K }
 
 // Also leaves out empty batches, and joins neighbors of one kind.
 pub fn line_up<K: Key + Copy + Owned>(stock: Stock<K>, batches: [Batch<K>]) -> List<Batch<K>> {
+  spec packs = stock.catalog.packs
+
+  proved require every batch in batches { batch.count >= 0 and packs.has(batch.pack) }
+  proved require every key: K { loose_after(stock, batches, key) >= 0 }
+  claim can_follow(stock, result)
+  claim every key: K {
+    count_in(result, key) == count_in(batches, key)
+      and released(packs, result, key) == released(packs, batches, key)
+  }
+
   var unlisted = Map<K, List<Placed>>(), batch_count = 0
   for place, batch in reverse batches {
+    invariant every pack, _ in unlisted { packs.has(pack) }
+    invariant every key: K {
+      count_unlisted(unlisted, key) == count_in(batches[place..], key)
+    }
+
     if batch.count == 0 { continue }
     unlisted.get_or_insert(batch.pack, []).push(Placed { place, count: batch.count })
     batch_count += 1
@@ -33,8 +53,29 @@ pub fn line_up<K: Key + Copy + Owned>(stock: Stock<K>, batches: [Batch<K>]) -> L
 
   kinds = unlisted.keys()
   var lineup = Lineup { stock, unlisted, batch_count }
-  for pack in kinds { lineup.offer(pack) }
-  while lineup.ready.pop(goes_first) is some(turn) { lineup.list_earliest(turn.pack) }
+  spec start = lineup
+  for at, pack in kinds {
+    invariant identical(lineup, Lineup { ..start, ready: lineup.ready })
+    invariant every key in kinds[..at] { lineup.is_offered(key) }
+
+    lineup.offer(pack)
+  }
+
+  while lineup.ready.pop(goes_first) is some(turn) {
+    invariant identical(lineup.stock, stock) and lineup.is_sound()
+    invariant every key: K { lineup.total(key) == count_in(batches, key) }
+    invariant every key: K { lineup.is_offered(key) }
+
+    lineup.list_earliest(turn.pack)
+  }
+
+  prove every key: K {
+    count_in(lineup.listed, key) == count_in(batches, key)
+      and released(packs, lineup.listed, key) == released(packs, batches, key)
+  } by {
+    none_is_left(stock, batches, lineup.listed, key)
+  }
+
   lineup.listed
 }
 
@@ -42,6 +83,9 @@ fn Lineup.loose(self, item: K) -> Int { count_of(@stock.loose, item) + (@changes
 
 // Gives a kind a turn, if it has a batch to list and is loose.
 fn Lineup.offer(edit self, pack: K) {
+  claim identical(self, Lineup { ..old self, ready: @ready }) and @is_offered(pack)
+  claim every key: K { @has_turn(key) or not (old self).has_turn(key) }
+
   batches = @unlisted.get(pack) else return
   earliest = batches.last() else return
   if @loose(pack) == 0 { return }
@@ -54,6 +98,13 @@ fn Lineup.offer(edit self, pack: K) {
 
 // Lists as much of a kind's earliest batch as is loose.
 fn Lineup.list_earliest(edit self, pack: K) {
+  spec packs = old @stock.catalog.packs
+
+  proved require @is_sound() and every key: K { key == pack or @is_offered(key) }
+  claim identical(@stock, old @stock) and @is_sound()
+  claim every key: K { @total(key) == (old self).total(key) }
+  claim every key: K { @is_offered(key) }
+
   loose = @loose(pack)
   edit batches = @unlisted[pack]
   earliest = batches.pop() else panic("a kind only has a turn while it has a batch")
@@ -66,7 +117,20 @@ fn Lineup.list_earliest(edit self, pack: K) {
   note(edit @listed, pack, count, proof_only(@stock))
   @changes.get_or_insert(pack, 0) -= count
   @offer(pack)
-  for item, each in @stock.catalog.packs[pack] {
+  spec before = self
+  prove every key: K { @total(key) == (old self).total(key) }
+  contents = @stock.catalog.packs[pack]
+  for item, each in contents {
+    invariant identical(@stock, before.stock)
+      and identical(@listed, before.listed)
+      and identical(@unlisted, before.unlisted)
+    invariant every key: K { @is_offered(key) }
+    invariant every key, _ in @unlisted {
+      @loose_now(key)
+        == before.loose_now(key)
+          + if _rest.has(key) { 0 } else { count * quantity(packs, pack, key) }
+    }
+
     if not @unlisted.has(item) { continue }
     was_loose = @loose(item) > 0
     @changes.get_or_insert(item, 0) += count * each

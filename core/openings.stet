@@ -24,6 +24,13 @@ pub fn note<K: Key + Copy + Owned>(
   proved require can_follow(stock, openings)
   proved require packs.has(pack) and 0 < count <= loose_after(stock, openings, pack)
   claim can_follow(stock, openings)
+  claim every wanted: Counts<K> {
+    if sets_aside(stock, wanted, old openings)
+        and count + count_of(wanted, pack) <= loose_after(stock, old openings, pack) {
+      sets_aside(stock, wanted, openings)
+    }
+  }
+
   claim every key: K {
     count_in(openings, key) == count_in(old openings, key) + if key == pack { count } else { 0 }
   }
@@ -37,6 +44,22 @@ pub fn note<K: Key + Copy + Owned>(
     last.count += count
   } else {
     openings.push(Batch { pack, count })
+  }
+
+  spec at = openings.size - 1
+  prove quantity(packs, pack, pack) == 0
+  prove openings[..at] == (old openings)[..at] and openings[at].pack == pack
+  prove loose_after(stock, openings[..at], pack) - openings[at].count
+    == loose_after(stock, old openings, pack) - count
+  prove openings[at].count > 0
+  proof only_last_is_new(stock, Map(), old openings, openings)
+  prove every wanted: Counts<K> {
+    if sets_aside(stock, wanted, old openings)
+        and count + count_of(wanted, pack) <= loose_after(stock, old openings, pack) {
+      sets_aside(stock, wanted, openings)
+    }
+  } by {
+    only_last_is_new(stock, wanted, old openings, openings)
   }
 }
 
@@ -141,7 +164,9 @@ pub spec fn has_none_to_spare<K: Key + Copy + Owned>(
   opaque
 
   every way: List<Batch<K>> {
-    if frees_enough(stock, wanted, way) and opens_no_more(way, openings) {
+    if can_follow(stock, way)
+        and frees_enough(stock, wanted, way)
+        and opens_no_more(way, openings) {
       opens_no_more(openings, way)
     }
   }
@@ -151,32 +176,41 @@ pub spec fn opens_no_more<K: Key + Owned>(openings: [Batch<K>], other: [Batch<K>
   every pack: K { count_in(openings, pack) <= count_in(other, pack) }
 }
 
-// `opens_only_for_needs` alone would let a plan open every case, and only then a box. This one says
-// that for each kind that it opens, one pack fewer wouldn't have covered its use of something
-// inside.
-pub spec fn opens_none_in_vain<K: Key + Copy + Owned>(
+// Each kind that's opened has something directly inside it that one pack fewer would leave short.
+pub spec fn needs_every_kind<K: Key + Copy + Owned>(
   stock: Stock<K>,
   wanted: Counts<K>,
   openings: [Batch<K>],
 ) -> Bool {
-  opaque
-
   every pack: K {
     count_in(openings, pack) == 0
-      or any item: K { needs_last_for(stock, wanted, openings, pack, item) }
+      or any item: K { is_needed_for(stock, wanted, openings, pack, item) }
   }
 }
 
-pub spec fn needs_last_for<K: Key + Copy + Owned>(
+pub spec fn is_needed_for<K: Key + Copy + Owned>(
   stock: Stock<K>,
   wanted: Counts<K>,
   openings: [Batch<K>],
   pack: K,
   item: K,
 ) -> Bool {
-  each = quantity(stock.catalog.packs, pack, item)
-  used = max(0, count_of(wanted, item) - count_of(stock.loose, item)) + count_in(openings, item)
-  each > 0 and (count_in(openings, pack) - 1) * each < used
+  loose_after(stock, openings, item) - quantity(stock.catalog.packs, pack, item)
+    < count_of(wanted, item)
+}
+
+// Whether each batch leaves as many of its own kind loose as the request names. A draft does, but a
+// plan may count on a later opening for them.
+pub spec fn sets_aside<K: Key + Copy + Owned>(
+  stock: Stock<K>,
+  wanted: Counts<K>,
+  openings: [Batch<K>],
+) -> Bool {
+  opaque
+
+  every at, batch in openings {
+    batch.count + count_of(wanted, batch.pack) <= loose_after(stock, openings[..at], batch.pack)
+  }
 }
 
 // An item's leftover is the smaller of how many came out and how many are loose at the end.

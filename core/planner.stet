@@ -10,7 +10,7 @@
 // Counts can be far too large to go one at a time. So a run of packs that would all be emptied in
 // the same way is opened in one step, and only the pack that ends a run is looked at by itself.
 
-part proofs/planner, proofs/waste
+part proofs/planner
 
 import ./catalog { Catalog }
 import ./counts {
@@ -20,10 +20,9 @@ import ./limits { has_all_holders, most_openable, stays_within }
 import ./lineup { line_up }
 import ./needs { Needs }
 import ./openings {
-  Batch, are_leftovers, can_follow, count_in, counts_are_not_negative, frees_enough,
-  has_none_to_spare, is_needed_after, keeps_sealed, needs_last_for, opens_none_in_vain,
-  opens_only_for_needs, loose_after, meets, note, released_is_directly_inside, totals_cover,
-  released,
+  Batch, are_leftovers, can_follow, count_in, counts_are_not_negative, frees_enough, each_is_needed,
+  has_none_to_spare, none_is_spare, keeps_sealed, loose_after, meets, note, opens_only_for_needs,
+  released_is_directly_inside, sets_aside, totals_cover,
 }
 import ./pile { Pile }
 import ./problem { Problem }
@@ -64,7 +63,7 @@ type Planner<K: Key + Copy + Owned> {
   leftovers: Counts<K> = Map(),
 }
   claim identical(@needs.catalog, @stock.catalog)
-  claim can_follow(@stock, @openings) and opens_only_for_needs(@stock, @wanted, @openings)
+  claim can_follow(@stock, @openings) and sets_aside(@stock, @wanted, @openings)
   // What's missing is just what wouldn't be loose after these openings.
   claim every item: K {
     count_of(@needs.missing, item)
@@ -98,6 +97,8 @@ pub fn plan<K: Key + Copy + Owned>(stock: Stock<K>, policy: Policy<K>, wanted: C
   var openings = draft(stock, policy, wanted)
   var surplus = Surplus.new(stock, wanted, openings)
   if surplus.trim(edit openings) { openings = line_up(stock, openings) }
+  proof none_is_spare(stock, wanted, openings)
+  proof each_is_needed(stock, wanted, openings)
   Plan { openings, leftovers: surplus.leftovers() }
 }
 
@@ -107,7 +108,10 @@ pub fn draft<K: Key + Copy + Owned>(
   policy: Policy<K>,
   wanted: Counts<K>,
 ) -> List<Batch<K>> fails Problem<K> {
-  claim if succeeds { meets(stock, policy.kept, wanted, result) }
+  claim if succeeds {
+    meets(stock, policy.kept, wanted, result) and sets_aside(stock, wanted, result)
+  }
+
   claim if fails {
     every way: List<Batch<K>> { not meets(stock, policy.kept, wanted, way) }
   }
@@ -176,13 +180,11 @@ fn Planner.in_turn(self, packs: [K]) -> List<K> {
 // Gives each kind of loose pack its turn.
 fn Planner.draw_on_all(edit self) {
   proved require @openings.is_empty() and @leftovers.is_empty()
-  claim opens_none_in_vain(@stock, @wanted, @openings)
   claim @has_no_useful_leftovers() and every pack, _ in @needs.useful { @untouched(pack) == 0 }
 
-  proof thrifty_at_first(self)
   turns = @in_turn(@needs.useful.keys())
   for at, pack in turns {
-    invariant @continues(old self) and @has_no_useful_leftovers() and @is_thrifty([])
+    invariant @continues(old self) and @has_no_useful_leftovers()
     invariant every later in turns[at..] { @untouched(later) == @spare(later) }
     invariant every done in turns[..at] { not @needs.useful.has(done) or @untouched(done) == 0 }
 
@@ -190,39 +192,31 @@ fn Planner.draw_on_all(edit self) {
     spare = count_of(@stock.loose, pack) - count_of(@wanted, pack)
     if spare > 0 { @draw_on(Batch { pack, count: spare }) }
   }
-
-  proof thrifty_at_last(self)
 }
 
 // Opens as many of these loose packs as are needed, and the packs inside them. It keeps a stack of
 // its own, since packs can be nested to any depth.
 fn Planner.draw_on(edit self, source: Batch<K>) {
   proved require @has_no_useful_leftovers() and source.count == @untouched(source.pack)
-  proved require @is_thrifty([])
-  claim @is_thrifty([])
   claim @has_no_useful_leftovers() and @has_only_drawn_on(source.pack, old self)
   claim if @needs.useful.has(source.pack) { @untouched(source.pack) == 0 }
 
-  proof thrifty_after_push(self, source)
   var waiting: List<Batch<K>> = [source]
   while waiting.pop() is some(next) {
     invariant @continues(old self) and @has_only_drawn_on(source.pack, old self)
-    invariant @has_waiting(waiting, source.pack) and @is_thrifty(waiting)
+    invariant @has_waiting(waiting, source.pack)
 
     if next.count > 0 and @needs.useful.has(next.pack) {
       @open_some(edit waiting, next, source.pack)
-    } else {
-      proof thrifty_after_skip(self, waiting, next)
     }
   }
 }
 
 // Opens a run of these packs if it can, and otherwise one. What's left to try goes on the stack.
 fn Planner.open_some(edit self, edit waiting: List<Batch<K>>, next: Batch<K>, source: K) {
-  proved require @has_waiting(waiting + [next], source) and @is_thrifty(waiting + [next])
+  proved require @has_waiting(waiting + [next], source)
   proved require next.count > 0 and @needs.useful.has(next.pack)
   claim @has_waiting(waiting, source) and @has_only_drawn_on(source, old self)
-  claim @is_thrifty(waiting)
 
   pack = next.pack
   proof top_is_at_hand(self, waiting, next, source)
@@ -242,29 +236,20 @@ fn Planner.open_some(edit self, edit waiting: List<Batch<K>>, next: Batch<K>, so
   }
 
   @open_run(pack, @in_opening_order(pack, to_open), run, source)
-  prove every key: K { @is_thrifty_with(waiting + [left], key) } by {
-    thrifty_after_run(old self, self, waiting, next, left, to_open, run, key)
-  }
-
   waiting.push(left)
 }
 
 // Opens one of these packs, and puts the useful packs that come out of it on top of the others.
 fn Planner.open_one(edit self, edit waiting: List<Batch<K>>, next: Batch<K>, source: K) {
-  proved require @has_waiting(waiting + [next], source) and @is_thrifty(waiting + [next])
+  proved require @has_waiting(waiting + [next], source)
   proved require next.count > 0 and @needs.useful.has(next.pack)
   claim @has_waiting(waiting, source) and @has_only_drawn_on(source, old self)
-  claim @is_thrifty(waiting)
 
   proof top_is_at_hand(self, waiting, next, source)
   left = Batch { pack: next.pack, count: next.count - 1 }
   inner = @spare_packs_in(next.pack)
   @open(next.pack, 1, source)
   proof waiting_after_one(old self, self, waiting, next, left, inner, source)
-  prove every key: K { @is_thrifty_with(waiting + [left] + inner, key) } by {
-    thrifty_after_one(old self, self, waiting, next, left, inner, source, key)
-  }
-
   waiting.push(left)
   waiting.append(inner)
 }
@@ -447,7 +432,7 @@ fn Planner.open_run(edit self, pack: K, to_open: Counts<K>, run: Int, source: K)
   }
 
   proved require every item, count in @needs.missing { run * held(packs, to_open, item) <= count }
-  claim @has_only_drawn_on(source, old self) and @has_run(old self, to_open, run)
+  claim @has_only_drawn_on(source, old self)
   claim every key, _ in @needs.useful {
     @at_hand(source, key) == (old self).at_hand(source, key) - if key == pack { run } else { 0 }
   }
@@ -460,7 +445,6 @@ fn Planner.open_run(edit self, pack: K, to_open: Counts<K>, run: Int, source: K)
 
     spec before = self
     proof ready_for_next(old self, self, pack, to_open, run, source, at)
-    proof still_needed(old self, self, pack, to_open, run, source, at, at)
     @open(to_open.key_at(at), run * to_open.value_at(at), source)
     proof one_further(old self, before, self, to_open, run, source, at)
   }
@@ -472,12 +456,8 @@ fn Planner.open_run(edit self, pack: K, to_open: Counts<K>, run: Int, source: K)
 fn Planner.open(edit self, pack: K, count: Int, source: K) {
   spec packs = old @stock.catalog.packs
 
-  proved require @can_open(pack, count, source) and @needs_all(pack, count)
+  proved require @can_open(pack, count, source)
   claim @has_opened(old self, pack, count, source) and @has_only_drawn_on(source, old self)
-
-  prove is_needed_after(@stock, @wanted, @openings, pack, count - 1) by {
-    last_is_needed(self, pack, count)
-  }
 
   note(edit @openings, pack, count, proof_only(@stock))
   if pack != source { adjust(edit @leftovers, pack, -count) }

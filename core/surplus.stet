@@ -1,22 +1,61 @@
 // What's still loose once some packs have been opened and a request has left the bag.
 
-import ./counts { Counts, adjust, adjust_all, count_of }
-import ./openings { Batch }
+part proofs/surplus
+
+import ./counts {
+  Counts, adjust, adjust_all, count_of, held, held_is_directly_inside, more_packs_hold_more,
+  quantity,
+}
+import ./openings {
+  Batch, are_leftovers, can_follow, count_in, frees_enough, is_needed_for, loose_after,
+  needs_every_kind, opens_no_more, released, sets_aside,
+}
 import ./stock { Stock }
 
 pub type Surplus<K: Key + Copy + Owned> {
-  stock: read Stock<K>,
-  wanted: read Counts<K>,
+  pub readonly stock: read Stock<K>,
+  pub readonly wanted: read Counts<K>,
   opened: Counts<K>,
   came_out: Counts<K>,
+}
+
+// Whether these are the counts for this list of openings.
+pub spec fn Surplus.is_after(self, openings: [Batch<K>]) -> Bool {
+  every key: K {
+    count_of(@opened, key) == count_in(openings, key)
+      and count_of(@came_out, key) == released(@stock.catalog.packs, openings, key)
+  }
 }
 
 pub fn Surplus.new(stock: Stock<K>, wanted: Counts<K>, openings: [Batch<K>]) -> Surplus<K> {
   from stock, wanted
 
+  spec packs = stock.catalog.packs
+
+  proved require every batch in openings { batch.count > 0 }
+  claim identical(result.stock, stock)
+    and identical(result.wanted, wanted)
+    and result.is_after(openings)
+
   var opened = Counts<K>(), came_out = Counts<K>()
-  for batch in openings { adjust(edit opened, batch.pack, batch.count) }
-  for pack, count in opened { adjust_all(edit came_out, stock.catalog.packs[pack], count) }
+  for at, batch in openings {
+    invariant every key: K {
+      count_of(opened, key) == count_in(openings[..at], key)
+        and held(packs, opened, key) == released(packs, openings[..at], key)
+    }
+
+    adjust(edit opened, batch.pack, batch.count)
+  }
+
+  for at in 0..opened.size {
+    invariant every item: K {
+      count_of(came_out, item)
+        == opened.entry_list()[..at].sum(entry => entry.value * quantity(packs, entry.key, item))
+    }
+
+    adjust_all(edit came_out, stock.catalog.packs[opened.key_at(at)], opened.value_at(at))
+  }
+
   Surplus { stock, wanted, opened, came_out }
 }
 
@@ -34,18 +73,110 @@ fn Surplus.loose(self, item: K) -> Int {
 // One pass is enough. A draft opens the packs that come out of another after it, so by a pack's
 // turn here, it's settled whether they're needed.
 pub fn Surplus.trim(edit self, edit openings: List<Batch<K>>) -> Bool {
+  spec draft = old openings
+  spec packs = old @stock.catalog.packs
+
+  proved require @is_after(openings) and frees_enough(@stock, @wanted, openings)
+  proved require can_follow(@stock, openings) and sets_aside(@stock, @wanted, openings)
+  claim identical(@stock, old @stock) and identical(@wanted, old @wanted) and @is_after(openings)
+  claim frees_enough(@stock, @wanted, openings) and needs_every_kind(@stock, @wanted, openings)
+  claim opens_no_more(openings, draft) and (result or openings == draft)
+  claim every batch in openings { batch.count >= 0 and packs.has(batch.pack) }
+
   var needed = Set<K>(), is_trimmed = false
   for at in reverse 0..openings.size {
+    invariant identical(@stock, old @stock) and identical(@wanted, old @wanted)
+    invariant openings.size == draft.size and openings[..at] == draft[..at]
+    invariant is_trimmed or openings == draft
+    invariant every batch in openings { batch.count >= 0 and packs.has(batch.pack) }
+    invariant @is_after(openings) and opens_no_more(openings, draft)
+    invariant every item: K { @loose_at_end(item) >= 0 }
+    invariant every key: K { needed.has(key) or count_in(openings[at..], key) == 0 }
+    invariant every key in needed {
+      any item: K { @stays_needed_for(needed, draft[..at], key, item) }
+    }
+
     Batch { pack, count } = openings[at]
-    if needed.has(pack) { continue }
+    prove pack == draft[at].pack and count == draft[at].count and count > 0
+    prove every key: K {
+      count_in(draft[..at], key) >= 0
+        and count_in(draft[..at + 1], key)
+          == count_in(draft[..at], key) + if key == pack { count } else { 0 }
+    }
+
+    spec (before, was_needed, was_listed) = (self, needed, openings)
+    if needed.has(pack) {
+      prove every key: K {
+        every item: K {
+          if @stays_needed_for(needed, draft[..at + 1], key, item) {
+            @stays_needed_for(needed, draft[..at], key, item)
+          }
+        }
+      }
+
+      continue
+    }
 
     spared = min(count, @most_to_spare(pack))
     if spared < count { needed.add(pack) }
     if spared > 0 {
       openings[at].count -= spared
+      prove every key: K {
+        count_in(openings, key) == count_in(was_listed, key) - if key == pack { spared } else { 0 }
+      }
+
+      prove every item: K {
+        released(packs, openings, item)
+          == released(packs, was_listed, item) - spared * quantity(packs, pack, item)
+      }
+
+      prove every key: K {
+        count_in(openings, key) >= 0 and released(packs, openings, key) >= 0
+      } by {
+        prove every batch in openings { batch.count * quantity(packs, batch.pack, key) >= 0 }
+      }
+
       adjust(edit @opened, pack, -spared)
       adjust_all(edit @came_out, @stock.catalog.packs[pack], -spared)
       is_trimmed = true
+    }
+
+    prove every item: K {
+      @loose_at_end(item)
+        == before.loose_at_end(item)
+          + if item == pack { spared } else { -spared * quantity(packs, pack, item) }
+    }
+
+    prove every item: K {
+      0 <= spared * quantity(packs, pack, item) <= before.loose_at_end(item)
+    }
+
+    prove every key: K { needed.has(key) or count_in(openings[at..], key) == 0 }
+    prove every key: K {
+      every item: K {
+        if before.stays_needed_for(was_needed, draft[..at + 1], key, item) {
+          @stays_needed_for(needed, draft[..at], key, item)
+        }
+      }
+    }
+
+    prove every item: K {
+      if spared < count and @loose_at_end(item) < quantity(packs, pack, item) {
+        @stays_needed_for(needed, draft[..at], pack, item)
+      }
+    } by {
+      opened_has_enough(@stock, @wanted, draft, at, item)
+      later_ones_add(@stock, openings, at, item)
+    }
+
+    prove spared == count or any item: K { @stays_needed_for(needed, draft[..at], pack, item) }
+  }
+
+  prove every key: K {
+    every item: K {
+      if @stays_needed_for(needed, draft[..0], key, item) {
+        is_needed_for(@stock, @wanted, openings, key, item)
+      }
     }
   }
 
@@ -54,14 +185,39 @@ pub fn Surplus.trim(edit self, edit openings: List<Batch<K>>) -> Bool {
 
 // How many of these packs have contents that would all be left loose.
 fn Surplus.most_to_spare(self, pack: K) -> Int {
+  spec packs = @stock.catalog.packs
+
+  proved require every item: K { @loose_at_end(item) >= 0 }
+  claim result >= 0
+    and every item: K { result * quantity(packs, pack, item) <= @loose_at_end(item) }
+  claim any item: K {
+    @loose_at_end(item) < (result + 1) * quantity(packs, pack, item)
+  }
+
   @stock.catalog.packs[pack].map((item, each) => @loose(item) / each).min()
     else panic("no pack is empty")
 }
 
 // What came out of the packs and is still loose. What was loose at the start counts as used first.
 pub fn Surplus.leftovers(self) -> Map<K, Int> {
+  claim every openings: List<Batch<K>> {
+    if @is_after(openings) and frees_enough(@stock, @wanted, openings) {
+      are_leftovers(@stock, @wanted, openings, result)
+    }
+  }
+
   var leftovers = Map<K, Int>()
   for item, count in @came_out {
+    invariant every key: K {
+      (leftovers.get(key) else 1) > 0
+        and (leftovers.get(key) else 0)
+          == if _rest.has(key) {
+            0
+          } else {
+            max(0, min(count_of(@came_out, key), @loose_at_end(key)))
+          }
+    }
+
     left = min(count, @loose(item))
     if left > 0 { leftovers[item] = left }
   }

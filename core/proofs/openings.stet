@@ -63,3 +63,157 @@ pub proof fn totals_cover<K: Key + Copy + Owned>(
     item,
   )
 }
+
+proof fn only_last_is_new<K: Key + Copy + Owned>(
+  stock: Stock<K>,
+  wanted: Counts<K>,
+  before: [Batch<K>],
+  now: [Batch<K>],
+) {
+  spec at = now.size - 1
+
+  require can_follow(stock, before) and 0 <= at <= before.size and now[..at] == before[..at]
+  require stock.catalog.packs.has(now[at].pack) and now[at].count > 0
+  require now[at].count + count_of(wanted, now[at].pack)
+    <= loose_after(stock, now[..at], now[at].pack)
+
+  claim can_follow(stock, now)
+  claim if sets_aside(stock, wanted, before) { sets_aside(stock, wanted, now) }
+
+  prove every i in 0..at { now[..i] == before[..i] and now[i] == before[i] }
+}
+
+// Fewer openings release less, by at least what one kind's difference holds.
+proof fn fewer_release_less<K: Key + Copy + Owned>(
+  packs: Packs<K>,
+  fewer: [Batch<K>],
+  more: [Batch<K>],
+  pack: K,
+  item: K,
+) {
+  require opens_no_more(fewer, more) and count_in(fewer, pack) < count_in(more, pack)
+  claim released(packs, fewer, item) + quantity(packs, pack, item) <= released(packs, more, item)
+
+  one_more = fewer + [Batch { pack, count: 1 }]
+  released_is_directly_inside(packs, one_more, item)
+  released_is_directly_inside(packs, more, item)
+  more_packs_hold_more(packs, key => count_in(one_more, key), key => count_in(more, key), item)
+}
+
+// If every kind is needed, then openings that stop short of these lack something in the pack that
+// they leave sealed. It's what that pack is needed for, or else is inside that.
+proof fn lack_something<K: Key + Copy + Owned>(
+  stock: Stock<K>,
+  wanted: Counts<K>,
+  fewer: [Batch<K>],
+  openings: [Batch<K>],
+  pack: K,
+) {
+  require needs_every_kind(stock, wanted, openings) and frees_enough(stock, wanted, openings)
+  require opens_no_more(fewer, openings) and count_in(fewer, pack) < count_in(openings, pack)
+  require every key: K { count_in(fewer, key) >= 0 }
+  decreases stock.catalog.rank(pack)
+  claim lacks_inside(stock, wanted, fewer, pack)
+
+  prove any item: K { is_needed_for(stock, wanted, openings, pack, item) }
+  prove every item: K {
+    if is_needed_for(stock, wanted, openings, pack, item) {
+      lacks_inside(stock, wanted, fewer, pack)
+    }
+  } by {
+    prove quantity(stock.catalog.packs, pack, item) > 0
+    prove stock.catalog.has_inside(pack, item)
+    if count_in(fewer, item) < count_in(openings, item) {
+      lack_something(stock, wanted, fewer, openings, item)
+      prove every inner: K {
+        not stock.catalog.has_inside(item, inner) or stock.catalog.has_inside(pack, inner)
+      }
+    } else {
+      fewer_release_less(stock.catalog.packs, fewer, openings, pack, item)
+      prove loose_after(stock, fewer, item) < count_of(wanted, item)
+    }
+  }
+}
+
+spec fn lacks_inside<K: Key + Copy + Owned>(
+  stock: Stock<K>,
+  wanted: Counts<K>,
+  openings: [Batch<K>],
+  pack: K,
+) -> Bool {
+  any item: K {
+    stock.catalog.has_inside(pack, item)
+      and loose_after(stock, openings, item) < count_of(wanted, item)
+  }
+}
+
+pub proof fn none_is_spare<K: Key + Copy + Owned>(
+  stock: Stock<K>,
+  wanted: Counts<K>,
+  openings: [Batch<K>],
+) {
+  require needs_every_kind(stock, wanted, openings) and frees_enough(stock, wanted, openings)
+  claim has_none_to_spare(stock, wanted, openings)
+
+  prove every way: List<Batch<K>> {
+    every pack: K {
+      if can_follow(stock, way)
+          and frees_enough(stock, wanted, way)
+          and opens_no_more(way, openings) {
+        count_in(openings, pack) <= count_in(way, pack)
+      }
+    }
+  } by {
+    prove every key: K { count_in(way, key) >= 0 } by { counts_are_not_negative(stock, way, key) }
+    if count_in(way, pack) < count_in(openings, pack) {
+      lack_something(stock, wanted, way, openings, pack)
+    }
+  }
+}
+
+// That holds in whatever order they're listed.
+pub proof fn each_is_needed<K: Key + Copy + Owned>(
+  stock: Stock<K>,
+  wanted: Counts<K>,
+  openings: [Batch<K>],
+) {
+  require needs_every_kind(stock, wanted, openings) and frees_enough(stock, wanted, openings)
+  require can_follow(stock, openings)
+  claim opens_only_for_needs(stock, wanted, openings)
+
+  prove every batch in openings { batch.count > 0 }
+  prove every at, batch in openings {
+    is_needed_after(stock, wanted, openings[..at], batch.pack, batch.count - 1)
+  } by {
+    last_is_needed(stock, wanted, openings, at)
+  }
+}
+
+proof fn last_is_needed<K: Key + Copy + Owned>(
+  stock: Stock<K>,
+  wanted: Counts<K>,
+  openings: [Batch<K>],
+  at: Int,
+) {
+  require needs_every_kind(stock, wanted, openings) and frees_enough(stock, wanted, openings)
+  require 0 <= at < openings.size and every batch in openings { batch.count > 0 }
+  claim is_needed_after(stock, wanted, openings[..at], openings[at].pack, openings[at].count - 1)
+
+  Batch { pack, count } = openings[at]
+  so_far = openings[..at] + [Batch { pack, count: count - 1 }]
+  prove every key: K {
+    0 <= count_in(so_far, key) <= count_in(openings, key) - if key == pack { 1 } else { 0 }
+  } by {
+    prove count_in(openings[..at], key) >= 0 and count_in(openings[at + 1..], key) >= 0
+    prove openings == openings[..at] + [openings[at]] + openings[at + 1..]
+  }
+
+  lack_something(stock, wanted, so_far, openings, pack)
+  stock.catalog.is_not_inside_itself(pack)
+  prove every item: K {
+    item == pack
+      or loose_after(stock, so_far, item)
+        == loose_after(stock, openings[..at], item)
+          + (count - 1) * quantity(stock.catalog.packs, pack, item)
+  }
+}

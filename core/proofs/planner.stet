@@ -61,13 +61,6 @@ spec fn Planner.can_open(self, pack: K, count: Int, source: K) -> Bool {
     and 0 < count <= min(@at_hand(source, pack), count_of(@needs.openable, pack))
 }
 
-// The pack is useful, and all that's missing will still be when the last of these is opened.
-spec fn Planner.needs_all(self, pack: K, count: Int) -> Bool {
-  @needs.useful.has(pack) and every item, missing in @needs.missing {
-    (count - 1) * quantity(@stock.catalog.packs, pack, item) < missing
-  }
-}
-
 spec fn Planner.has_opened(self, before: Planner<K>, pack: K, count: Int, source: K) -> Bool {
   every key: K {
     opened = if key == pack { count } else { 0 }
@@ -76,12 +69,6 @@ spec fn Planner.has_opened(self, before: Planner<K>, pack: K, count: Int, source
     count_of(@needs.missing, key) == max(0, missing - more)
       and count_of(@needs.openable, key) == count_of(before.needs.openable, key) - opened
       and @at_hand(source, key) == before.at_hand(source, key) - opened + max(0, more - missing)
-  }
-}
-
-spec fn Planner.has_run(self, before: Planner<K>, to_open: Counts<K>, run: Int) -> Bool {
-  every key: K {
-    count_in(@openings, key) == count_in(before.openings, key) + run * count_of(to_open, key)
   }
 }
 
@@ -225,131 +212,6 @@ proof fn ready_for_next<K: Key + Copy + Owned>(
   prove entries[at..].sum(entry => entry.value * quantity(packs, entry.key, next)) == 0
   prove run_yield(packs, to_open, run, at, next) == run * held(packs, to_open, next)
   prove start.at_hand(source, next) >= 0
-}
-
-proof fn yield_grows<K: Key + Copy>(
-  packs: Packs<K>,
-  to_open: Counts<K>,
-  run: Int,
-  kinds: Int,
-  at: Int,
-) {
-  require 0 <= kinds <= at < to_open.size and run > 0
-  claim every item: K {
-    0 <= run_yield(packs, to_open, run, kinds, item)
-      and run_yield(packs, to_open, run, kinds, item)
-          + run * to_open.value_at(at) * quantity(packs, to_open.key_at(at), item)
-        <= run * held(packs, to_open, item)
-  } by {
-    entries = to_open.entry_list()
-    done = entries[..kinds].sum(entry => entry.value * quantity(packs, entry.key, item))
-    term = entries[at].value * quantity(packs, entries[at].key, item)
-    prove done >= 0 and done + term <= held(packs, to_open, item)
-    scaling_keeps_order(done + term, held(packs, to_open, item), run)
-  }
-}
-
-// Each pack that a run has yet to open has a missing item, or another such pack, inside it.
-proof fn still_needed<K: Key + Copy + Owned>(
-  start: Planner<K>,
-  now: Planner<K>,
-  pack: K,
-  to_open: Counts<K>,
-  run: Int,
-  source: K,
-  kinds: Int,
-  at: Int,
-) {
-  spec packs = start.stock.catalog.packs
-
-  require 0 <= kinds <= at < to_open.size and run > 0
-  require now.continues(start) and now.is_partway(start, to_open, run, source, kinds)
-  require start.is_emptying(pack, to_open) and has_holders_first(packs, to_open)
-  require every key: K {
-    run * count_of(to_open, key) <= count_of(start.needs.openable, key)
-  }
-
-  require every item, count in start.needs.missing { run * held(packs, to_open, item) <= count }
-  decreases to_open.size - at
-
-  claim now.needs_all(to_open.key_at(at), run * to_open.value_at(at))
-
-  outer = to_open.key_at(at)
-  count = run * to_open.value_at(at)
-  yield_grows(packs, to_open, run, kinds, at)
-  prove to_open.position(outer) == at and count_of(to_open, outer) == to_open.value_at(at)
-  prove count > 0 and now.needs.openable.has(outer)
-  prove every item, _ in start.needs.missing {
-    count * quantity(packs, outer, item) <= count_of(now.needs.missing, item)
-  }
-
-  prove every item, _ in now.needs.missing { start.needs.missing.has(item) }
-
-  inner = start.needs.reason_for(outer)
-  prove count * quantity(packs, outer, inner) > 0
-  if not start.needs.missing.has(inner) {
-    prove held(packs, to_open, inner) > 0 and inner != pack
-    prove to_open.has(inner)
-    if to_open.position(inner) is some(later) {
-      prove later > at
-      still_needed(start, now, pack, to_open, run, source, kinds, later)
-    }
-  }
-
-  now.needs.holder_is_useful(outer, inner)
-}
-
-proof fn last_is_needed<K: Key + Copy + Owned>(planner: Planner<K>, pack: K, count: Int) {
-  require planner.needs_all(pack, count) and count > 0
-  claim is_needed_after(planner.stock, planner.wanted, planner.openings, pack, count - 1)
-
-  item = planner.needs.sought_in(pack)
-  prove loose_after(planner.stock, planner.openings, item)
-      + (count - 1) * quantity(planner.stock.catalog.packs, pack, item)
-    < count_of(planner.wanted, item)
-}
-
-proof fn batches_merge<K: Key + Copy + Owned>(
-  stock: Stock<K>,
-  wanted: Counts<K>,
-  openings: [Batch<K>],
-  more: Int,
-) {
-  spec at = openings.size - 1
-
-  require at >= 0 and is_needed_after(stock, wanted, openings, openings[at].pack, more)
-
-  claim is_needed_after(stock, wanted, openings[..at], openings[at].pack, openings[at].count + more)
-
-  last = openings[at]
-  prove every item: K {
-    if stock.catalog.has_inside(last.pack, item) {
-      loose_after(stock, openings, item)
-        == loose_after(stock, openings[..at], item)
-          + last.count * quantity(stock.catalog.packs, last.pack, item)
-    }
-  } by {
-    stock.catalog.is_not_inside_itself(last.pack)
-  }
-}
-
-proof fn only_last_is_new<K: Key + Copy + Owned>(
-  stock: Stock<K>,
-  wanted: Counts<K>,
-  before: [Batch<K>],
-  now: [Batch<K>],
-) {
-  spec at = now.size - 1
-
-  require can_follow(stock, before) and opens_only_for_needs(stock, wanted, before)
-  require 0 <= at <= before.size and now[..at] == before[..at]
-  require stock.catalog.packs.has(now[at].pack)
-    and 0 < now[at].count <= loose_after(stock, now[..at], now[at].pack)
-  require is_needed_after(stock, wanted, now[..at], now[at].pack, now[at].count - 1)
-
-  claim can_follow(stock, now) and opens_only_for_needs(stock, wanted, now)
-
-  prove every i in 0..at { now[..i] == before[..i] and now[i] == before[i] }
 }
 
 proof fn one_further<K: Key + Copy + Owned>(
