@@ -60,7 +60,8 @@ type Planner<K: Key + Copy + Owned> {
   preferred: read Set<K>,
   needs: Needs<K>,
   openings: List<Batch<K>> = [],
-  leftovers: Counts<K> = Map(),
+  // Each change to how many of an item have come out, and haven't been handed over or opened.
+  leftovers: ProofOnly<List<Batch<K>>> = proof_only([]),
 }
   claim identical(@needs.catalog, @stock.catalog)
   claim can_follow(@stock, @openings) and sets_aside(@stock, @wanted, @openings)
@@ -69,6 +70,7 @@ type Planner<K: Key + Copy + Owned> {
     count_of(@needs.missing, item)
       == max(0, count_of(@wanted, item) - loose_after(@stock, @openings, item))
   }
+  claim every item: K { count_in(@leftovers, item) >= 0 }
   // Whatever else would be loose is either a leftover or was spare from the start.
   claim every item: K {
     max(0, @spare(item) - count_in(@openings, item)) <= @untouched(item) <= @spare(item)
@@ -460,7 +462,10 @@ fn Planner.open(edit self, pack: K, count: Int, source: K) {
   claim @has_opened(old self, pack, count, source) and @has_only_drawn_on(source, old self)
 
   note(edit @openings, pack, count, proof_only(@stock))
-  if pack != source { adjust(edit @leftovers, pack, -count) }
+  if pack != source {
+    @leftovers = proof_only(@leftovers + [Batch { pack, count: -count }])
+  }
+
   spec leftovers = @leftovers
   contents = @stock.catalog.packs[pack]
   for item, each in contents {
@@ -470,11 +475,12 @@ fn Planner.open(edit self, pack: K, count: Int, source: K) {
     invariant every key: K {
       more = if _rest.has(key) { 0 } else { count * quantity(packs, pack, key) }
       count_of(@needs.missing, key) == max(0, count_of(old @needs.missing, key) - more)
-        and count_of(@leftovers, key)
-          == count_of(leftovers, key) + max(0, more - count_of(old @needs.missing, key))
+        and count_in(@leftovers, key)
+          == count_in(leftovers, key) + max(0, more - count_of(old @needs.missing, key))
     }
 
-    adjust(edit @leftovers, item, @needs.supply(item, count * each))
+    left = @needs.supply(item, count * each)
+    @leftovers = proof_only(@leftovers + [Batch { pack: item, count: left }])
   }
 
   @needs.spend(pack, count)

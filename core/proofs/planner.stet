@@ -12,12 +12,12 @@ spec fn Planner.untouched(self, item: K) -> Int {
   loose_after(@stock, @openings, item)
     + count_of(@needs.missing, item)
     - count_of(@wanted, item)
-    - count_of(@leftovers, item)
+    - count_in(@leftovers, item)
 }
 
 // How many packs of a kind can be opened while it's the turn of `source`.
 spec fn Planner.at_hand(self, source: K, pack: K) -> Int {
-  if pack == source { @untouched(pack) } else { count_of(@leftovers, pack) }
+  if pack == source { @untouched(pack) } else { count_in(@leftovers, pack) }
 }
 
 spec fn Planner.is_within(self, pack: K, source: K) -> Bool {
@@ -29,7 +29,7 @@ spec fn Planner.is_only_useful(self, key: K) -> Bool {
 }
 
 spec fn Planner.has_no_useful_leftovers(self) -> Bool {
-  every pack, _ in @needs.useful { count_of(@leftovers, pack) == 0 }
+  every pack, _ in @needs.useful { count_in(@leftovers, pack) == 0 }
 }
 
 spec fn Planner.limit(self, pack: K) -> Int {
@@ -45,7 +45,7 @@ spec fn Planner.continues(self, before: Planner<K>) -> Bool {
 }
 
 spec fn Planner.has_only_drawn_on(self, source: K, before: Planner<K>) -> Bool {
-  count_of(@leftovers, source) == count_of(before.leftovers, source)
+  count_in(@leftovers, source) == count_in(before.leftovers, source)
     and every key: K { key == source or @untouched(key) == before.untouched(key) }
 }
 
