@@ -440,8 +440,6 @@ fn Planner.open_run(edit self, pack: K, to_open: Counts<K>, run: Int, source: K)
   }
 
   for at in 0..to_open.size {
-    invariant @continues(old self) and @has_only_drawn_on(source, old self)
-
     // The counts are those at the start, changed by the kinds of pack that are done.
     invariant @is_partway(old self, to_open, run, source, at)
 

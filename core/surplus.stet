@@ -2,10 +2,7 @@
 
 part proofs/surplus
 
-import ./counts {
-  Counts, adjust, adjust_all, count_of, held, held_is_directly_inside, more_packs_hold_more,
-  quantity,
-}
+import ./counts { Counts, Packs, adjust, adjust_all, count_of, held, quantity }
 import ./openings {
   Batch, are_leftovers, can_follow, count_in, frees_enough, is_needed_for, loose_after,
   needs_every_kind, opens_no_more, released, sets_aside,
@@ -92,94 +89,29 @@ pub fn Surplus.trim(edit self, edit openings: List<Batch<K>>) -> Bool {
     invariant @is_after(openings) and opens_no_more(openings, draft)
     invariant every item: K { @loose_at_end(item) >= 0 }
     invariant every key: K { needed.has(key) or count_in(openings[at..], key) == 0 }
-    invariant every key in needed {
-      any item: K { @stays_needed_for(needed, draft[..at], key, item) }
-    }
+    invariant @stay_needed(needed, draft[..at])
 
     Batch { pack, count } = openings[at]
-    prove pack == draft[at].pack and count == draft[at].count and count > 0
-    prove every key: K {
-      count_in(draft[..at], key) >= 0
-        and count_in(draft[..at + 1], key)
-          == count_in(draft[..at], key) + if key == pack { count } else { 0 }
-    }
-
-    spec (before, was_needed, was_listed) = (self, needed, openings)
     if needed.has(pack) {
-      prove every key: K {
-        every item: K {
-          if @stays_needed_for(needed, draft[..at + 1], key, item) {
-            @stays_needed_for(needed, draft[..at], key, item)
-          }
-        }
-      }
-
+      proof needed_after_skip(self, needed, draft, at)
       continue
     }
 
+    spec (before, was_needed, was_listed) = (self, needed, openings)
     spared = min(count, @most_to_spare(pack))
     if spared < count { needed.add(pack) }
     if spared > 0 {
       openings[at].count -= spared
-      prove every key: K {
-        count_in(openings, key) == count_in(was_listed, key) - if key == pack { spared } else { 0 }
-      }
-
-      prove every item: K {
-        released(packs, openings, item)
-          == released(packs, was_listed, item) - spared * quantity(packs, pack, item)
-      }
-
-      prove every key: K {
-        count_in(openings, key) >= 0 and released(packs, openings, key) >= 0
-      } by {
-        prove every batch in openings { batch.count * quantity(packs, batch.pack, key) >= 0 }
-      }
-
+      proof one_batch_shrinks(packs, was_listed, openings, at, spared)
       adjust(edit @opened, pack, -spared)
       adjust_all(edit @came_out, @stock.catalog.packs[pack], -spared)
       is_trimmed = true
     }
 
-    prove every item: K {
-      @loose_at_end(item)
-        == before.loose_at_end(item)
-          + if item == pack { spared } else { -spared * quantity(packs, pack, item) }
-    }
-
-    prove every item: K {
-      0 <= spared * quantity(packs, pack, item) <= before.loose_at_end(item)
-    }
-
-    prove every key: K { needed.has(key) or count_in(openings[at..], key) == 0 }
-    prove every key: K {
-      every item: K {
-        if before.stays_needed_for(was_needed, draft[..at + 1], key, item) {
-          @stays_needed_for(needed, draft[..at], key, item)
-        }
-      }
-    }
-
-    prove every item: K {
-      if spared < count and @loose_at_end(item) < quantity(packs, pack, item) {
-        @stays_needed_for(needed, draft[..at], pack, item)
-      }
-    } by {
-      opened_has_enough(@stock, @wanted, draft, at, item)
-      later_ones_add(@stock, openings, at, item)
-    }
-
-    prove spared == count or any item: K { @stays_needed_for(needed, draft[..at], pack, item) }
+    proof needed_after_sparing(before, self, was_needed, needed, draft, openings, at)
   }
 
-  prove every key: K {
-    every item: K {
-      if @stays_needed_for(needed, draft[..0], key, item) {
-        is_needed_for(@stock, @wanted, openings, key, item)
-      }
-    }
-  }
-
+  proof needed_at_last(self, needed, draft[..0], openings)
   is_trimmed
 }
 

@@ -62,5 +62,4 @@ proof fn none_is_left<K: Key + Copy + Owned>(
   released_is_directly_inside(packs, batches, item)
   more_packs_hold_more(packs, pack => count_in(listed, pack), pack => count_in(batches, pack), item)
   more_packs_hold_more(packs, pack => count_in(batches, pack), pack => count_in(listed, pack), item)
-  prove loose_after(stock, batches, item) >= 0
 }

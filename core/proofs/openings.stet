@@ -96,6 +96,8 @@ proof fn fewer_release_less<K: Key + Copy + Owned>(
 
   one_more = fewer + [Batch { pack, count: 1 }]
   released_is_directly_inside(packs, one_more, item)
+
+  // Both lists' contents add up over the same kinds of pack.
   released_is_directly_inside(packs, more, item)
   more_packs_hold_more(packs, key => count_in(one_more, key), key => count_in(more, key), item)
 }
@@ -115,13 +117,11 @@ proof fn lack_something<K: Key + Copy + Owned>(
   decreases stock.catalog.rank(pack)
   claim lacks_inside(stock, wanted, fewer, pack)
 
-  prove any item: K { is_needed_for(stock, wanted, openings, pack, item) }
   prove every item: K {
     if is_needed_for(stock, wanted, openings, pack, item) {
       lacks_inside(stock, wanted, fewer, pack)
     }
   } by {
-    prove quantity(stock.catalog.packs, pack, item) > 0
     prove stock.catalog.has_inside(pack, item)
     if count_in(fewer, item) < count_in(openings, item) {
       lack_something(stock, wanted, fewer, openings, item)
@@ -130,7 +130,6 @@ proof fn lack_something<K: Key + Copy + Owned>(
       }
     } else {
       fewer_release_less(stock.catalog.packs, fewer, openings, pack, item)
-      prove loose_after(stock, fewer, item) < count_of(wanted, item)
     }
   }
 }
@@ -164,14 +163,13 @@ pub proof fn none_is_spare<K: Key + Copy + Owned>(
       }
     }
   } by {
-    prove every key: K { count_in(way, key) >= 0 } by { counts_are_not_negative(stock, way, key) }
     if count_in(way, pack) < count_in(openings, pack) {
       lack_something(stock, wanted, way, openings, pack)
     }
   }
 }
 
-// That holds in whatever order they're listed.
+// If every kind is needed, then each pack is still needed at its turn, whatever the order.
 pub proof fn each_is_needed<K: Key + Copy + Owned>(
   stock: Stock<K>,
   wanted: Counts<K>,
@@ -181,7 +179,6 @@ pub proof fn each_is_needed<K: Key + Copy + Owned>(
   require can_follow(stock, openings)
   claim opens_only_for_needs(stock, wanted, openings)
 
-  prove every batch in openings { batch.count > 0 }
   prove every at, batch in openings {
     is_needed_after(stock, wanted, openings[..at], batch.pack, batch.count - 1)
   } by {
@@ -203,17 +200,8 @@ proof fn last_is_needed<K: Key + Copy + Owned>(
   so_far = openings[..at] + [Batch { pack, count: count - 1 }]
   prove every key: K {
     0 <= count_in(so_far, key) <= count_in(openings, key) - if key == pack { 1 } else { 0 }
-  } by {
-    prove count_in(openings[..at], key) >= 0 and count_in(openings[at + 1..], key) >= 0
-    prove openings == openings[..at] + [openings[at]] + openings[at + 1..]
   }
 
   lack_something(stock, wanted, so_far, openings, pack)
   stock.catalog.is_not_inside_itself(pack)
-  prove every item: K {
-    item == pack
-      or loose_after(stock, so_far, item)
-        == loose_after(stock, openings[..at], item)
-          + (count - 1) * quantity(stock.catalog.packs, pack, item)
-  }
 }
