@@ -198,9 +198,6 @@ proof fn last_is_needed<K: Key + Copy + Owned>(
 
   Batch { pack, count } = openings[at]
   so_far = openings[..at] + [Batch { pack, count: count - 1 }]
-  prove every key: K {
-    0 <= count_in(so_far, key) <= count_in(openings, key) - if key == pack { 1 } else { 0 }
-  }
 
   lack_something(stock, wanted, so_far, openings, pack)
   stock.catalog.is_not_inside_itself(pack)

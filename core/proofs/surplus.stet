@@ -65,14 +65,6 @@ proof fn needed_after_skip<K: Key + Copy + Owned>(
   require 0 <= at < draft.size and needed.has(draft[at].pack)
   require surplus.stay_needed(needed, draft[..at + 1])
   claim surplus.stay_needed(needed, draft[..at])
-
-  prove every pack: K {
-    every item: K {
-      if surplus.stays_needed_for(needed, draft[..at + 1], pack, item) {
-        surplus.stays_needed_for(needed, draft[..at], pack, item)
-      }
-    }
-  }
 }
 
 // The kinds that were needed still are, and so is this batch's if any of it remains.
