@@ -29,8 +29,8 @@ None. The owner has settled these:
 - Packs that would all be emptied in the same way are listed together in a plan, as in 2 cases and then 8 boxes. There, a kind that comes out of several others is listed after them all, even if it's preferred.
 - Where one pack or another could stay sealed, but not both, the one whose turn came later does. Among packs that are listed together, that's the one that's listed later.
 - The openings that remain keep their order. Of a batch that's no longer all loose at its place, the loose packs stay there, and the others move to just after the batches that free them. No batch is empty, and neighboring batches of one kind are joined.
-- Packs of one kind are alike. So a loose box can be opened at its place even if the request names a box, so long as a later opening frees one to hand over.
 - The exception is a kind that moved packs free by very many routes. Once its batches have been split more times than there were batches to list, it waits behind the others. Otherwise the list could grow with the counts.
+- Packs of one kind are alike. So a loose box can be opened at its place even if the request names a box, so long as a later opening frees one to hand over.
 - Repacking makes one layer: a case is made from loose boxes, and not from loose pieces.
 - A count that wouldn't fit in an Int is refused as `:too_many`, whether it's a total in the bag, a sum in a list, or what a repack would need.
 - A call with several faults is refused for the first of these: a key that isn't a pack, a negative count, repacking that isn't allowed, a shortage, and packs that are kept sealed.
