@@ -5,6 +5,7 @@
 pub module
 
 import ./core/counts { Counts, adjust, count_of, held, quantity, room_for, to_map }
+import ./core/filling
 import ./core/openings {
   are_leftovers, count_in, has_none_to_spare, loose_after, meets, opens_only_for_needs,
 }
@@ -312,6 +313,11 @@ pub fn Bag.withdraw(edit self, request: [(K, Int)]) -> Plan<K> fails Problem<K> 
   prove every batch in plan.openings { batch.count > 0 }
   prove every batch in plan.openings { count_in(plan.openings, batch.pack) > 0 }
   plan
+}
+
+// Previews `fill`, and changes nothing.
+pub fn Bag.plan_fill(self, request: [(K, Int)]) -> Plan<K> fails Problem<K> {
+  filling.plan(@stock, @policy, @repackable, tally(request))
 }
 
 fn Bag.check_pack(self, key: K) fails Problem<K> {

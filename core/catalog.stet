@@ -119,7 +119,8 @@ pub fn Catalog.totals_of(self, items: Counts<K>) -> Counts<K> fails Problem<K> {
 }
 
 // Adds a multiple of these items to a pile.
-fn Catalog.pile_up(self, edit pile: Pile<K>, items: Counts<K>, times: Positive) fails Problem<K> {
+pub fn Catalog.pile_up(self, edit pile: Pile<K>, items: Counts<K>, times: Positive)
+    fails Problem<K> {
   claim if succeeds {
     every item: K {
       count_of(pile.counts, item) == count_of(old pile.counts, item) + times * count_of(items, item)

@@ -35,6 +35,9 @@ pub data Plan<K: Key + Owned> {
   // What comes out of those packs and stays in the bag, including inner packs that stay sealed.
   // Whatever was loose at the start counts as used first.
   leftovers: Map<K, Int>,
+  // What to make once those are open, with each kind once and inner packs first. A withdrawal
+  // makes nothing.
+  repacks: List<Batch<K>> = [],
 }
 
 // How many packs of each kind are opened altogether.

@@ -1,0 +1,69 @@
+// How many of each item can be taken from stock, loose or by opening packs.
+//
+// Items are taken outermost first. So by an item's turn, it's settled which of the packs around it
+// are taken whole, and the rest may be opened. Those packs are only looked at if too little is
+// loose, and then just once, however many items they hold.
+
+import ./counts { Counts, adjust, adjust_all, count_of }
+import ./stock { Stock }
+
+pub type Supply<K: Key + Copy + Owned> {
+  pub readonly stock: read Stock<K>,
+  pub readonly kept: read Counts<K>,
+  pub readonly taken: Counts<K> = Map(),
+  // The kinds of pack that the counts below cover.
+  counted: Set<K> = Set(),
+  // What would come out of them, if every one were opened that could be.
+  coming_out: Counts<K> = Map(),
+  // What's directly inside those that are taken, by themselves or inside others.
+  taken_inside: Counts<K> = Map(),
+}
+
+pub fn Supply.new(stock: Stock<K>, kept: Counts<K>) -> Supply<K> {
+  from stock, kept
+
+  Supply { stock, kept }
+}
+
+// Takes as many of these items as can be had, and returns how many more it would take.
+pub fn Supply.draw(edit self, item: K, count: Int) -> Int {
+  loose = count_of(@stock.loose, item)
+  if count > loose {
+    for pack in reverse @uncounted_around(item) { @count_openable(pack) }
+  }
+
+  found = min(count, loose + count_of(@coming_out, item))
+  adjust(edit @taken, item, found)
+  count - found
+}
+
+// The packs that have this item inside, at any depth, and haven't been counted. Innermost first.
+fn Supply.uncounted_around(self, item: K) -> List<K> {
+  catalog = @stock.catalog
+  var found = Set.of([item]), done = 0
+  while done < found.size {
+    if catalog.holders.get(found.key_at(done)) is some(holders) {
+      for holder in holders {
+        if not @counted.has(holder) { found.add(holder) }
+      }
+    }
+
+    done += 1
+  }
+
+  found.keys().filter(key => key != item).sorted_by(pack => catalog.rank(pack))
+}
+
+// Counts a kind of pack, once those around it have been.
+fn Supply.count_openable(edit self, pack: K) {
+  @counted.add(pack)
+  taken = count_of(@taken, pack)
+  spare = count_of(@stock.loose, pack) + count_of(@coming_out, pack) - taken
+  gone = taken + count_of(@taken_inside, pack)
+  staying = count_of(@stock.totals, pack) - gone
+  openable = min(spare, max(0, staying - count_of(@kept, pack)))
+
+  contents = @stock.catalog.packs[pack]
+  if openable > 0 { adjust_all(edit @coming_out, contents, openable) }
+  if gone > 0 { adjust_all(edit @taken_inside, contents, gone) }
+}

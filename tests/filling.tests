@@ -1,0 +1,107 @@
+// Examples of orders that are filled by making packs.
+
+import packbag { Bag, Batch, Plan }
+
+fn stocked(stock: [(Text, Int)]) -> Bag<Text> {
+  var bag = Bag<Text>.new()
+  bag.define("box", [("bolt", 10)])
+  bag.define("tub", [("bolt", 100)])
+  bag.define("sachet", [("nut", 5)])
+  bag.define("case", [("box", 4)])
+  bag.define("kit", [("box", 1), ("nut", 2)])
+  bag.define("gift", [("box", 1), ("bolt", 15)])
+  for pack in ["box", "case", "kit", "gift"] { bag.allow_repacking(pack) }
+  for (key, count) in stock { bag.add(key, count) }
+  bag
+}
+
+fn mixed_stock() -> Bag<Text> {
+  stocked([("nut", 1), ("box", 1), ("tub", 1), ("sachet", 2), ("kit", 1)])
+}
+
+fn listed(counts: Map<Text, Int>) -> Text {
+  counts.into_list().sorted().map(((key, count)) => "{count} {key}").join(", ")
+}
+
+fn in_order(batches: [Batch<Text>]) -> Text {
+  batches.map(batch => "{batch.count} {batch.pack}").join(", ")
+}
+
+// Leaves out the parts of a plan that are empty.
+fn told(plan: Plan<Text>) -> Text {
+  var parts = List<Text>()
+  if not plan.openings.is_empty() { parts.push("open {in_order(plan.openings)}") }
+  if not plan.repacks.is_empty() { parts.push("make {in_order(plan.repacks)}") }
+  if not plan.leftovers.is_empty() { parts.push("left {listed(plan.leftovers)}") }
+  parts.join("; ")
+}
+
+fn preview(bag: Bag<Text>, request: [(Text, Int)]) -> Text {
+  told(bag.plan_fill(request) catch :short(missing) { return "short by {listed(missing)}" })
+}
+
+test "boxes that the bag lacks are made, if that's allowed" {
+  var bag = stocked([("bolt", 95), ("box", 1)])
+  expect preview(bag, [("box", 3)]) == "make 2 box"
+  expect bag.withdraw([("box", 3)]) fails :short(missing) and listed(missing) == "2 box"
+  bag.allow_repacking("box", false)
+  expect preview(bag, [("box", 3)]) == "short by 2 box"
+}
+
+test "sealed boxes go first, unless the case around them is kept sealed" {
+  var bag = stocked([("bolt", 95), ("case", 1)])
+  expect preview(bag, [("box", 2)]) == "open 1 case; left 2 box"
+  expect preview(bag, [("box", 6)]) == "open 1 case; make 2 box"
+  bag.keep_sealed("case")
+  expect preview(bag, [("box", 2)]) == "make 2 box"
+}
+
+test "contents are loose, opened for or made in turn" {
+  expect preview(mixed_stock(), [("kit", 4), ("bolt", 5)])
+    == "open 1 tub, 1 sachet; make 2 box, 3 kit; left 75 bolt"
+}
+
+test "a shortage names only what can't be made" {
+  var bag = mixed_stock()
+  expect preview(bag, [("kit", 13)]) == "short by 10 bolt, 13 nut"
+  bag.allow_repacking("box", false)
+  expect preview(bag, [("kit", 13)]) == "short by 11 box, 13 nut"
+  bag.allow_repacking("box")
+  bag.allow_repacking("kit", false)
+  expect preview(bag, [("kit", 13)]) == "short by 12 kit"
+}
+
+test "boxes that go into a case aren't opened for their bolts" {
+  bag = stocked([("bolt", 10), ("box", 3)])
+  expect preview(bag, [("case", 1)]) == "make 1 box, 1 case"
+  expect preview(bag, [("case", 1), ("bolt", 1)]) == "short by 1 bolt"
+}
+
+test "a box that leaves in a new pack doesn't count as kept sealed" {
+  var bag = stocked([("box", 3)])
+  bag.keep_sealed("box", 1)
+  expect preview(bag, [("gift", 1)]) == "short by 5 bolt"
+}
+
+test "huge orders are answered at once" {
+  bag = stocked([("tub", 1_000_000_000_000_000)])
+  expect preview(bag, [("case", 2_000_000_000_000_000)])
+    == "open 800000000000000 tub; make 8000000000000000 box, 2000000000000000 case"
+  expect bag.plan_fill([("case", 1_000_000_000_000_000_000)]) fails :too_many("bolt")
+}
+
+test "needs that only overflow together are too many, even if something else is short" {
+  most = Int.max_value()
+  bag = stocked([])
+  expect preview(bag, [("box", 1), ("bolt", most - 10)]) == "short by {most} bolt"
+  expect bag.plan_fill([("tub", 1), ("box", 1), ("bolt", most - 9)]) fails :too_many("bolt")
+  expect preview(bag, [("tub", most)]) == "short by {most} tub"
+}
+
+test "a fill reads its request as a withdrawal does" {
+  bag = stocked([("bolt", 30)])
+  expect preview(bag, [("box", 1), ("kit", 0), ("box", 2)]) == "make 3 box"
+  expect preview(bag, []) == ""
+  expect preview(bag, [("washer", 2)]) == "short by 2 washer"
+  expect bag.plan_fill([("box", 2), ("box", -1)]) fails :negative_count("box")
+}
