@@ -27,7 +27,7 @@ pub type Bag<K: Key + Copy + Owned> {
   claim every method except [prefer] { identical(@policy.preferred, old @policy.preferred) }
   claim every method except [keep_sealed] { identical(@policy.kept, old @policy.kept) }
   claim every method except [allow_repacking] { identical(@repackable, old @repackable) }
-  claim every method except [add, remove, open, repack, withdraw] {
+  claim every method except [add, remove, open, repack, withdraw, fill] {
     identical(@stock.loose, old @stock.loose) and identical(@stock.totals, old @stock.totals)
   }
 
@@ -295,20 +295,7 @@ pub fn Bag.withdraw(edit self, request: [(K, Int)]) -> Plan<K> fails Problem<K> 
 
   plan = @plan(request)
   wanted = tally(request)
-  for at, batch in plan.openings {
-    invariant identical(@stock.catalog, old @stock.catalog)
-      and has_same_basic_totals(old self, self)
-    invariant every item: K {
-      @loose(item) == loose_after(old @stock, plan.openings[..at], item)
-    }
-
-    invariant every item: K {
-      @total(item) == (old self).total(item) - count_in(plan.openings[..at], item)
-    }
-
-    @stock.open(batch.pack, batch.count)
-  }
-
+  follow(edit @stock, plan)
   @stock.remove(wanted)
   prove every batch in plan.openings { batch.count > 0 }
   prove every batch in plan.openings { count_in(plan.openings, batch.pack) > 0 }
@@ -318,6 +305,35 @@ pub fn Bag.withdraw(edit self, request: [(K, Int)]) -> Plan<K> fails Problem<K> 
 // Previews `fill`, and changes nothing.
 pub fn Bag.plan_fill(self, request: [(K, Int)]) -> Plan<K> fails Problem<K> {
   filling.plan(@stock, @policy, @repackable, tally(request))
+}
+
+// Takes out all of a request or none of it. Where the bag can't supply enough sealed packs of a
+// kind, it makes the rest if that's allowed, and gets their contents in the same way.
+pub fn Bag.fill(edit self, request: [(K, Int)]) -> Plan<K> fails Problem<K> {
+  plan = @plan_fill(request)
+  wanted = tally(request)
+  follow(edit @stock, plan)
+  @stock.remove(wanted)
+  plan
+}
+
+// Does a plan's openings, and then its repacks.
+fn follow<K: Key + Copy + Owned>(edit stock: Stock<K>, plan: Plan<K>) {
+  for at, batch in plan.openings {
+    invariant identical(stock.catalog, old stock.catalog)
+    invariant every item: K {
+      count_of(stock.loose, item) == loose_after(old stock, plan.openings[..at], item)
+    }
+
+    invariant every item: K {
+      count_of(stock.totals, item)
+        == count_of(old stock.totals, item) - count_in(plan.openings[..at], item)
+    }
+
+    stock.open(batch.pack, batch.count)
+  }
+
+  for batch in plan.repacks { stock.open(batch.pack, -batch.count) }
 }
 
 fn Bag.check_pack(self, key: K) fails Problem<K> {

@@ -105,3 +105,28 @@ test "a fill reads its request as a withdrawal does" {
   expect preview(bag, [("washer", 2)]) == "short by 2 washer"
   expect bag.plan_fill([("box", 2), ("box", -1)]) fails :negative_count("box")
 }
+
+test "a fill does what its preview showed, and hands over the request" {
+  var bag = stocked([("bolt", 95), ("box", 1)])
+  expect told(bag.fill([("box", 3)])) == "make 2 box"
+  expect listed(bag.total_counts()) == "75 bolt"
+
+  bag = mixed_stock()
+  plan = bag.plan_fill([("kit", 4), ("bolt", 5)])
+  expect bag.fill([("kit", 4), ("bolt", 5)]) == plan
+  expect listed(bag.loose_counts()) == "75 bolt, 1 sachet"
+
+  bag = stocked([("bolt", 10), ("box", 3)])
+  _ = bag.fill([("case", 1)])
+  expect bag.total_counts().is_empty()
+
+  bag = stocked([("tub", 1_000_000_000_000_000)])
+  _ = bag.fill([("case", 2_000_000_000_000_000)])
+  expect listed(bag.loose_counts()) == "200000000000000 tub"
+}
+
+test "a fill that's refused opens nothing" {
+  var bag = mixed_stock()
+  expect bag.fill([("kit", 13)]) fails :short(missing) and listed(missing) == "10 bolt, 13 nut"
+  expect bag.loose_counts() == mixed_stock().loose_counts()
+}
