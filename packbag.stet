@@ -317,6 +317,27 @@ pub fn Bag.fill(edit self, request: [(K, Int)]) -> Plan<K> fails Problem<K> {
   plan
 }
 
+// The most that a fill of this item alone could hand over.
+pub fn Bag.most_fillable(self, key: K) -> Int {
+  // A smaller order can be filled whenever a larger one can. The search doubles until it's refused,
+  // so that it's short if the answer is small.
+  var low = 0, high = Int.max_value()
+  while low < high {
+    count = low + 1 + min(low, (high - low) / 2)
+    if @can_fill(key, count) { low = count } else { high = count - 1 }
+  }
+
+  low
+}
+
+fn Bag.can_fill(self, key: K, count: Int) -> Bool {
+  _ = filling.sources(@stock, @policy.kept, @repackable, tally([(key, count)])) catch _ {
+    return false
+  }
+
+  true
+}
+
 // Does a plan's openings, and then its repacks.
 fn follow<K: Key + Copy + Owned>(edit stock: Stock<K>, plan: Plan<K>) {
   for at, batch in plan.openings {

@@ -130,3 +130,21 @@ test "a fill that's refused opens nothing" {
   expect bag.fill([("kit", 13)]) fails :short(missing) and listed(missing) == "10 bolt, 13 nut"
   expect bag.loose_counts() == mixed_stock().loose_counts()
 }
+
+test "the most that can be filled counts what's loose, what's inside and what can be made" {
+  bag = stocked([("bolt", 95), ("box", 1)])
+  keys: List<Text> = ["box", "case", "bolt", "kit", "washer"]
+  expect keys.map(key => bag.most_fillable(key)) == [10, 2, 105, 0, 0]
+  expect mixed_stock().most_fillable("kit") == 6
+}
+
+test "the most that can be filled may be huge" {
+  expect stocked([("tub", 1_000_000_000_000_000)]).most_fillable("case") == 2_500_000_000_000_000
+
+  most = Int.max_value()
+  var full = stocked([("bolt", most)])
+  full.define("spare", [("bolt", 1)])
+  full.allow_repacking("spare")
+  expect full.most_fillable("bolt") == most and full.most_fillable("spare") == most
+  expect full.most_fillable("gift") == most / 25
+}
