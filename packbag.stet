@@ -27,7 +27,7 @@ pub type Bag<K: Key + Copy + Owned> {
   claim every method except [prefer] { identical(@policy.preferred, old @policy.preferred) }
   claim every method except [keep_sealed] { identical(@policy.kept, old @policy.kept) }
   claim every method except [allow_repacking] { identical(@repackable, old @repackable) }
-  claim every method except [add, remove, open, repack, withdraw, fill] {
+  claim every method except [add, remove, open, repack, withdraw, fill, assemble] {
     identical(@stock.loose, old @stock.loose) and identical(@stock.totals, old @stock.totals)
   }
 
@@ -187,9 +187,7 @@ pub fn Bag.repack(edit self, pack: K, count: Int) fails Problem<K> {
   claim if fails { identical(self, old self) } else { has_opened(old self, self, pack, -count) }
   claim has_same_basic_totals(old self, self)
 
-  @check_pack(pack)
-  check_count(pack, count)
-  if not @repackable.has(pack) { fail :not_repackable(pack) }
+  @check_repack(pack, count)
 
   var missing = Map<K, Int>()
   contents = @stock.catalog.packs[pack]
@@ -241,7 +239,10 @@ pub fn Bag.kept_sealed(self, pack: K) -> Int { count_of(@policy.kept, pack) }
 // Previews `withdraw`, and changes nothing. A request may name packs too, which leave sealed.
 pub fn Bag.plan(self, request: [(K, Int)]) -> Plan<K> fails Problem<K> {
   // It opens packs that are there and aren't kept sealed, until all of the request is loose.
-  claim if succeeds { meets(@stock, @policy.kept, tally(request), result.openings) }
+  claim if succeeds {
+    meets(@stock, @policy.kept, tally(request), result.openings, :hand_over)
+  }
+
   claim if succeeds {
     are_leftovers(@stock, tally(request), result.openings, result.leftovers)
   }
@@ -256,7 +257,7 @@ pub fn Bag.plan(self, request: [(K, Int)]) -> Plan<K> fails Problem<K> {
 
   // A request that can be met in any way is never refused.
   claim if fails and tally(request) returns wanted {
-    every way: List<Batch<K>> { not meets(@stock, @policy.kept, wanted, way) }
+    every way: List<Batch<K>> { not meets(@stock, @policy.kept, wanted, way, :hand_over) }
   }
 
   planner.plan(@stock, @policy, tally(request))
@@ -304,7 +305,7 @@ pub fn Bag.withdraw(edit self, request: [(K, Int)]) -> Plan<K> fails Problem<K> 
 
 // Previews `fill`, and changes nothing.
 pub fn Bag.plan_fill(self, request: [(K, Int)]) -> Plan<K> fails Problem<K> {
-  filling.plan(@stock, @policy, @repackable, tally(request))
+  filling.plan(@stock, @policy, @repackable, tally(request), :hand_over)
 }
 
 // Takes out all of a request or none of it. Where the bag can't supply enough sealed packs of a
@@ -331,11 +332,34 @@ pub fn Bag.most_fillable(self, key: K) -> Int {
 }
 
 fn Bag.can_fill(self, key: K, count: Int) -> Bool {
-  _ = filling.sources(@stock, @policy.kept, @repackable, tally([(key, count)])) catch _ {
+  _ = filling.sources(
+    @stock,
+    @policy.kept,
+    @repackable,
+    tally([(key, count)]),
+    :hand_over,
+  ) catch _ {
     return false
   }
 
   true
+}
+
+// Previews `assemble`, and changes nothing.
+pub fn Bag.plan_assembly(self, pack: K, count: Int) -> Plan<K> fails Problem<K> {
+  @check_repack(pack, count)
+  contents = multiplied(@stock.catalog.packs[pack], count)
+  var plan = filling.plan(@stock, @policy, @repackable, contents, :assemble(pack))
+  if count > 0 { plan.repacks.push(Batch { pack, count }) }
+  plan
+}
+
+// Makes new packs of one kind and leaves them loose. It gets their contents as `fill` would, but
+// never opens a pack of that kind.
+pub fn Bag.assemble(edit self, pack: K, count: Int) -> Plan<K> fails Problem<K> {
+  plan = @plan_assembly(pack, count)
+  follow(edit @stock, plan)
+  plan
 }
 
 // Does a plan's openings, and then its repacks.
@@ -365,6 +389,12 @@ fn check_count<K: Key + Copy + Owned>(key: K, count: Int) fails Problem<K> {
   if count < 0 { fail :negative_count(key) }
 }
 
+fn Bag.check_repack(self, pack: K, count: Int) fails Problem<K> {
+  @check_pack(pack)
+  check_count(pack, count)
+  if not @repackable.has(pack) { fail :not_repackable(pack) }
+}
+
 fn Bag.check_loose(self, key: K, count: Int) fails Problem<K> {
   if count > @loose(key) { fail :short(Map.of_pairs([(key, count - @loose(key))])) }
 }
@@ -374,6 +404,15 @@ fn tally_one<K: Key + Copy + Owned>(key: K, count: Int) -> Counts<K> fails Probl
   var counts = Counts<K>()
   adjust(edit counts, key, count)
   counts
+}
+
+fn multiplied<K: Key + Copy + Owned>(items: Counts<K>, times: Int) -> Counts<K> fails Problem<K> {
+  var products = Counts<K>()
+  for item, each in items {
+    adjust(edit products, item, times.checked_mul(each) else fail :too_many(item))
+  }
+
+  products
 }
 
 // Adds up a list in which an item may appear more than once.

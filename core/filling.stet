@@ -5,7 +5,7 @@
 // withdrawal of all that's taken then gives the openings.
 
 import ./counts { Counts, adjust, to_map }
-import ./openings { Batch }
+import ./openings { Batch, Purpose }
 import ./pile { Pile }
 import ./planner { Plan, Policy }
 import ./problem { Problem }
@@ -20,9 +20,10 @@ pub fn plan<K: Key + Copy + Owned>(
   policy: Policy<K>,
   repackable: Set<K>,
   wanted: Counts<K>,
+  purpose: Purpose<K>,
 ) -> Plan<K> fails Problem<K> {
-  Sources { taken, repacks } = sources(stock, policy.kept, repackable, wanted)
-  Plan { ..planner.plan(stock, policy, taken), repacks }
+  Sources { taken, repacks } = sources(stock, policy.kept, repackable, wanted, purpose)
+  Plan { ..planner.plan(stock, policy, taken, purpose), repacks }
 }
 
 pub fn sources<K: Key + Copy + Owned>(
@@ -30,9 +31,10 @@ pub fn sources<K: Key + Copy + Owned>(
   kept: Counts<K>,
   repackable: Set<K>,
   wanted: Counts<K>,
+  purpose: Purpose<K>,
 ) -> Sources<K> fails Problem<K> {
   catalog = stock.catalog
-  var supply = Supply.new(stock, kept), needed = Pile<K>.new()
+  var supply = Supply.new(stock, kept, purpose), needed = Pile<K>.new()
   var repacks = List<Batch<K>>(), missing = Counts<K>()
   catalog.pile_up(edit needed, wanted, 1)
   while needed.take_outermost() is some((item, count)) {

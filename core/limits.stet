@@ -7,17 +7,18 @@ import ./counts {
   quantity,
 }
 import ./openings {
-  Batch, can_follow, count_in, counts_are_not_negative, frees_enough, keeps_sealed, loose_after,
-  released, released_is_directly_inside, totals_cover,
+  Batch, Purpose, can_follow, count_in, counts_are_not_negative, frees_enough, keeps_sealed,
+  loose_after, released, released_is_directly_inside, totals_cover,
 }
 import ./stock { Stock }
 
 // How many of each of these packs would be opened if every one were that could be. Those that are
-// handed over, by themselves or inside others, are neither opened nor kept.
+// wanted, by themselves or inside others, aren't opened.
 pub fn most_openable<K: Key + Copy + Owned>(
   stock: Stock<K>,
   kept: Counts<K>,
   wanted: Counts<K>,
+  purpose: Purpose<K>,
   packs: [K],
 ) -> Counts<K> {
   spec contents = stock.catalog.packs
@@ -28,7 +29,7 @@ pub fn most_openable<K: Key + Copy + Owned>(
   // Of the ways to meet the request, these limits allow just those that keep enough sealed.
   claim every way: List<Batch<K>> {
     if can_follow(stock, way) and frees_enough(stock, wanted, way) {
-      if keeps_sealed(stock, kept, wanted, way) {
+      if keeps_sealed(stock, kept, wanted, way, purpose) {
         every pack in packs { count_in(way, pack) <= count_of(result, pack) }
       } else {
         not stays_within(way, result)
@@ -44,7 +45,7 @@ pub fn most_openable<K: Key + Copy + Owned>(
         and count_of(leaving_inside, item) == held(contents, leaving, item)
     }
 
-    invariant are_limits(stock, kept, wanted, packs[at..], openable, leaving)
+    invariant are_limits(stock, kept, wanted, purpose, packs[at..], openable, leaving)
 
     prove not packs[at + 1..].has(pack)
     prove every outer in packs[at..] { quantity(contents, pack, outer) == 0 }
@@ -55,8 +56,8 @@ pub fn most_openable<K: Key + Copy + Owned>(
     reachable = count_of(stock.loose, pack) + count_of(coming_out, pack)
     handed_over = min(reachable, count_of(wanted, pack))
     gone = handed_over + count_of(leaving_inside, pack)
-    staying = count_of(stock.totals, pack) - gone
-    count = min(reachable - handed_over, max(0, staying - count_of(kept, pack)))
+    unkept = most_unkept(purpose, pack, count_of(stock.totals, pack), gone, count_of(kept, pack))
+    count = min(reachable - handed_over, unkept)
 
     adjust(edit openable, pack, count)
     adjust_all(edit coming_out, stock.catalog.packs[pack], count)
@@ -68,16 +69,31 @@ pub fn most_openable<K: Key + Copy + Owned>(
     every pack in packs {
       if can_follow(stock, way)
           and frees_enough(stock, wanted, way)
-          and (stays_within(way, openable) or keeps_sealed(stock, kept, wanted, way)) {
+          and (stays_within(way, openable) or keeps_sealed(stock, kept, wanted, way, purpose)) {
         count_of(leaving, pack) == stock.catalog.total_in(wanted, pack)
           and count_in(way, pack) <= count_of(openable, pack)
       }
     }
   } by {
-    limits_fit(stock, kept, wanted, packs, openable, leaving, way, pack)
+    limits_fit(stock, kept, wanted, purpose, packs, openable, leaving, way, pack)
   }
 
   openable
+}
+
+// How many packs of a kind don't have to stay sealed, if a request takes `taken` of their `total`.
+// Those that it takes only count as kept if they stay in the bag.
+pub fn most_unkept<K: Key + Owned>(
+  purpose: Purpose<K>,
+  pack: K,
+  total: Int,
+  taken: Int,
+  kept: Int,
+) -> Int {
+  match purpose {
+    :hand_over => max(0, total - taken - kept)
+    :assemble(kind) => if pack == kind { 0 } else { max(0, total - kept) }
+  }
 }
 
 // Whether the list has every pack in the bag that contains one of its own.

@@ -12,6 +12,9 @@ import ./stock { Stock }
 // Some packs of one kind.
 pub data Batch<K: Owned> { pack: K, count: Int }
 
+// What a request's items are for. They leave the bag, or else go into new packs of one kind.
+pub type Purpose<K: Owned> = hand_over | assemble(K)
+
 // Adds to a list of openings, as part of its last batch if that's of the same kind.
 pub fn note<K: Key + Copy + Owned>(
   edit openings: List<Batch<K>>,
@@ -103,16 +106,34 @@ pub spec fn frees_enough<K: Key + Copy + Owned>(
   every item: K { loose_after(stock, openings, item) >= count_of(wanted, item) }
 }
 
-// Each kind that's opened still has its number to keep sealed, once the request has left the bag.
+// How many of an item leave the bag, by themselves or inside packs.
+pub spec fn departing<K: Key + Copy + Owned>(
+  stock: Stock<K>,
+  wanted: Counts<K>,
+  purpose: Purpose<K>,
+  item: K,
+) -> Int {
+  if purpose is :hand_over { stock.catalog.total_in(wanted, item) } else { 0 }
+}
+
+pub spec fn Purpose.assembles<K: Key + Owned>(self, pack: K) -> Bool {
+  self is :assemble(kind) and kind == pack
+}
+
+// Each kind that's opened still has its number to keep sealed at the end, and isn't being
+// assembled.
 pub spec fn keeps_sealed<K: Key + Copy + Owned>(
   stock: Stock<K>,
   kept: Counts<K>,
   wanted: Counts<K>,
   openings: [Batch<K>],
+  purpose: Purpose<K>,
 ) -> Bool {
   every pack: K {
-    staying = count_of(stock.totals, pack) - stock.catalog.total_in(wanted, pack)
-    count_in(openings, pack) == 0 or staying - count_in(openings, pack) >= count_of(kept, pack)
+    staying = count_of(stock.totals, pack) - departing(stock, wanted, purpose, pack)
+    count_in(openings, pack) == 0
+      or (staying - count_in(openings, pack) >= count_of(kept, pack)
+        and not purpose.assembles(pack))
   }
 }
 
@@ -122,10 +143,11 @@ pub spec fn meets<K: Key + Copy + Owned>(
   kept: Counts<K>,
   wanted: Counts<K>,
   openings: [Batch<K>],
+  purpose: Purpose<K>,
 ) -> Bool {
   can_follow(stock, openings)
     and frees_enough(stock, wanted, openings)
-    and keeps_sealed(stock, kept, wanted, openings)
+    and keeps_sealed(stock, kept, wanted, openings, purpose)
 }
 
 // Each pack has something inside it of which, when it's opened, fewer are loose than are wanted.

@@ -20,9 +20,9 @@ import ./limits { has_all_holders, most_openable, stays_within }
 import ./lineup { line_up }
 import ./needs { Needs }
 import ./openings {
-  Batch, are_leftovers, can_follow, count_in, counts_are_not_negative, frees_enough, each_is_needed,
-  has_none_to_spare, none_is_spare, keeps_sealed, loose_after, meets, note, opens_only_for_needs,
-  released_is_directly_inside, sets_aside, totals_cover,
+  Batch, Purpose, are_leftovers, can_follow, count_in, counts_are_not_negative, frees_enough,
+  each_is_needed, has_none_to_spare, none_is_spare, keeps_sealed, loose_after, meets, note,
+  opens_only_for_needs, released_is_directly_inside, sets_aside, totals_cover,
 }
 import ./pile { Pile }
 import ./problem { Problem }
@@ -84,9 +84,13 @@ type Planner<K: Key + Copy + Owned> {
   }
   claim every method { @continues(old self) }
 
-pub fn plan<K: Key + Copy + Owned>(stock: Stock<K>, policy: Policy<K>, wanted: Counts<K>) -> Plan<K>
-    fails Problem<K> {
-  claim if succeeds { meets(stock, policy.kept, wanted, result.openings) }
+pub fn plan<K: Key + Copy + Owned>(
+  stock: Stock<K>,
+  policy: Policy<K>,
+  wanted: Counts<K>,
+  purpose: Purpose<K> = :hand_over,
+) -> Plan<K> fails Problem<K> {
+  claim if succeeds { meets(stock, policy.kept, wanted, result.openings, purpose) }
   claim if succeeds {
     are_leftovers(stock, wanted, result.openings, result.leftovers)
   }
@@ -96,10 +100,10 @@ pub fn plan<K: Key + Copy + Owned>(stock: Stock<K>, policy: Policy<K>, wanted: C
 
   // It's only refused if no way of opening packs would do.
   claim if fails {
-    every way: List<Batch<K>> { not meets(stock, policy.kept, wanted, way) }
+    every way: List<Batch<K>> { not meets(stock, policy.kept, wanted, way, purpose) }
   }
 
-  var openings = draft(stock, policy, wanted)
+  var openings = draft(stock, policy, wanted, purpose)
   var surplus = Surplus.new(stock, wanted, openings)
   if surplus.trim(edit openings) { openings = line_up(stock, openings) }
   proof none_is_spare(stock, wanted, openings)
@@ -112,18 +116,19 @@ pub fn draft<K: Key + Copy + Owned>(
   stock: Stock<K>,
   policy: Policy<K>,
   wanted: Counts<K>,
+  purpose: Purpose<K> = :hand_over,
 ) -> List<Batch<K>> fails Problem<K> {
   claim if succeeds {
-    meets(stock, policy.kept, wanted, result) and sets_aside(stock, wanted, result)
+    meets(stock, policy.kept, wanted, result, purpose) and sets_aside(stock, wanted, result)
   }
 
   claim if fails {
-    every way: List<Batch<K>> { not meets(stock, policy.kept, wanted, way) }
+    every way: List<Batch<K>> { not meets(stock, policy.kept, wanted, way, purpose) }
   }
 
   missing = excess(wanted, stock.loose)
   relevant = packs_around(stock, missing)
-  openable = most_openable(stock, policy.kept, wanted, relevant)
+  openable = most_openable(stock, policy.kept, wanted, purpose, relevant)
 
   needs = Needs.new(stock.catalog, missing, openable, relevant)
   var planner = Planner { stock, wanted, preferred: policy.preferred, needs }
@@ -131,7 +136,9 @@ pub fn draft<K: Key + Copy + Owned>(
   planner.draw_on_all()
   prove stays_within(planner.openings, start.needs.openable)
   if not planner.needs.missing.is_empty() {
-    proof no_way_meets(planner, policy.kept, relevant, start.needs.missing, start.needs.openable)
+    proof no_way_meets(
+      planner, policy.kept, purpose, relevant, start.needs.missing, start.needs.openable,
+    )
     fail :short(to_map(planner.needs.missing))
   }
 

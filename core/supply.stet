@@ -5,11 +5,14 @@
 // loose, and then just once, however many items they hold.
 
 import ./counts { Counts, adjust, adjust_all, count_of }
+import ./limits { most_unkept }
+import ./openings { Purpose }
 import ./stock { Stock }
 
 pub type Supply<K: Key + Copy + Owned> {
   pub readonly stock: read Stock<K>,
   pub readonly kept: read Counts<K>,
+  pub readonly purpose: Purpose<K>,
   pub readonly taken: Counts<K> = Map(),
   // The kinds of pack that the counts below cover.
   counted: Set<K> = Set(),
@@ -19,10 +22,10 @@ pub type Supply<K: Key + Copy + Owned> {
   taken_inside: Counts<K> = Map(),
 }
 
-pub fn Supply.new(stock: Stock<K>, kept: Counts<K>) -> Supply<K> {
+pub fn Supply.new(stock: Stock<K>, kept: Counts<K>, purpose: Purpose<K>) -> Supply<K> {
   from stock, kept
 
-  Supply { stock, kept }
+  Supply { stock, kept, purpose }
 }
 
 // Takes as many of these items as can be had, and returns how many more it would take.
@@ -60,8 +63,8 @@ fn Supply.count_openable(edit self, pack: K) {
   taken = count_of(@taken, pack)
   spare = count_of(@stock.loose, pack) + count_of(@coming_out, pack) - taken
   gone = taken + count_of(@taken_inside, pack)
-  staying = count_of(@stock.totals, pack) - gone
-  openable = min(spare, max(0, staying - count_of(@kept, pack)))
+  kept = count_of(@kept, pack)
+  openable = min(spare, most_unkept(@purpose, pack, count_of(@stock.totals, pack), gone, kept))
 
   contents = @stock.catalog.packs[pack]
   if openable > 0 { adjust_all(edit @coming_out, contents, openable) }

@@ -1,4 +1,4 @@
-// Examples of orders that are filled by making packs.
+// Examples of filling orders, and of assembling packs for the shelf.
 
 import packbag { Bag, Batch, Plan }
 
@@ -147,4 +147,46 @@ test "the most that can be filled may be huge" {
   full.allow_repacking("spare")
   expect full.most_fillable("bolt") == most and full.most_fillable("spare") == most
   expect full.most_fillable("gift") == most / 25
+}
+
+fn assembly(bag: Bag<Text>, pack: Text, count: Int) -> Text {
+  told(bag.plan_assembly(pack, count) catch :short(missing) { return "short by {listed(missing)}" })
+}
+
+test "assembling makes new packs, and never opens their own kind" {
+  var bag = stocked([("sachet", 1), ("case", 1), ("kit", 2)])
+  bag.prefer(["kit"])
+  expect bag.assemble("kit", 3) fails :short(missing) and listed(missing) == "1 nut"
+  expect bag.assemble("tub", 1) fails :not_repackable("tub")
+
+  plan = bag.plan_assembly("kit", 2)
+  expect told(plan) == "open 1 sachet, 1 case; make 2 kit; left 2 box, 1 nut"
+  expect bag.assemble("kit", 2) == plan
+  expect listed(bag.loose_counts()) == "2 box, 4 kit, 1 nut"
+}
+
+test "a box that goes into an assembled pack still counts as kept sealed" {
+  var bag = stocked([("box", 3)])
+  bag.keep_sealed("box", 1)
+  expect assembly(bag, "gift", 1) == "open 2 box; make 1 gift; left 5 bolt"
+  bag.keep_sealed("box", 2)
+  expect assembly(bag, "gift", 1) == "short by 5 bolt"
+}
+
+test "an assembly may open a pack around its own kind" {
+  var bag = stocked([("bolt", 10)])
+  bag.define("crate", [("kit", 3), ("nut", 2)])
+  bag.add("crate", 1)
+  expect assembly(bag, "kit", 1) == "open 1 crate; make 1 box, 1 kit; left 3 kit"
+  expect assembly(bag, "kit", 2) == "short by 10 bolt, 2 nut"
+}
+
+test "an assembly is refused for the same faults as a repack, in the same order" {
+  bag = stocked([])
+  expect bag.plan_assembly("bolt", -1) fails :not_a_pack("bolt")
+  expect bag.plan_assembly("tub", -1) fails :negative_count("tub")
+  expect bag.plan_assembly("tub", 0) fails :not_repackable("tub")
+  expect bag.plan_assembly("case", Int.max_value()) fails :too_many("box")
+  expect bag.plan_assembly("case", 1_000_000_000_000_000_000) fails :too_many("bolt")
+  expect assembly(bag, "case", 0) == ""
 }

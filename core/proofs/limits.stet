@@ -7,6 +7,7 @@ spec fn are_limits<K: Key + Copy + Owned>(
   stock: Stock<K>,
   kept: Counts<K>,
   wanted: Counts<K>,
+  purpose: Purpose<K>,
   packs: [K],
   openable: Counts<K>,
   leaving: Counts<K>,
@@ -14,7 +15,13 @@ spec fn are_limits<K: Key + Copy + Owned>(
   every pack: K {
     reachable = count_of(stock.loose, pack) + held(stock.catalog.packs, openable, pack)
     handed_over = min(reachable, count_of(wanted, pack))
-    unkept = count_of(stock.totals, pack) - count_of(leaving, pack) - count_of(kept, pack)
+    gone = if purpose is :hand_over { count_of(leaving, pack) } else { 0 }
+    unkept = if purpose.assembles(pack) {
+      0
+    } else {
+      count_of(stock.totals, pack) - gone - count_of(kept, pack)
+    }
+
     if packs.has(pack) {
       count_of(leaving, pack) == handed_over + held(stock.catalog.packs, leaving, pack)
         and count_of(openable, pack) == min(reachable - handed_over, max(0, unkept))
@@ -30,16 +37,17 @@ proof fn limits_fit<K: Key + Copy + Owned>(
   stock: Stock<K>,
   kept: Counts<K>,
   wanted: Counts<K>,
+  purpose: Purpose<K>,
   packs: [K],
   openable: Counts<K>,
   leaving: Counts<K>,
   way: [Batch<K>],
   item: K,
 ) {
-  require are_limits(stock, kept, wanted, packs, openable, leaving)
+  require are_limits(stock, kept, wanted, purpose, packs, openable, leaving)
     and has_all_holders(stock, packs)
   require can_follow(stock, way) and frees_enough(stock, wanted, way) and packs.has(item)
-  require stays_within(way, openable) or keeps_sealed(stock, kept, wanted, way)
+  require stays_within(way, openable) or keeps_sealed(stock, kept, wanted, way, purpose)
   decreases stock.catalog.depth(item)
   claim count_of(leaving, item) == stock.catalog.total_in(wanted, item)
   claim count_in(way, item) <= count_of(openable, item)
@@ -52,7 +60,7 @@ proof fn limits_fit<K: Key + Copy + Owned>(
     }
   } by {
     if packs.has(pack) {
-      limits_fit(stock, kept, wanted, packs, openable, leaving, way, pack)
+      limits_fit(stock, kept, wanted, purpose, packs, openable, leaving, way, pack)
     } else {
       totals_cover(stock, wanted, way, pack)
       counts_are_not_negative(stock, way, pack)

@@ -308,6 +308,7 @@ spec fn Planner.has_needed_holders(self, packs: [K]) -> Bool {
 proof fn no_way_meets<K: Key + Copy + Owned>(
   done: Planner<K>,
   kept: Counts<K>,
+  purpose: Purpose<K>,
   relevant: [K],
   sought: Counts<K>,
   limits: Counts<K>,
@@ -329,14 +330,14 @@ proof fn no_way_meets<K: Key + Copy + Owned>(
   require every pack: K { done.limit(pack) == count_of(limits, pack) }
   require every pack, _ in limits { relevant.has(pack) }
   require every way: List<Batch<K>> {
-    if meets(stock, kept, done.wanted, way) {
+    if meets(stock, kept, done.wanted, way, purpose) {
       every pack in relevant { count_in(way, pack) <= count_of(limits, pack) }
     }
   }
 
   require not done.needs.missing.is_empty()
 
-  claim every way: List<Batch<K>> { not meets(stock, kept, done.wanted, way) } by {
+  claim every way: List<Batch<K>> { not meets(stock, kept, done.wanted, way, purpose) } by {
     lacking = done.needs.missing.entry_list()[0].key
     prove every item, _ in done.needs.missing { sought.has(item) }
     prove every pack, _ in done.needs.useful { relevant.has(pack) } by {
