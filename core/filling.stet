@@ -45,6 +45,7 @@ pub fn sources<K: Key + Copy + Owned>(
       catalog.pile_up(edit needed, contents, lack)
     } else {
       adjust(edit missing, item, lack)
+      supply.buy(item, lack)
     }
   }
 

@@ -190,3 +190,22 @@ test "an assembly is refused for the same faults as a repack, in the same order"
   expect bag.plan_assembly("case", 1_000_000_000_000_000_000) fails :too_many("bolt")
   expect assembly(bag, "case", 0) == ""
 }
+
+test "an assembly's shopping list leaves out what its own packs would free" {
+  var bag = stocked([("box", 2)])
+  bag.define("hamper", [("case", 1), ("bolt", 15)])
+  bag.allow_repacking("hamper")
+  bag.allow_repacking("case", false)
+  bag.keep_sealed("box", 2)
+  expect assembly(bag, "hamper", 1) == "short by 1 case"
+  expect preview(bag, [("hamper", 1)]) == "short by 15 bolt, 1 case"
+
+  // These pallets would have more cases than can be counted.
+  bag.define("pallet", [("case", Int.max_value())])
+  bag.define("load", [("pallet", 3), ("bolt", 25)])
+  bag.allow_repacking("load")
+  expect assembly(bag, "load", 1) == "short by 5 bolt, 3 pallet"
+
+  bag.add("case", 1)
+  expect assembly(bag, "hamper", 1) == "open 2 box; make 1 hamper; left 5 bolt"
+}
