@@ -33,6 +33,69 @@ test "the large worlds are often refused, and often changed by their preferences
   expect min(refused, huge) >= 20 and min(by_preference, by_limits) >= 20
 }
 
+test "fills and assemblies agree with the model on large counts, and end in every way" {
+  var endings = Map<Ending, Int>()
+  for seed in 0..2000 { endings.increment(compare_fills(seed)) }
+  expect Ending.all.all(ending => endings[ending] >= 100)
+}
+
+test "they agree for any seed" (seed: Int) { _ = compare_fills(seed) }
+
+type Ending = too_many | short | made_nothing | made_packs
+
+fn compare_fills(seed: Int) -> Ending {
+  var world = random_world(seed), rng = random.new(seed ^ 1)
+  shelf = world.shelf
+  repackable =
+    List.filled_by(key_count, key => key).filter(key => key >= first_pack and rng.below(5) > 0)
+  for pack in repackable { world.bag.allow_repacking(pack) }
+
+  // The count is at the edge of what can be filled, within it, or anything at all.
+  key = rng.below(key_count)
+  most = world.bag.most_fillable(key)
+  var request = zeros
+  for more in 0..2 {
+    request[key] = i128(most) + more
+    expect (shelf.fill(request, repackable, none).missing == zeros) == (more == 0)
+  }
+
+  count = Int(up_to(edit rng, if rng.below(3) == 0 { Int.max_value() } else { most }))
+  request[key] = count
+  assembled = if repackable.has(key) and rng.below(2) == 0 { some(key) } else { none }
+  if assembled is not none {
+    for item in 0..key_count { request[item] = count * shelf.contents[key][item] }
+  }
+
+  var expected = shelf.fill(request, repackable, assembled)
+  plan = (if assembled is none {
+    world.bag.fill([(key, count)])
+  } else {
+    world.bag.assemble(key, count)
+  }) catch problem {
+    if problem is :too_many(item) {
+      expect expected.needed[item] > Int.max_value()
+      return :too_many
+    }
+
+    expect problem is :short(missing) and row_of(missing) == expected.missing
+    expect expected.needed.all(needed => needed <= Int.max_value())
+    return :short
+  }
+
+  if assembled is not none { expected.made[key] = count }
+  expect expected.missing == zeros
+  expect row_of(Map.of(plan.repacks, batch => (batch.pack, batch.count))) == expected.made
+
+  (totals, opened) = (shelf.totals_of(shelf.loose), row_of(plan.opened()))
+  gone = if assembled is none { shelf.totals_of(request) } else { zeros }
+  for item in 0..key_count {
+    expect world.bag.total(item) == totals[item] - gone[item] - opened[item] + expected.made[item]
+    expect opened[item] == 0 or world.bag.total(item) >= shelf.kept[item]
+  }
+
+  if plan.repacks.is_empty() { :made_nothing } else { :made_packs }
+}
+
 fn compare(take world: World) {
   shelf = world.shelf
 

@@ -105,3 +105,34 @@ fn repeated(before: Outcome, after: Outcome, times: i128) -> Outcome {
 
   outcome
 }
+
+// What a fill makes, and its shopping list. `needed` has what's handed over or goes into new packs.
+pub data Filling { needed: Row, made: Row = zeros, missing: Row = zeros }
+
+// Opens every pack that it may, and makes what's still lacking. Whenever that's something that
+// can't be made, it adds it to the shelf and starts again. For an assembly, `request` is the
+// contents.
+pub fn Shelf.fill(self, request: Row, repackable: [Int], assembled: Int?) -> Filling {
+  (totals, leaving) =
+    (@totals_of(@loose), if assembled is none { @totals_of(request) } else { zeros })
+  var filling = Filling { needed: request }, loose = @loose
+  for key in reverse 0..key_count {
+    lack = filling.needed[key] - loose[key]
+    if lack > 0 and not repackable.has(key) {
+      var more = copy self
+      more.loose[key] += lack
+      filling = more.fill(request, repackable, assembled)
+      filling.missing[key] += lack
+      return filling
+    }
+
+    unkept = if key == assembled { 0 } else { totals[key] - leaving[key] - @kept[key] }
+    filling.made[key] = max(0, lack)
+    for item in 0..key {
+      filling.needed[item] += max(0, lack) * @contents[key][item]
+      loose[item] += max(0, min(-lack, unkept)) * @contents[key][item]
+    }
+  }
+
+  filling
+}
