@@ -296,7 +296,7 @@ pub fn Bag.withdraw(edit self, request: [(K, Int)]) -> Plan<K> fails Problem<K> 
 
   plan = @plan(request)
   wanted = tally(request)
-  follow(edit @stock, plan)
+  open_all(edit @stock, plan.openings)
   @stock.remove(wanted)
   prove every batch in plan.openings { batch.count > 0 }
   prove every batch in plan.openings { count_in(plan.openings, batch.pack) > 0 }
@@ -305,16 +305,16 @@ pub fn Bag.withdraw(edit self, request: [(K, Int)]) -> Plan<K> fails Problem<K> 
 
 // Previews `fill`, and changes nothing.
 pub fn Bag.plan_fill(self, request: [(K, Int)]) -> Plan<K> fails Problem<K> {
-  filling.plan(@stock, @policy, @repackable, tally(request), :hand_over)
+  filling.plan(@stock, @policy, @repackable, tally(request), :hand_over).0
 }
 
 // Takes out all of a request or none of it. Where the bag can't supply enough sealed packs of a
 // kind, it makes the rest if that's allowed, and gets their contents in the same way.
 pub fn Bag.fill(edit self, request: [(K, Int)]) -> Plan<K> fails Problem<K> {
-  plan = @plan_fill(request)
-  wanted = tally(request)
-  follow(edit @stock, plan)
-  @stock.remove(wanted)
+  // The new packs would all leave at once, so it's quicker to take out what goes into them.
+  (plan, taken) = filling.plan(@stock, @policy, @repackable, tally(request), :hand_over)
+  open_all(edit @stock, plan.openings)
+  @stock.remove(taken)
   plan
 }
 
@@ -349,7 +349,7 @@ fn Bag.can_fill(self, key: K, count: Int) -> Bool {
 pub fn Bag.plan_assembly(self, pack: K, count: Int) -> Plan<K> fails Problem<K> {
   @check_repack(pack, count)
   contents = multiplied(@stock.catalog.packs[pack], count)
-  var plan = filling.plan(@stock, @policy, @repackable, contents, :assemble(pack))
+  var plan = filling.plan(@stock, @policy, @repackable, contents, :assemble(pack)).0
   if count > 0 { plan.repacks.push(Batch { pack, count }) }
   plan
 }
@@ -358,27 +358,25 @@ pub fn Bag.plan_assembly(self, pack: K, count: Int) -> Plan<K> fails Problem<K> 
 // never opens a pack of that kind.
 pub fn Bag.assemble(edit self, pack: K, count: Int) -> Plan<K> fails Problem<K> {
   plan = @plan_assembly(pack, count)
-  follow(edit @stock, plan)
+  open_all(edit @stock, plan.openings)
+  for batch in plan.repacks { @stock.open(batch.pack, -batch.count) }
   plan
 }
 
-// Does a plan's openings, and then its repacks.
-fn follow<K: Key + Copy + Owned>(edit stock: Stock<K>, plan: Plan<K>) {
-  for at, batch in plan.openings {
+fn open_all<K: Key + Copy + Owned>(edit stock: Stock<K>, openings: [Batch<K>]) {
+  for at, batch in openings {
     invariant identical(stock.catalog, old stock.catalog)
     invariant every item: K {
-      count_of(stock.loose, item) == loose_after(old stock, plan.openings[..at], item)
+      count_of(stock.loose, item) == loose_after(old stock, openings[..at], item)
     }
 
     invariant every item: K {
       count_of(stock.totals, item)
-        == count_of(old stock.totals, item) - count_in(plan.openings[..at], item)
+        == count_of(old stock.totals, item) - count_in(openings[..at], item)
     }
 
     stock.open(batch.pack, batch.count)
   }
-
-  for batch in plan.repacks { stock.open(batch.pack, -batch.count) }
 }
 
 fn Bag.check_pack(self, key: K) fails Problem<K> {

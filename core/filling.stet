@@ -15,15 +15,16 @@ import ./supply { Supply }
 // Where the items for a request come from.
 pub data Sources<K: Key + Owned> { taken: Counts<K>, repacks: List<Batch<K>> }
 
+// Also returns what the plan takes from stock.
 pub fn plan<K: Key + Copy + Owned>(
   stock: Stock<K>,
   policy: Policy<K>,
   repackable: Set<K>,
   wanted: Counts<K>,
   purpose: Purpose<K>,
-) -> Plan<K> fails Problem<K> {
+) -> (Plan<K>, Counts<K>) fails Problem<K> {
   Sources { taken, repacks } = sources(stock, policy.kept, repackable, wanted, purpose)
-  Plan { ..planner.plan(stock, policy, taken, purpose), repacks }
+  (Plan { ..planner.plan(stock, policy, taken, purpose), repacks }, taken)
 }
 
 pub fn sources<K: Key + Copy + Owned>(

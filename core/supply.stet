@@ -34,7 +34,7 @@ pub fn Supply.new(stock: Stock<K>, kept: Counts<K>, purpose: Purpose<K>) -> Supp
 // Takes as many of these items as can be had, and returns how many more it would take.
 pub fn Supply.draw(edit self, item: K, count: Int) -> Int {
   loose = count_of(@stock.loose, item)
-  if count > loose {
+  if count > loose and count_of(@stock.totals, item) > loose {
     for pack in reverse @uncounted_around(item) { @count_openable(pack) }
   }
 
@@ -56,7 +56,10 @@ fn Supply.uncounted_around(self, item: K) -> List<K> {
   while done < found.size {
     if catalog.holders.get(found.key_at(done)) is some(holders) {
       for holder in holders {
-        if not @counted.has(holder) { found.add(holder) }
+        // A kind that's out of stock only matters if it could be bought, or be in something that
+        // is.
+        matters = @stock.totals.has(holder) or not @bought.is_empty()
+        if matters and not @counted.has(holder) { found.add(holder) }
       }
     }
 

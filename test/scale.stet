@@ -114,6 +114,90 @@ fn large_counts() {
   }
 }
 
+// 100,000 kinds of kit, each of a box of its own pieces and two of a screw that they all share. The
+// pieces and screws come in tubs.
+fn kit_parts(products: Int) -> Bag<Int> {
+  var bag = Bag<Int>.new()
+  bag.define(-1, [(0, 100)])
+  bag.add(-1, 1_000_000_000)
+  for n in 1..=products {
+    (piece, tub, box, kit) = (4 * n, 4 * n + 1, 4 * n + 2, 4 * n + 3)
+    bag.define(tub, [(piece, 100)])
+    bag.define(box, [(piece, 10)])
+    bag.define(kit, [(box, 1), (0, 2)])
+    for pack in [box, kit] { bag.allow_repacking(pack) }
+    bag.add(tub, 1_000)
+  }
+
+  bag
+}
+
+// One order for 7 of each kit, beside a withdrawal of their parts.
+fn large_order() {
+  products = 100_000
+  var bag = kit_parts(products)
+  timed("  withdrawing the parts", () => {
+    _ = bag.withdraw(List.filled_by(products, at => (4 * at + 4, 70)) + [(0, 14 * products)])
+  })
+
+  bag = kit_parts(products)
+  timed("  filling the order", () => {
+    plan = bag.fill(List.filled_by(products, at => (4 * at + 7, 7)))
+    confirm(plan.repacks.size == 2 * products and plan.leftovers[4] == 30)
+  })
+
+  timed("  the most of one kit", () => confirm(bag.most_fillable(7) == 9_993))
+  timed("  the most screws", () => confirm(bag.most_fillable(0) == bag.total(0)))
+}
+
+// The same with every part loose, which is the quickest that a withdrawal can be.
+fn large_order_of_loose_parts() {
+  products = 100_000
+  var bag = kit_parts(products)
+  bag.open(-1, 1_000_000)
+  for n in 1..=products { bag.open(4 * n + 1, 10) }
+  timed("  withdrawing the parts", () => {
+    _ = bag.withdraw(List.filled_by(products, at => (4 * at + 4, 70)) + [(0, 14 * products)])
+  })
+
+  timed("  filling the order", () => {
+    confirm(bag.fill(List.filled_by(products, at => (4 * at + 7, 7))).openings.is_empty())
+  })
+}
+
+// A call for each kit. Enough screws are loose, so none of them has to look at the other kits.
+fn many_orders() {
+  products = 100_000
+  var bag = kit_parts(products)
+  bag.open(-1, 1_000_000)
+  for n in 1..=products {
+    confirm(bag.assemble(4 * n + 3, 5).repacks.size == 2)
+    confirm(bag.fill([(4 * n + 3, 7)]).repacks[1].count == 2)
+  }
+}
+
+// Every layer has to be made: 100,000 in a chain, and 61 with 2^60 routes to the bottom.
+fn deep_making() {
+  (depth, layers) = (100_000, 61)
+  var chain = Bag<Int>.new(), routes = Bag<Int>.new()
+  for n in 1..=depth {
+    chain.define(n, [(n - 1, 1)])
+    chain.allow_repacking(n)
+  }
+
+  chain.add(0, Int.max_value())
+  confirm(chain.fill([(depth, Int.max_value())]).repacks.size == depth)
+
+  for n in 2..2 * layers + 2 {
+    routes.define(n, [(n / 2 * 2 - 2, 1), (n / 2 * 2 - 1, 1)])
+    routes.allow_repacking(n)
+  }
+
+  for piece in 0..2 { routes.add(piece, Int.max_value()) }
+  confirm(routes.most_fillable(2 * layers) == 7)
+  confirm(routes.assemble(2 * layers, 7).repacks.size == 2 * layers - 1)
+}
+
 fn shortage(bag: Bag<Int>, key: Int, count: Int) -> Int {
   _ = bag.plan([(key, count)]) catch :short(missing) { return missing[key] }
   0
@@ -137,4 +221,8 @@ fn main() {
   timed("deep nesting", deep_nesting)
   timed("many routes", many_routes)
   timed("large counts", large_counts)
+  timed("large order", large_order)
+  timed("large order of loose parts", large_order_of_loose_parts)
+  timed("many orders", many_orders)
+  timed("deep making", deep_making)
 }
