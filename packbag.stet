@@ -7,10 +7,15 @@ pub module
 import ./core/counts { Counts, adjust, count_of, held, quantity, room_for, to_map }
 import ./core/filling
 import ./core/openings {
-  are_leftovers, count_in, has_none_to_spare, loose_after, meets, opens_only_for_needs,
+  Purpose, are_leftovers, can_follow, count_in, has_none_to_spare, loose_after, meets,
+  opens_only_for_needs,
 }
 import ./core/planner { Policy }
 import ./core/problem
+import ./core/repacks {
+  can_be_made, can_repack, inner_first_is_enough, is_allowed_way, is_in_default_order,
+  is_out_of_reach, is_taken, loose_at_end, makes_fewest, opens_none_to_spare, totals_add_up,
+}
 import ./core/stock { Stock }
 
 pub type Batch<K: Owned> = openings.Batch<K>
@@ -255,6 +260,8 @@ pub fn Bag.plan(self, request: [(K, Int)]) -> Plan<K> fails Problem<K> {
   // No pack is opened that could have stayed sealed with nothing more opened in its place.
   claim if succeeds { has_none_to_spare(@stock, tally(request), result.openings) }
 
+  claim if succeeds { result.repacks.is_empty() }
+
   // A request that can be met in any way is never refused.
   claim if fails and tally(request) returns wanted {
     every way: List<Batch<K>> { not meets(@stock, @policy.kept, wanted, way, :hand_over) }
@@ -298,47 +305,99 @@ pub fn Bag.withdraw(edit self, request: [(K, Int)]) -> Plan<K> fails Problem<K> 
   wanted = tally(request)
   open_all(edit @stock, plan.openings)
   @stock.remove(wanted)
-  prove every batch in plan.openings { batch.count > 0 }
-  prove every batch in plan.openings { count_in(plan.openings, batch.pack) > 0 }
   plan
 }
 
 // Previews `fill`, and changes nothing.
 pub fn Bag.plan_fill(self, request: [(K, Int)]) -> Plan<K> fails Problem<K> {
-  filling.plan(@stock, @policy, @repackable, tally(request), :hand_over).0
+  claim succeeds == @can_fill(request)
+  claim if succeeds {
+    @is_best_way(tally(request), :hand_over, result.openings, result.repacks)
+  }
+
+  claim if succeeds { @can_follow_plan(result) }
+  claim if succeeds {
+    @withdraws_the_rest(tally(request), :hand_over, result, result.repacks)
+  }
+
+  // A request that opening and allowed repacking could meet is never refused.
+  claim if fails and tally(request) returns wanted {
+    is_out_of_reach(@stock, @policy.kept, @repackable, wanted, :hand_over)
+  }
+
+  claim if fails :short(missing) { @can_make_none_of(missing) }
+
+  plan = filling.plan(@stock, @policy, @repackable, tally(request), :hand_over).0
+  proof inner_first_is_enough(@stock, plan.openings, plan.repacks)
+  plan
 }
 
 // Takes out all of a request or none of it. Where the bag can't supply enough sealed packs of a
 // kind, it makes the rest if that's allowed, and gets their contents in the same way.
 pub fn Bag.fill(edit self, request: [(K, Int)]) -> Plan<K> fails Problem<K> {
+  claim if fails { identical(self, old self) }
+
+  // It does what the preview says.
+  claim fails == ((old self).plan_fill(request) fails)
+  claim if succeeds { identical(result, (old self).plan_fill(request)) }
+  claim if succeeds {
+    every item: K {
+      @loose(item)
+        == loose_at_end(old @stock, result.openings, result.repacks, item) - asked(request, item)
+    }
+  }
+
+  // No basic item leaves the bag unless it was asked for, or is inside a pack that was.
+  claim if succeeds {
+    every item: K {
+      @is_pack(item)
+        or @total(item) == (old self).total(item) - @stock.catalog.total_in(tally(request), item)
+    }
+  }
+
+  // Each kind that it opens still has its number to keep sealed.
+  claim if succeeds {
+    every batch in result.openings { @total(batch.pack) >= (old self).kept_sealed(batch.pack) }
+  }
+
   // The new packs would all leave at once, so it's quicker to take out what goes into them.
-  (plan, taken) = filling.plan(@stock, @policy, @repackable, tally(request), :hand_over)
+  wanted = tally(request)
+  (plan, taken) = filling.plan(@stock, @policy, @repackable, wanted, :hand_over)
   open_all(edit @stock, plan.openings)
   @stock.remove(taken)
+  prove every item: K {
+    if not @is_pack(item) {
+      @stock.catalog.total_in(taken, item) == @stock.catalog.total_in(wanted, item)
+    }
+  } by {
+    totals_add_up(@stock.catalog, wanted, plan.repacks, taken, item)
+  }
+
   plan
 }
 
 // The most that a fill of this item alone could hand over.
 pub fn Bag.most_fillable(self, key: K) -> Int {
+  claim result >= 0 and (result == 0 or @can_fill([(key, result)]))
+  claim result == Int.max_value() or not @can_fill([(key, result + 1)])
+
   // A smaller order can be filled whenever a larger one can. The search doubles until it's refused,
   // so that it's short if the answer is small.
   var low = 0, high = Int.max_value()
   while low < high {
+    invariant 0 <= low <= high and (low == 0 or @can_fill([(key, low)]))
+    invariant high == Int.max_value() or not @can_fill([(key, high + 1)])
+
     count = low + 1 + min(low, (high - low) / 2)
-    if @can_fill(key, count) { low = count } else { high = count - 1 }
+    if @can_fill([(key, count)]) { low = count } else { high = count - 1 }
   }
 
   low
 }
 
-fn Bag.can_fill(self, key: K, count: Int) -> Bool {
-  _ = filling.sources(
-    @stock,
-    @policy.kept,
-    @repackable,
-    tally([(key, count)]),
-    :hand_over,
-  ) catch _ {
+// Whether `plan_fill` would succeed, without working out the openings.
+fn Bag.can_fill(self, request: [(K, Int)]) -> Bool {
+  _ = filling.sources(@stock, @policy.kept, @repackable, tally(request), :hand_over) catch _ {
     return false
   }
 
@@ -347,23 +406,80 @@ fn Bag.can_fill(self, key: K, count: Int) -> Bool {
 
 // Previews `assemble`, and changes nothing.
 pub fn Bag.plan_assembly(self, pack: K, count: Int) -> Plan<K> fails Problem<K> {
+  spec is_allowed = can_be_made(@stock, @repackable, pack) and count >= 0
+
+  claim if succeeds { is_allowed and @can_follow_plan(result) }
+
+  // It gets the contents as a fill would, and then makes just the packs that were asked for.
+  claim if succeeds {
+    contents = multiplied(@stock.catalog.packs[pack], count)
+    inner = result.repacks[..result.repacks.size - min(count, 1)]
+    (count == 0 or result.repacks.last() == Batch { pack, count })
+      and @is_best_way(contents, :assemble(pack), result.openings, inner)
+      and @withdraws_the_rest(contents, :assemble(pack), result, inner)
+  }
+
+  // An assembly that opening and allowed repacking could achieve is never refused.
+  claim if fails and is_allowed and multiplied(@stock.catalog.packs[pack], count) returns contents {
+    is_out_of_reach(@stock, @policy.kept, @repackable, contents, :assemble(pack))
+  }
+
+  claim if fails :short(missing) { @can_make_none_of(missing) }
+
   @check_repack(pack, count)
   contents = multiplied(@stock.catalog.packs[pack], count)
   var plan = filling.plan(@stock, @policy, @repackable, contents, :assemble(pack)).0
+  spec inner = plan.repacks
   if count > 0 { plan.repacks.push(Batch { pack, count }) }
+  prove plan.repacks[..plan.repacks.size - min(count, 1)] == inner
+  prove every item: K {
+    loose_at_end(@stock, plan.openings, plan.repacks, item)
+      >= loose_at_end(@stock, plan.openings, inner, item) - count_of(contents, item)
+  }
+
+  proof inner_first_is_enough(@stock, plan.openings, plan.repacks)
   plan
 }
 
 // Makes new packs of one kind and leaves them loose. It gets their contents as `fill` would, but
 // never opens a pack of that kind.
 pub fn Bag.assemble(edit self, pack: K, count: Int) -> Plan<K> fails Problem<K> {
+  claim if fails { identical(self, old self) }
+  claim has_same_basic_totals(old self, self)
+
+  // It does what the preview says.
+  claim fails == ((old self).plan_assembly(pack, count) fails)
+  claim if succeeds { identical(result, (old self).plan_assembly(pack, count)) }
+  claim if succeeds {
+    every item: K {
+      @loose(item) == loose_at_end(old @stock, result.openings, result.repacks, item)
+    }
+  }
+
+  // Each kind that it opens still has its number to keep sealed, and none is the one it assembles.
+  claim if succeeds {
+    every batch in result.openings {
+      batch.pack != pack and @total(batch.pack) >= (old self).kept_sealed(batch.pack)
+    }
+  }
+
   plan = @plan_assembly(pack, count)
   open_all(edit @stock, plan.openings)
-  for batch in plan.repacks { @stock.open(batch.pack, -batch.count) }
+  repack_all(edit @stock, plan.repacks)
   plan
 }
 
 fn open_all<K: Key + Copy + Owned>(edit stock: Stock<K>, openings: [Batch<K>]) {
+  proved require can_follow(stock, openings)
+  claim every batch in openings { count_in(openings, batch.pack) > 0 }
+  claim every item: K {
+    count_of(stock.loose, item) == loose_after(old stock, openings, item)
+      and count_of(stock.totals, item)
+        == count_of(old stock.totals, item) - count_in(openings, item)
+      and (stock.catalog.packs.has(item) or count_in(openings, item) == 0)
+  }
+
+  prove every batch in openings { batch.count > 0 and stock.catalog.packs.has(batch.pack) }
   for at, batch in openings {
     invariant identical(stock.catalog, old stock.catalog)
     invariant every item: K {
@@ -376,6 +492,18 @@ fn open_all<K: Key + Copy + Owned>(edit stock: Stock<K>, openings: [Batch<K>]) {
     }
 
     stock.open(batch.pack, batch.count)
+  }
+}
+
+fn repack_all<K: Key + Copy + Owned>(edit stock: Stock<K>, repacks: [Batch<K>]) {
+  proved require is_in_default_order(stock.catalog, repacks) and can_repack(stock, [], repacks)
+  claim has_repacked(old stock, stock, repacks)
+
+  for at, batch in repacks {
+    invariant has_repacked(old stock, stock, repacks[..at])
+
+    prove every item: K { loose_at_end(old stock, [], repacks[..at + 1], item) >= 0 }
+    stock.open(batch.pack, -batch.count)
   }
 }
 
@@ -405,8 +533,18 @@ fn tally_one<K: Key + Copy + Owned>(key: K, count: Int) -> Counts<K> fails Probl
 }
 
 fn multiplied<K: Key + Copy + Owned>(items: Counts<K>, times: Int) -> Counts<K> fails Problem<K> {
+  proved require times >= 0
+  claim succeeds == every _, each in items { times * each <= Int.max_value() }
+  claim if succeeds {
+    every item: K { count_of(result, item) == times * count_of(items, item) }
+  }
+
   var products = Counts<K>()
   for item, each in items {
+    invariant every key: K {
+      count_of(products, key) == if _rest.has(key) { 0 } else { times * count_of(items, key) }
+    }
+
     adjust(edit products, item, times.checked_mul(each) else fail :too_many(item))
   }
 
@@ -454,6 +592,61 @@ spec fn has_opened<K: Key + Copy + Owned>(
         count * quantity(before.stock.catalog.packs, pack, item)
       }
   }
+}
+
+spec fn has_repacked<K: Key + Copy + Owned>(
+  before: Stock<K>,
+  after: Stock<K>,
+  repacks: [Batch<K>],
+) -> Bool {
+  identical(after.catalog, before.catalog) and every item: K {
+    more = count_of(after.totals, item) - count_of(before.totals, item)
+    count_of(after.loose, item) == loose_at_end(before, [], repacks, item)
+      and (more == 0 or (more > 0 and before.catalog.packs.has(item)))
+  }
+}
+
+// It's an allowed way to get what's wanted loose. No other makes fewer of any kind, or leaves a
+// pack sealed with nothing more opened or made in its place.
+spec fn Bag.is_best_way(
+  self,
+  wanted: Counts<K>,
+  purpose: Purpose<K>,
+  openings: [Batch<K>],
+  repacks: [Batch<K>],
+) -> Bool {
+  is_allowed_way(@stock, @policy.kept, @repackable, wanted, purpose, openings, repacks)
+    and makes_fewest(@stock, @policy.kept, @repackable, wanted, purpose, repacks)
+    and opens_none_to_spare(@stock, @policy.kept, @repackable, wanted, purpose, openings, repacks)
+    and every pack: K {
+      count_in(openings, pack) == 0 or count_in(repacks, pack) == 0
+    }
+}
+
+spec fn Bag.can_follow_plan(self, plan: Plan<K>) -> Bool {
+  can_follow(@stock, plan.openings)
+    and is_in_default_order(@stock.catalog, plan.repacks)
+    and can_repack(@stock, plan.openings, plan.repacks)
+}
+
+// The openings and leftovers keep a withdrawal's rules, for all that's needed and isn't made.
+spec fn Bag.withdraws_the_rest(
+  self,
+  wanted: Counts<K>,
+  purpose: Purpose<K>,
+  plan: Plan<K>,
+  repacks: [Batch<K>],
+) -> Bool {
+  any taken: Counts<K> {
+    is_taken(@stock.catalog.packs, wanted, repacks, taken)
+      and meets(@stock, @policy.kept, taken, plan.openings, purpose)
+      and opens_only_for_needs(@stock, taken, plan.openings)
+      and are_leftovers(@stock, taken, plan.openings, plan.leftovers)
+  }
+}
+
+spec fn Bag.can_make_none_of(self, items: Map<K, Int>) -> Bool {
+  every item, _ in items { not can_be_made(@stock, @repackable, item) }
 }
 
 spec fn lack_of<K: Key>(missing: Map<K, Int>, item: K) -> Int { missing.get(item) else 0 }

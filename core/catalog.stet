@@ -127,6 +127,15 @@ pub fn Catalog.pile_up(self, edit pile: Pile<K>, items: Counts<K>, times: Positi
     }
   }
 
+  claim if fails {
+    any item: K {
+      count_of(old pile.counts, item) + times * count_of(items, item) > Int.max_value()
+    }
+  }
+
+  claim if fails problem { problem is :too_many(_) }
+  claim if (old pile).is_ranked_by(self) { pile.is_ranked_by(self) }
+
   for key, count in items {
     if times > room_for(pile.counts, key) / count { fail :too_many(key) }
     pile.add(key, times * count, @rank(key))

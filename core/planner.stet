@@ -96,7 +96,9 @@ pub fn plan<K: Key + Copy + Owned>(
   }
 
   claim if succeeds { opens_only_for_needs(stock, wanted, result.openings) }
-  claim if succeeds { has_none_to_spare(stock, wanted, result.openings) }
+  claim if succeeds {
+    has_none_to_spare(stock, wanted, result.openings) and result.repacks.is_empty()
+  }
 
   // It's only refused if no way of opening packs would do.
   claim if fails {

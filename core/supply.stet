@@ -4,9 +4,16 @@
 // are taken whole, and the rest may be opened. Those packs are only looked at if too little is
 // loose, and then just once, however many items they hold.
 
-import ./counts { Counts, Positive, adjust, adjust_all, count_of, room_for }
+part proofs/supply
+
+import ./counts {
+  Counts, Positive, adjust, adjust_all, count_of, more_packs_hold_more, quantity, room_for,
+}
 import ./limits { most_unkept }
-import ./openings { Purpose }
+import ./openings {
+  Batch, Purpose, can_follow, count_in, counts_are_not_negative, frees_enough, meets,
+  one_more_can_follow, released, released_is_directly_inside, totals_cover,
+}
 import ./stock { Stock }
 
 pub type Supply<K: Key + Copy + Owned> {
@@ -15,7 +22,7 @@ pub type Supply<K: Key + Copy + Owned> {
   pub readonly purpose: Purpose<K>,
   pub readonly taken: Counts<K> = Map(),
   // The kinds of pack that the counts below cover.
-  counted: Set<K> = Set(),
+  pub readonly counted: Set<K> = Set(),
   // What would come out of them, if every one were opened that could be.
   coming_out: Counts<K> = Map(),
   // What's directly inside those that are taken, by themselves or inside others.
@@ -23,21 +30,52 @@ pub type Supply<K: Key + Copy + Owned> {
   // What would stay in the bag of the things on the shopping list, and what's inside those. More
   // than an Int holds is counted as the largest Int, which is enough for any number to keep sealed.
   bought: Counts<K> = Map(),
+  // The packs that `coming_out` and `taken_inside` are the contents of.
+  pub readonly openings: ProofOnly<List<Batch<K>>> = proof_only([]),
+  pub readonly gone: ProofOnly<List<Batch<K>>> = proof_only([]),
 }
+  claim can_follow(@stock, @openings) and frees_enough(@stock, @taken, @openings)
+  claim every item: K {
+    count_of(@coming_out, item) == released(@stock.catalog.packs, @openings, item)
+      and count_of(@taken_inside, item) == released(@stock.catalog.packs, @gone, item)
+  }
+  claim @openings.size <= @counted.size and every pack: K { @has_right_counts(pack) }
+  claim every method {
+    identical(@stock, old @stock)
+      and identical(@kept, old @kept)
+      and identical(@purpose, old @purpose)
+  }
 
 pub fn Supply.new(stock: Stock<K>, kept: Counts<K>, purpose: Purpose<K>) -> Supply<K> {
   from stock, kept
+
+  claim identical(result.stock, stock)
+    and identical(result.kept, kept)
+    and identical(result.purpose, purpose)
+  claim result.taken.is_empty() and result.counted.is_empty() and result.has_bought_nothing()
 
   Supply { stock, kept, purpose }
 }
 
 // Takes as many of these items as can be had, and returns how many more it would take.
-pub fn Supply.draw(edit self, item: K, count: Int) -> Int {
-  loose = count_of(@stock.loose, item)
-  if count > loose and count_of(@stock.totals, item) > loose {
-    for pack in reverse @uncounted_around(item) { @count_openable(pack) }
+pub fn Supply.draw(edit self, item: K, count: Positive) -> Int {
+  proved require not @counted.has(item) and not @taken.has(item)
+  claim 0 <= result <= count and (result == 0 or @is_used_up(item))
+  claim every key: K {
+    count_of(@taken, key) == if key == item { count - result } else { count_of(old @taken, key) }
   }
 
+  claim every key: K { @is_used_up(key) or not (old self).is_used_up(key) }
+  claim every pack in @counted {
+    (old @counted).has(pack) or @stock.catalog.rank(pack) > @stock.catalog.rank(item)
+  }
+
+  claim if (old self).has_bought_nothing() { @has_bought_nothing() }
+
+  loose = count_of(@stock.loose, item)
+  if count > loose and count_of(@stock.totals, item) > loose { @count_packs_around(item) }
+  prove count <= loose or @is_settled(item)
+  prove count_in(@openings, item) == 0 and count_of(@coming_out, item) >= 0
   found = min(count, loose + count_of(@coming_out, item))
   adjust(edit @taken, item, found)
   count - found
@@ -46,49 +84,158 @@ pub fn Supply.draw(edit self, item: K, count: Int) -> Int {
 // Carries on as if these items had been added and then taken. In an assembly they'd stay in the bag
 // and count as kept sealed, so others could be opened in their place.
 pub fn Supply.buy(edit self, item: K, count: Positive) {
+  claim identical(self, Supply { ..old self, bought: @bought })
+
   if @purpose is :assemble(_) { add_up_to_max(edit @bought, item, count) }
+}
+
+fn Supply.count_packs_around(edit self, item: K) {
+  claim @has_only_counted_more(old self) and @is_settled(item)
+  claim every pack in @counted {
+    (old @counted).has(pack) or @stock.catalog.rank(pack) > @stock.catalog.rank(item)
+  }
+
+  packs = @uncounted_around(item)
+  for at, pack in reverse packs {
+    invariant identical(@stock, old @stock)
+      and identical(@kept, old @kept)
+      and identical(@purpose, old @purpose)
+    invariant @has_only_counted_more(old self)
+    invariant every key: K {
+      @counted.has(key) == ((old @counted).has(key) or packs[at..].has(key))
+    }
+
+    prove not packs[at + 1..].has(pack)
+    prove every inner in packs[..=at] { quantity(@stock.catalog.packs, inner, pack) == 0 }
+    prove every key: K {
+      packs[at..].has(key) == (key == pack or packs[at + 1..].has(key))
+    }
+
+    @count_openable(pack)
+    @count_bought(pack)
+  }
 }
 
 // The packs that have this item inside, at any depth, and haven't been counted. Innermost first.
 fn Supply.uncounted_around(self, item: K) -> List<K> {
+  spec packs = @stock.catalog.packs
+
+  claim @stock.catalog.is_innermost_first(result)
+  claim every pack in result {
+    packs.has(pack)
+      and not @counted.has(pack)
+      and @stock.catalog.rank(pack) > @stock.catalog.rank(item)
+  }
+
+  claim every key: K {
+    every pack, _ in @stock.totals {
+      if (key == item or result.has(key)) and quantity(packs, pack, key) > 0 {
+        @counted.has(pack) or result.has(pack)
+      }
+    }
+  }
+
   catalog = @stock.catalog
   var found = Set.of([item]), done = 0
   while done < found.size {
-    if catalog.holders.get(found.key_at(done)) is some(holders) {
-      for holder in holders {
-        // A kind that's out of stock only matters if it could be bought, or be in something that
-        // is.
-        matters = @stock.totals.has(holder) or not @bought.is_empty()
-        if matters and not @counted.has(holder) { found.add(holder) }
-      }
-    }
+    invariant 0 <= done <= found.size and @has_found(item, found, done)
 
+    @add_holders(edit found, copy found.key_at(done))
     done += 1
   }
 
-  found.keys().filter(key => key != item).sorted_by(pack => catalog.rank(pack))
+  around = found.keys().filter(key => key != item).sorted_by(pack => catalog.rank(pack))
+  prove every key: K { around.has(key) == (found.has(key) and key != item) }
+  around
+}
+
+// Adds the uncounted packs that directly contain an item.
+fn Supply.add_holders(self, edit found: Set<K>, item: K) {
+  spec packs = @stock.catalog.packs
+
+  claim found.size >= old found.size
+    and every at in 0..old found.size { found.key_at(at) == (old found).key_at(at) }
+  claim every key in old found { found.has(key) }
+  claim every pack in found {
+    (old found).has(pack) or (quantity(packs, pack, item) > 0 and not @counted.has(pack))
+  }
+
+  claim every pack, _ in @stock.totals {
+    quantity(packs, pack, item) == 0 or @counted.has(pack) or found.has(pack)
+  }
+
+  holders = @stock.catalog.holders.get(item) else return
+  for holder in holders {
+    invariant every pack in holders {
+      _rest.has(pack) or not @stock.totals.has(pack) or @counted.has(pack) or found.has(pack)
+    }
+
+    // A kind that's out of stock only matters if it could be bought, or be in something that is.
+    matters = @stock.totals.has(holder) or not @bought.is_empty()
+    if matters and not @counted.has(holder) { found.add(holder) }
+  }
 }
 
 // Counts a kind of pack, once those around it have been.
 fn Supply.count_openable(edit self, pack: K) {
+  spec packs = old @stock.catalog.packs
+
+  proved require packs.has(pack) and @is_settled(pack) and not @counted.has(pack)
+  claim @has_only_counted_more(old self)
+  claim every key: K {
+    @counted.has(key) == (key == pack or (old @counted).has(key))
+  }
+
   @counted.add(pack)
+  total = @stock.totals.get(pack) else return
   taken = count_of(@taken, pack)
   spare = count_of(@stock.loose, pack) + count_of(@coming_out, pack) - taken
   gone = taken + count_of(@taken_inside, pack)
-  bought = count_of(@bought, pack)
-  kept = max(0, count_of(@kept, pack) - bought)
-  openable = min(spare, most_unkept(@purpose, pack, count_of(@stock.totals, pack), gone, kept))
+  kept = max(0, count_of(@kept, pack) - count_of(@bought, pack))
+  openable = min(spare, most_unkept(@purpose, pack, total, gone, kept))
 
   contents = @stock.catalog.packs[pack]
-  if openable > 0 { adjust_all(edit @coming_out, contents, openable) }
-  if gone > 0 { adjust_all(edit @taken_inside, contents, gone) }
-  if bought > 0 {
-    for item, each in contents {
-      add_up_to_max(edit @bought, item, bought.saturating_mul(each))
-    }
+  if openable > 0 {
+    adjust_all(edit @coming_out, contents, openable)
+    proof one_more_can_follow(@stock, @openings, Batch { pack, count: openable })
+    @openings = proof_only(@openings + [Batch { pack, count: openable }])
+  }
+
+  if gone > 0 {
+    adjust_all(edit @taken_inside, contents, gone)
+    @gone = proof_only(@gone + [Batch { pack, count: gone }])
+  }
+
+  prove every key: K {
+    count_in(@openings, key)
+        == count_in(old @openings, key) + (if key == pack { openable } else { 0 })
+      and count_in(@gone, key) == count_in(old @gone, key) + if key == pack { gone } else { 0 }
+  }
+
+  prove every key: K {
+    count_of(@coming_out, key) >= count_of(old @coming_out, key)
+      and if (old self).is_settled(key) {
+        count_of(@coming_out, key) == count_of(old @coming_out, key)
+          and count_of(@taken_inside, key) == count_of(old @taken_inside, key)
+      }
+  }
+}
+
+// Counts what's directly inside the packs of one kind that are bought.
+fn Supply.count_bought(edit self, pack: K) {
+  claim identical(self, Supply { ..old self, bought: @bought })
+  claim if (old self).has_bought_nothing() { @has_bought_nothing() }
+
+  count = @bought.get(pack) else return
+  for item, each in @stock.catalog.packs[pack] {
+    invariant every key: K { count_of(@bought, key) >= count_of(old @bought, key) }
+
+    add_up_to_max(edit @bought, item, count.saturating_mul(each))
   }
 }
 
 fn add_up_to_max<K: Key + Copy + Owned>(edit counts: Counts<K>, key: K, count: Positive) {
+  claim every item: K { count_of(counts, item) >= count_of(old counts, item) }
+
   adjust(edit counts, key, min(count, room_for(counts, key)))
 }
