@@ -385,6 +385,7 @@ pub fn Bag.most_fillable(self, key: K) -> Int {
   // so that it's short if the answer is small.
   var low = 0, high = Int.max_value()
   while low < high {
+    // The answer is from `low` to `high`.
     invariant 0 <= low <= high and (low == 0 or @can_fill([(key, low)]))
     invariant high == Int.max_value() or not @can_fill([(key, high + 1)])
 
@@ -471,7 +472,10 @@ pub fn Bag.assemble(edit self, pack: K, count: Int) -> Plan<K> fails Problem<K> 
 
 fn open_all<K: Key + Copy + Owned>(edit stock: Stock<K>, openings: [Batch<K>]) {
   proved require can_follow(stock, openings)
-  claim every batch in openings { count_in(openings, batch.pack) > 0 }
+  claim every batch in openings {
+    count_of(stock.totals, batch.pack) < count_of(old stock.totals, batch.pack)
+  }
+
   claim every item: K {
     count_of(stock.loose, item) == loose_after(old stock, openings, item)
       and count_of(stock.totals, item)

@@ -16,7 +16,7 @@ import ./pile { Pile }
 import ./planner { Plan, Policy }
 import ./problem { Problem }
 import ./repacks {
-  can_be_made, is_inner, is_allowed_way, is_in_default_order, is_out_of_reach, is_taken,
+  can_be_made, is_allowed_way, is_in_default_order, is_inner, is_out_of_reach, is_taken,
   makes_fewest, makes_no_more, more_use_more, needed_for, opens_none_to_spare, totals_add_up,
 }
 import ./stock { Stock }

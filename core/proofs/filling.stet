@@ -136,7 +136,6 @@ proof fn one_way_does_no_better<K: Key + Copy + Owned>(
     no_way_frees_more(supply, repackable, wanted, repacks, missing, opened, made, key)
   }
 
-  prove every key: K { count_in(repacks, key) <= count_in(made, key) }
   prove every key: K { not missing.has(key) }
 }
 
@@ -224,13 +223,7 @@ proof fn plan_is_allowed<K: Key + Copy + Owned>(
       and stock.catalog.total_in(taken, key) + count_in(repacks, key)
         == stock.catalog.total_in(wanted, key)
   } by {
-    counts_are_not_negative(stock, openings, key)
     totals_add_up(stock.catalog, wanted, repacks, taken, key)
-  }
-
-  prove every key: K {
-    count_in(repacks, key) >= 0
-      and (count_in(repacks, key) == 0 or can_be_made(stock, repackable, key))
   }
 }
 
@@ -258,7 +251,6 @@ proof fn none_could_stay_sealed<K: Key + Copy + Owned>(
       }
     }
   } by {
-    prove makes_no_more(repacks, opened, made)
     prove every item: K { loose_after(stock, opened, item) >= count_of(taken, item) } by {
       more_use_more(stock.catalog.packs, repacks, made, item)
     }

@@ -72,8 +72,6 @@ pub proof fn one_more_can_follow<K: Key + Copy + Owned>(
   require can_follow(stock, openings) and stock.catalog.packs.has(next.pack)
   require 0 < next.count <= loose_after(stock, openings, next.pack)
   claim can_follow(stock, openings + [next])
-
-  only_last_is_new(stock, Map(), openings, openings + [next])
 }
 
 proof fn only_last_is_new<K: Key + Copy + Owned>(

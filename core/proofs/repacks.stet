@@ -32,6 +32,7 @@ pub proof fn totals_add_up<K: Key + Copy + Owned>(
     totals_add_up(catalog, wanted, repacks, taken, pack)
   }
 
+  // Both totals add up over the same outer packs.
   catalog.total_in_adds_up(taken, item)
   catalog.total_in_adds_up(wanted, item)
   released_is_directly_inside(packs, repacks, item)
@@ -60,6 +61,7 @@ pub proof fn more_use_more<K: Key + Copy + Owned>(
   require every pack: K { count_in(fewer, pack) <= count_in(more, pack) }
   claim released(packs, fewer, item) <= released(packs, more, item)
 
+  // Both lists' contents add up over the same kinds of pack.
   released_is_directly_inside(packs, fewer, item)
   released_is_directly_inside(packs, more, item)
   more_packs_hold_more(packs, pack => count_in(fewer, pack), pack => count_in(more, pack), item)
@@ -100,10 +102,8 @@ proof fn made_before_used<K: Key + Copy + Owned>(
   claim released(packs, repacks[..done], item) == 0
     or count_in(repacks[..done], item) == count_in(repacks, item)
 
-  prove every batch in repacks { batch.count > 0 }
   prove released(packs, repacks[done..], item) >= 0
   if done > 0 and catalog.rank(item) < catalog.rank(repacks[done - 1].pack) {
-    prove every batch in repacks[done..] { batch.pack != item }
     prove count_in(repacks[done..], item) == 0
   } else {
     prove every batch in repacks[..done] { quantity(packs, batch.pack, item) == 0 }

@@ -114,7 +114,6 @@ pub proof fn Supply.can_be_withdrawn(self) {
         and count_in(@gone, pack) == @stock.catalog.total_in(@taken, pack)
     }
   } by {
-    counts_are_not_negative(@stock, @openings, pack)
     @gone_is_total(pack)
   }
 }
