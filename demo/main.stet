@@ -38,4 +38,13 @@ fn main() {
   cupboard.allow_repacking("box")
   cupboard.repack("box", cupboard.most_repackable("box"))
   Console.print("After repacking: {listed(cupboard.loose_counts())}")
+
+  // An order for kits, of which there's only one.
+  cupboard.allow_repacking("kit")
+  Console.print("Kits that could be filled: {cupboard.most_fillable("kit")}")
+  _ = cupboard.fill([("kit", 3)]) catch problem { Console.print("Can't fill 3 kits: {problem}") }
+  cupboard.add("bandage", 5)
+  for batch in cupboard.fill([("kit", 3)]).repacks {
+    Console.print("With more bandages: make {batch.count} {batch.pack}")
+  }
 }

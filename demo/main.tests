@@ -15,5 +15,8 @@ test "the demo tells the cupboard's story" {
     "  left over: 3 bandage, 4 box, 15 plaster",
     "Can't take 5 bandages: short by 2 bandage",
     "After repacking: 3 bandage, 6 box, 1 case, 1 kit, 5 plaster",
+    "Kits that could be filled: 1",
+    "Can't fill 3 kits: short by 5 bandage",
+    "With more bandages: make 2 kit",
   ]
 }
