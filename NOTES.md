@@ -1,13 +1,14 @@
 # Notes
 
 ## Open questions
-- Should a shopping list that the bag has no room for be refused as "too many"? For now it's `:short`, as for a withdrawal or a repack. Filling 10^18 tubs that may not be repacked is short by that many tubs, though `add` couldn't count the bolts in them.
+- Should a pack be merged with a basic item that's inside it, as in renaming bolt to box? The ticket on renaming doesn't list that among its refusals, but the pack would contain itself, against rule 5. So it's refused as `:contains_itself`, in either direction and at any depth.
 
 The owner has settled these:
 - A plan leaves sealed every pack that it can do without, even a preferred one. So loose boxes go before a preferred case, if they're enough.
 - Keeping sealed takes a kind or a number, and only stops packs from being opened. A kept pack may still leave whole, down to the last one.
 - Repacking is off for each kind until the user allows it.
 - The costs that README.md gives for very wide kits and widely shared pieces are acceptable.
+- A shopping list that the bag has no room for is refused as `:short`, and not as `:too_many`.
 
 ## Rules that always hold
 1. Opening and repacking never change the total of any basic item.
@@ -20,6 +21,9 @@ The owner has settled these:
 8. No plan opens a pack that could have stayed sealed with nothing more opened or made in its place.
 9. A pack is made only where repacking is allowed, and no other allowed way to meet the request makes fewer of any kind.
 10. A fill or an assembly that opening and allowed repacking could achieve is never refused, and it changes no basic item's total except by what's handed over.
+11. After a rename to an unused key, every answer is as before, apart from that key.
+12. Merging two basic items adds their totals, and changes no other item's total.
+13. A rename that's refused changes nothing.
 
 ## Other rules
 - An item that's listed twice in a request or a definition is added up. A count of 0 is ignored, and a negative one is refused.
@@ -41,3 +45,8 @@ The owner has settled these:
 - A shopping list is worked out as if the packs on it had been added. So in an assembly, the boxes in a case that's on the list count toward the number of boxes to keep sealed.
 - A count that wouldn't fit in an Int is refused as `:too_many`, whether it's a total in the bag, a sum in a list, or what a repack, a fill or an assembly would need of one item.
 - A call with several faults is refused for the first of these: a key that isn't a pack, a negative count, repacking that isn't allowed, a need that's too large to count, a shortage, and packs that are kept sealed.
+- A key is in use if it's a pack, is listed in one or is in stock. So a basic item that has run out, and that no pack lists any more, is unused.
+- Two packs are never merged, even if their contents are the same.
+- A merge is refused as `:too_many` if a pack that lists both keys couldn't count them together, even if that pack is out of stock.
+- A refused rename calls the merged item by its new key, in `:too_many` and in the chain of `:contains_itself`.
+- A rename with several faults is refused for the first of these: two packs, a pack that would contain itself, and a count that's too large.
