@@ -6,6 +6,7 @@ pub module
 
 import ./core/counts { Counts, adjust, count_of, held, quantity, room_for, to_map }
 import ./core/filling
+import ./core/keys { move_count, replace_key }
 import ./core/openings {
   Purpose, are_leftovers, can_follow, count_in, has_none_to_spare, loose_after, meets,
   opens_only_for_needs,
@@ -28,11 +29,11 @@ pub type Bag<K: Key + Copy + Owned> {
   repackable: Set<K> = Set(),
 }
   // Each part of a bag is changed only by the calls that are for that.
-  claim every method except [define] { identical(@stock.catalog, old @stock.catalog) }
-  claim every method except [prefer] { identical(@policy.preferred, old @policy.preferred) }
-  claim every method except [keep_sealed] { identical(@policy.kept, old @policy.kept) }
-  claim every method except [allow_repacking] { identical(@repackable, old @repackable) }
-  claim every method except [add, remove, open, repack, withdraw, fill, assemble] {
+  claim every method except [define, rename] { identical(@stock.catalog, old @stock.catalog) }
+  claim every method except [prefer, rename] { identical(@policy.preferred, old @policy.preferred) }
+  claim every method except [keep_sealed, rename] { identical(@policy.kept, old @policy.kept) }
+  claim every method except [allow_repacking, rename] { identical(@repackable, old @repackable) }
+  claim every method except [add, remove, open, repack, withdraw, fill, assemble, rename] {
     identical(@stock.loose, old @stock.loose) and identical(@stock.totals, old @stock.totals)
   }
 
@@ -55,6 +56,15 @@ pub fn Bag.define(edit self, pack: K, contents: [(K, Int)]) fails Problem<K> {
   }
 
   @stock.define(pack, tally(contents))
+}
+
+// Gives an item a new key, which takes the old one's place everywhere.
+pub fn Bag.rename(edit self, old_key: K, new_key: K) {
+  if old_key == new_key or not @stock.is_in_use(old_key) { return }
+  @stock.rename(old_key, new_key)
+  replace_key(edit @policy.preferred, old_key, new_key)
+  move_count(edit @policy.kept, old_key, new_key)
+  replace_key(edit @repackable, old_key, new_key)
 }
 
 pub fn Bag.is_pack(self, key: K) -> Bool { @stock.catalog.packs.has(key) }

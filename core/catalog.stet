@@ -6,6 +6,7 @@ import ./counts {
   Counts, Packs, Positive, adjust, are_totals, count_of, directly_inside, held,
   held_is_directly_inside, more_packs_hold_more, quantity, room_for,
 }
+import ./keys { move_count, replace_key }
 import ./pile { Pile }
 import ./problem { Problem }
 
@@ -97,6 +98,26 @@ pub fn Catalog.define(edit self, pack: K, contents: Counts<K>) fails Problem<K> 
   if @packs.get(pack) is some(before) { unlist(edit @holders, pack, before) }
   enlist(edit @holders, pack, contents)
   @packs[pack] = contents
+}
+
+// Whether this is a pack, or is listed in one.
+pub fn Catalog.mentions(self, key: K) -> Bool {
+  @packs.has(key) or (@holders.get(key) is some(packs) and not packs.is_empty())
+}
+
+// Puts the new key in the old one's place, in what packs contain and as a pack's own name.
+pub fn Catalog.rename(edit self, old_key: K, new_key: K) {
+  if @holders.swap_remove(old_key) is some(holders) {
+    for holder in holders { move_count(edit @packs[holder], old_key, new_key) }
+    @holders.get_or_insert(new_key, Set()).add_all(holders)
+  }
+
+  if @packs.swap_remove(old_key) is some(contents) {
+    for item, _ in contents { replace_key(edit @holders[item], old_key, new_key) }
+    @packs[new_key] = contents
+  }
+
+  if @ranks.swap_remove(old_key) is some(rank) { @ranks[new_key] = rank }
 }
 
 // Counts these items and all that's inside them, at any depth.

@@ -2,6 +2,7 @@
 
 import ./catalog { Catalog }
 import ./counts { Counts, adjust, adjust_all, are_totals, count_of, quantity, room_for }
+import ./keys { move_count }
 import ./problem { Problem }
 
 // The totals are kept up to date, so that they're quick to read. Since `add` refuses a total that
@@ -25,6 +26,16 @@ pub fn Stock.define(edit self, pack: K, contents: Counts<K>) fails Problem<K> {
   if @catalog.packs.get(pack) == contents { return }
   if @totals.has(pack) { fail :in_stock(pack) }
   @catalog.define(pack, contents)
+}
+
+pub fn Stock.is_in_use(self, key: K) -> Bool { @catalog.mentions(key) or @totals.has(key) }
+
+pub fn Stock.rename(edit self, old_key: K, new_key: K) {
+  require not @is_in_use(new_key)
+
+  @catalog.rename(old_key, new_key)
+  move_count(edit @loose, old_key, new_key)
+  move_count(edit @totals, old_key, new_key)
 }
 
 pub fn Stock.add(edit self, items: Counts<K>) fails Problem<K> {
