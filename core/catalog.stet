@@ -105,8 +105,19 @@ pub fn Catalog.mentions(self, key: K) -> Bool {
   @packs.has(key) or (@holders.get(key) is some(packs) and not packs.is_empty())
 }
 
-// Puts the new key in the old one's place, in what packs contain and as a pack's own name.
-pub fn Catalog.rename(edit self, old_key: K, new_key: K) {
+// Puts the new key in the old one's place, in what packs contain and as a pack's own name. Where a
+// pack lists both, their counts are added.
+pub fn Catalog.rename(edit self, old_key: K, new_key: K) fails Problem<K> {
+  require not @packs.has(old_key) or not @mentions(new_key)
+  require not @packs.has(new_key)
+
+  if @holders.get(old_key) is some(holders) {
+    for holder in holders {
+      contents = @packs[holder]
+      if count_of(contents, old_key) > room_for(contents, new_key) { fail :too_many(new_key) }
+    }
+  }
+
   if @holders.swap_remove(old_key) is some(holders) {
     for holder in holders { move_count(edit @packs[holder], old_key, new_key) }
     @holders.get_or_insert(new_key, Set()).add_all(holders)

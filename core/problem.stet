@@ -14,6 +14,8 @@ pub type Problem<K: Key + Owned> =
   | not_repackable(K)
   // Opening that many would leave fewer of this pack than are to be kept sealed.
   | kept_sealed(K)
+  // A rename from the first to the second would merge two packs.
+  | both_packs(K, K)
 
 pub Problem<K: Key + Owned + Shown> is Shown {
   fn text(self) -> Text {
@@ -28,6 +30,8 @@ pub Problem<K: Key + Owned + Shown> is Shown {
       :not_a_pack(key) => "{key} isn't a pack"
       :not_repackable(pack) => "{pack} isn't allowed to be repacked"
       :kept_sealed(pack) => "{pack} is being kept sealed"
+      :both_packs(old_key, new_key) =>
+        "{old_key} and {new_key} can't be merged, since both are packs"
     }
   }
 }

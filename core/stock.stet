@@ -30,9 +30,8 @@ pub fn Stock.define(edit self, pack: K, contents: Counts<K>) fails Problem<K> {
 
 pub fn Stock.is_in_use(self, key: K) -> Bool { @catalog.mentions(key) or @totals.has(key) }
 
-pub fn Stock.rename(edit self, old_key: K, new_key: K) {
-  require not @is_in_use(new_key)
-
+pub fn Stock.rename(edit self, old_key: K, new_key: K) fails Problem<K> {
+  if count_of(@totals, old_key) > room_for(@totals, new_key) { fail :too_many(new_key) }
   @catalog.rename(old_key, new_key)
   move_count(edit @loose, old_key, new_key)
   move_count(edit @totals, old_key, new_key)

@@ -1,6 +1,6 @@
 // Examples of giving an item a new key, and of merging two items.
 
-import packbag { Bag, Batch, Plan }
+import packbag { Bag, Batch, Plan, Problem }
 
 // BX and N6 are basic items.
 fn stocked() -> Bag<Text> {
@@ -95,4 +95,47 @@ test "renaming a key to itself, or one that isn't in use, changes nothing" {
   var bag = stocked()
   bag.rename(each("box", "washer"), "box")
   expect_unchanged(bag, stocked())
+}
+
+test "two basic items become one" {
+  var bag = stocked()
+  bag.rename("N6", "nut")
+  expect contents(bag, "kit") == "1 box, 5 nut"
+  expect (bag.loose("nut"), bag.total("nut"), bag.total("N6")) == (4, 9, 0)
+  expect told(bag.withdraw([("nut", 9)])) == "open 1 kit; left 1 box"
+}
+
+test "two packs can't be merged, even if they're alike" {
+  var bag = stocked()
+  expect bag.rename("box", "tub") fails :both_packs("box", "tub")
+  expect bag.rename("kit", "box") fails :both_packs("kit", "box")
+  bag.define("carton", [("bolt", 10)])
+  expect bag.rename("carton", "box") fails :both_packs("carton", "box")
+  expect_unchanged(bag, stocked())
+}
+
+expect "{Problem<Text>.both_packs("box", "tub")}"
+  == "box and tub can't be merged, since both are packs"
+
+test "a merged total has to fit in an Int" {
+  var bag = stocked()
+  bag.add("nut", Int.max_value() - 8)
+  before = copy bag
+  expect bag.rename("N6", "nut") fails :too_many("nut")
+  expect_unchanged(bag, before)
+
+  bag.remove("nut", 1)
+  bag.rename("N6", "nut")
+  expect bag.total("nut") == Int.max_value()
+}
+
+test "so does a merged count in a pack, even one that's out of stock" {
+  var bag = stocked()
+  bag.define("silo", [("N6", Int.max_value() - 1), ("nut", 2)])
+  expect bag.rename("N6", "nut") fails :too_many("nut")
+  expect_unchanged(bag, stocked())
+
+  bag.define("silo", [("N6", Int.max_value() - 1), ("nut", 1)])
+  bag.rename("N6", "nut")
+  expect contents(bag, "silo") == "{Int.max_value()} nut"
 }
