@@ -59,10 +59,10 @@ pub fn Bag.define(edit self, pack: K, contents: [(K, Int)]) fails Problem<K> {
 }
 
 // Gives an item a new key, which takes the old one's place everywhere. If the new key is in use,
-// the two become one item.
+// the two become one item, which is a pack if either was. That's refused if both are packs, or if
+// one is inside the other.
 pub fn Bag.rename(edit self, old_key: K, new_key: K) fails Problem<K> {
   if old_key == new_key or not @stock.is_in_use(old_key) { return }
-  if @is_pack(old_key) and @is_pack(new_key) { fail :both_packs(old_key, new_key) }
   @stock.rename(old_key, new_key)
   replace_key(edit @policy.preferred, old_key, new_key)
   move_count(edit @policy.kept, old_key, new_key)

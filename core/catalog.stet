@@ -105,17 +105,40 @@ pub fn Catalog.mentions(self, key: K) -> Bool {
   @packs.has(key) or (@holders.get(key) is some(packs) and not packs.is_empty())
 }
 
-// Puts the new key in the old one's place, in what packs contain and as a pack's own name. Where a
-// pack lists both, their counts are added.
-pub fn Catalog.rename(edit self, old_key: K, new_key: K) fails Problem<K> {
-  require not @packs.has(old_key) or not @mentions(new_key)
-  require not @packs.has(new_key)
+// If just one of two keys is a pack, returns that and then the other.
+pub fn Catalog.pack_and_other(self, a: K, b: K) -> (K, K)? {
+  if @packs.has(a) == @packs.has(b) { return none }
+  if @packs.has(a) { (a, b) } else { (b, a) }
+}
 
-  if @holders.get(old_key) is some(holders) {
-    for holder in holders {
-      contents = @packs[holder]
-      if count_of(contents, old_key) > room_for(contents, new_key) { fail :too_many(new_key) }
+// Fails if the definitions don't allow these two keys to become one.
+pub fn Catalog.check_rename(self, old_key: K, new_key: K) fails Problem<K> {
+  if @packs.has(old_key) and @packs.has(new_key) { fail :both_packs(old_key, new_key) }
+  if @pack_and_other(old_key, new_key) is some((pack, other)) {
+    outer = @with_outer_packs([other])
+    if outer.has(pack) {
+      // That's `other`, `pack`, the packs between them and `other` again.
+      chain = @cycle(other, pack, outer)
+      fail :contains_itself([new_key] + chain[2..chain.size - 1] + [new_key])
     }
+  }
+
+  holders = @holders.get(old_key) else return
+  for holder in holders {
+    contents = @packs[holder]
+    if count_of(contents, old_key) > room_for(contents, new_key) { fail :too_many(new_key) }
+  }
+}
+
+// Puts the new key in the old one's place, in what packs contain and as a pack's own name. Where a
+// pack lists both, their counts are added. `check_rename` has to have passed.
+pub fn Catalog.rename(edit self, old_key: K, new_key: K) {
+  // The packs around a basic item that becomes a pack go to the end of the order, behind it.
+  if @pack_and_other(old_key, new_key) is some((_, other)) {
+    var outer = @with_outer_packs([other])
+    outer.swap_remove(other)
+    move_to_end(edit @ranks, outer, @last_rank)
+    @last_rank += outer.size
   }
 
   if @holders.swap_remove(old_key) is some(holders) {

@@ -31,10 +31,31 @@ pub fn Stock.define(edit self, pack: K, contents: Counts<K>) fails Problem<K> {
 pub fn Stock.is_in_use(self, key: K) -> Bool { @catalog.mentions(key) or @totals.has(key) }
 
 pub fn Stock.rename(edit self, old_key: K, new_key: K) fails Problem<K> {
+  @catalog.check_rename(old_key, new_key)
   if count_of(@totals, old_key) > room_for(@totals, new_key) { fail :too_many(new_key) }
+  gained = @gained_by_merging(old_key, new_key)
+  @check_room(gained)
+
   @catalog.rename(old_key, new_key)
   move_count(edit @loose, old_key, new_key)
   move_count(edit @totals, old_key, new_key)
+  adjust_all(edit @totals, gained, 1)
+}
+
+// If a basic item is merged with a pack, all of it becomes sealed packs. This is what's in those.
+fn Stock.gained_by_merging(self, old_key: K, new_key: K) -> Counts<K> fails Problem<K> {
+  (pack, other) = @catalog.pack_and_other(old_key, new_key) else return Map()
+  var sealed = Counts<K>()
+  adjust(edit sealed, pack, count_of(@totals, other))
+  var gained = @catalog.totals_of(sealed)
+  gained.swap_remove(pack)
+  gained
+}
+
+fn Stock.check_room(self, gained: Counts<K>) fails Problem<K> {
+  for item, count in gained {
+    if count > room_for(@totals, item) { fail :too_many(item) }
+  }
 }
 
 pub fn Stock.add(edit self, items: Counts<K>) fails Problem<K> {
@@ -46,10 +67,7 @@ pub fn Stock.add(edit self, items: Counts<K>) fails Problem<K> {
   }
 
   gained = @catalog.totals_of(items)
-  for item, count in gained {
-    if count > room_for(@totals, item) { fail :too_many(item) }
-  }
-
+  @check_room(gained)
   adjust_all(edit @loose, items, 1)
   adjust_all(edit @totals, gained, 1)
 }

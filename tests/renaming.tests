@@ -139,3 +139,82 @@ test "so does a merged count in a pack, even one that's out of stock" {
   bag.rename("N6", "nut")
   expect contents(bag, "silo") == "{Int.max_value()} nut"
 }
+
+test "what was booked under another key becomes sealed packs, whichever key is kept" {
+  (old_key, box) = each(("BX", "box"), ("box", "BX"))
+  var bag = stocked()
+  bag.rename(old_key, box)
+  expect contents(bag, "crate") == "2 {box}" and not bag.is_pack(old_key)
+  expect (bag.loose(box), bag.total(box), bag.total("bolt"), bag.total(old_key)) == (3, 6, 165, 0)
+  expect in_order(bag.plan([("bolt", 20)]).openings) == "2 {box}"
+  expect in_order(bag.withdraw([(box, 6)]).openings) == "1 kit, 1 crate"
+}
+
+test "a merged pack keeps its settings, whichever key is kept" {
+  (old_key, tub) = each(("BX", "tub"), ("tub", "BX"))
+  var bag = stocked()
+  bag.prefer(["tub", "box"])
+  bag.keep_sealed("tub", 3)
+  bag.allow_repacking("tub")
+  bag.rename(old_key, tub)
+  expect (bag.kept_sealed(tub), bag.kept_sealed(old_key)) == (3, 0)
+  expect in_order(bag.plan([("bolt", 115)]).openings) == "1 {tub}, 1 box"
+  bag.add("bolt", 95)
+  expect bag.repack(tub, 1) succeeds
+}
+
+test "only the packs around the other key go to the end, in the order that they had" {
+  var bag = Bag<Text>.new()
+  bag.define("crate", [("BX", 1), ("tag", 1)])
+  bag.define("pallet", [("crate", 1)])
+  bag.define("bin", [("BX", 1), ("tag", 1)])
+  bag.define("box", [("tag", 1)])
+  bag.define("case", [("box", 1), ("tag", 1)])
+  for pack in ["crate", "pallet", "bin", "box", "case"] { bag.add(pack, 1) }
+  bag.rename("BX", "box")
+  expect in_order(bag.plan([("tag", 9)]).openings)
+    == "1 box, 1 case, 1 box, 1 crate, 1 box, 1 pallet, 1 crate, 1 box, 1 bin, 1 box"
+}
+
+test "a pack can't be merged with something inside it" {
+  var bag = stocked()
+  expect bag.rename("bolt", "box") fails :contains_itself(["box", "box"])
+  expect bag.rename("box", "bolt") fails :contains_itself(["bolt", "bolt"])
+  expect bag.rename("bolt", "kit") fails :contains_itself(["kit", "box", "kit"])
+  expect bag.rename("kit", "bolt") fails :contains_itself(["bolt", "box", "bolt"])
+  expect_unchanged(bag, stocked())
+
+  // That comes before a count that's too large.
+  bag.add("bolt", Int.max_value() - 135)
+  expect bag.rename("bolt", "box") fails :contains_itself(_)
+}
+
+test "the contents of the new packs have to fit in the totals" {
+  var bag = stocked()
+  bag.add("BX", 1_000_000_000_000_000_000)
+  before = copy bag
+  expect bag.rename("BX", "box") fails :too_many("bolt")
+  expect bag.rename("box", "BX") fails :too_many("bolt")
+  expect bag.total("bolt") == 135
+  expect_unchanged(bag, before)
+}
+
+test "they may fill a total exactly" {
+  var bag = stocked()
+  bag.add("bolt", Int.max_value() - 164)
+  expect bag.rename("BX", "box") fails :too_many("bolt")
+  bag.remove("bolt", 1)
+  bag.rename("BX", "box")
+  expect bag.total("bolt") == Int.max_value()
+}
+
+test "a key that a pack used to list is unused" {
+  var bag = stocked()
+  bag.define("sachet", [("washer", 5)])
+  bag.define("sachet", [("nut", 5)])
+  bag.rename("washer", "box")
+  expect_unchanged(bag, stocked())
+
+  bag.rename("box", "washer")
+  expect contents(bag, "sachet") == "5 nut" and bag.total("bolt") == 135
+}
