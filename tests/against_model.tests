@@ -2,7 +2,7 @@
 
 import packbag { Bag, Plan, Problem }
 import random
-import ./model { Model, Tally, change, checked_tally, count_in, tally }
+import ./model { Model, Tally, change, checked_tally, count_in, renamed, tally }
 import ./sparing_model { draft_for, finish }
 
 const key_count = 8
@@ -20,6 +20,7 @@ type Step =
   | prefer(List<Item>)
   | keep_sealed(Item, Count)
   | withdraw(List<(Item, Count)>)
+  | rename(Item, Item)
 
 test "a bag agrees with the model on any steps" (steps: List<Step>) { compare(steps) }
 
@@ -29,6 +30,20 @@ test "a bag agrees with the model on nested packs" {
   var steps = List<Step>()
   for _ in 0..12 { steps.push(random_definition(edit rng)) }
   for _ in 0..40 { steps.push(random_step(edit rng)) }
+  compare(steps)
+}
+
+// Withdrawals show each pack's turn, and a key that's been freed is soon used again.
+test "a bag agrees with the model as its items are renamed and merged" {
+  var rng = random.new(each(0..1000))
+  var steps = List<Step>()
+  for _ in 0..2 + rng.below(6) { steps.push(random_definition(edit rng)) }
+  for _ in 0..8 {
+    for _ in 0..3 { steps.push(random_step(edit rng)) }
+    steps.push(:rename(rng.below(key_count), rng.below(key_count)))
+    steps.push(:withdraw(random_amounts(edit rng, key_count, 6)))
+  }
+
   compare(steps)
 }
 
@@ -75,6 +90,10 @@ fn compare(steps: [Step]) {
         expect expected is some(:contains_itself(_))
         expect_cycle(chain, model, pack, tally(widened(contents)))
       }
+      (:rename(old_key, new_key), some(:contains_itself(chain))) => {
+        expect expected is some(:contains_itself(_))
+        expect_merged_cycle(chain, model, old_key, new_key)
+      }
       // `compare_plans` has checked the preview's shortage, and this has to be the same one.
       (:withdraw(request), some(:short(missing))) =>
         expect expected is some(:short(_)) and missing == shortage(bag, widened(request))
@@ -102,6 +121,16 @@ fn expect_cycle(chain: [Int], model: Model, pack: Int, contents: Tally) {
   expect contents.has(chain[1])
   for at in 2..chain.size {
     expect chain[at - 1] != pack and model.packs[chain[at - 1]].has(chain[at])
+  }
+}
+
+// The same, if the two keys were one.
+fn expect_merged_cycle(chain: [Int], model: Model, old_key: Int, new_key: Int) {
+  expect chain.size >= 2 and chain.first() == new_key and chain.last() == new_key
+  expect not chain.has(old_key) and chain.count(key => key == new_key) == 2
+  for at in 1..chain.size {
+    contents = model.packs.get(chain[at - 1]) else model.packs[old_key]
+    expect contents.any((item, _) => renamed(item, old_key, new_key) == chain[at])
   }
 }
 
@@ -162,6 +191,7 @@ fn model_refusal(edit model: Model, step: Step) -> Problem<Int>? {
       :prefer(packs) => model.prefer(packs.map(pack => Int(pack)))
       :keep_sealed(pack, count) => model.keep_sealed(pack, count)
       :withdraw(request) => withdraw(edit model, checked_tally(widened(request)))
+      :rename(old_key, new_key) => model.rename(old_key, new_key)
     }
   } catch problem {
     return problem
@@ -182,6 +212,7 @@ fn bag_refusal(edit bag: Bag<Int>, step: Step) -> Problem<Int>? {
       :prefer(packs) => bag.prefer(packs.map(pack => Int(pack)))
       :keep_sealed(pack, count) => bag.keep_sealed(pack, count)
       :withdraw(request) => _ = bag.withdraw(widened(request))
+      :rename(old_key, new_key) => bag.rename(old_key, new_key)
     }
   } catch problem {
     return problem

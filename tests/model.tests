@@ -74,6 +74,36 @@ pub fn Model.define(edit self, pack: Int, contents: Tally) fails Problem<Int> {
     + others.filter(other => @units(other, pack) > 0)
 }
 
+// As for a definition, it doesn't name a cycle.
+pub fn Model.rename(edit self, old_key: Int, new_key: Int) fails Problem<Int> {
+  if old_key == new_key { return }
+  if @packs.has(old_key) and @packs.has(new_key) { fail :both_packs(old_key, new_key) }
+  if @units(old_key, new_key) > 0 or @units(new_key, old_key) > 0 { fail :contains_itself([]) }
+  if @packs.has(old_key) or @packs.has(new_key) {
+    other = if @packs.has(old_key) { new_key } else { old_key }
+    @defined = @defined.filter(pack => @units(pack, other) == 0)
+      + @defined.filter(pack => @units(pack, other) > 0)
+  }
+
+  @packs = Map.of_pairs(@packs.map((pack, contents) => {
+    (renamed(pack, old_key, new_key), renamed_tally(contents, old_key, new_key))
+  }))
+
+  @loose = renamed_tally(@loose, old_key, new_key)
+  @kept = renamed_tally(@kept, old_key, new_key)
+  @defined = @defined.map(pack => renamed(pack, old_key, new_key))
+  @preferred = @preferred.map(pack => renamed(pack, old_key, new_key))
+  @repackable = Set.of(@repackable.map(pack => renamed(pack, old_key, new_key)))
+}
+
+pub fn renamed(key: Int, old_key: Int, new_key: Int) -> Int {
+  if key == old_key { new_key } else { key }
+}
+
+fn renamed_tally(counts: Tally, old_key: Int, new_key: Int) -> Tally {
+  tally(counts.map((key, count) => (renamed(key, old_key, new_key), count)))
+}
+
 pub fn Model.add(edit self, item: Int, count: Int) fails Problem<Int> {
   check_count(item, count)
   change(edit @loose, item, count)
