@@ -198,6 +198,55 @@ fn deep_making() {
   confirm(routes.assemble(2 * layers, 7).repacks.size == 2 * layers - 1)
 }
 
+type Role = piece | part | box | carton | code | case
+
+fn key_of(role: Role, product: Int) -> Int { product * Role.all.size + Int(role) }
+
+// 100,000 products in boxes and cases, with some boxes booked under a second code. Every box has a
+// shared screw and all the settings, and one hamper lists them all.
+fn coded_products(screw: Int, hamper: Int) -> Bag<Int> {
+  products = 100_000
+  var bag = Bag<Int>.new()
+  for n in 0..products {
+    (box, case) = (key_of(:box, n), key_of(:case, n))
+    bag.define(box, [(key_of(:piece, n), 50), (screw, 1)])
+    bag.define(case, [(box, 6), (key_of(:code, n), 6)])
+    bag.add(case, 1_000)
+    bag.keep_sealed(box, 2)
+    bag.allow_repacking(box)
+  }
+
+  boxes = List.filled_by(products, n => key_of(:box, n))
+  codes = List.filled_by(products, n => key_of(:code, n))
+  bag.prefer(boxes)
+  bag.define(hamper, (boxes + codes).map(key => (key, 1)))
+  bag.add(hamper, 1)
+  bag
+}
+
+// 1,000 renames of each sort, and one of the screw.
+fn many_renames() {
+  (screw, bolt, hamper) = (-1, -2, -3)
+  var bag = coded_products(screw, hamper)
+  timed("  basic items", () => rename_some(edit bag, 0, :piece, :part))
+  timed("  packs", () => rename_some(edit bag, 0, :box, :carton))
+  timed("  merging basic items", () => rename_some(edit bag, 0, :part, :code))
+  timed("  merging into packs", () => rename_some(edit bag, 1, :code, :box))
+  timed("  merging packs into others", () => rename_some(edit bag, 2, :box, :code))
+  timed("  the shared screw", () => bag.rename(screw, bolt))
+
+  confirm(bag.total(key_of(:code, 0)) == 51 * 6_001 and bag.kept_sealed(key_of(:carton, 0)) == 2)
+  for n in [1, 2] { confirm(bag.total(key_of(:piece, n)) == 100 * 6_001) }
+  confirm(bag.total(bolt) == 102_000 * 6_001)
+}
+
+// Renames every hundredth product, which has to take under a second.
+fn rename_some(edit bag: Bag<Int>, first: Int, old_role: Role, new_role: Role) {
+  start = Clock.monotonic()
+  for n in first..100_000 by 100 { bag.rename(key_of(old_role, n), key_of(new_role, n)) }
+  confirm(Clock.monotonic() - start < 1s)
+}
+
 fn shortage(bag: Bag<Int>, key: Int, count: Int) -> Int {
   _ = bag.plan([(key, count)]) catch :short(missing) { return missing[key] }
   0
@@ -225,4 +274,5 @@ fn main() {
   timed("large order of loose parts", large_order_of_loose_parts)
   timed("many orders", many_orders)
   timed("deep making", deep_making)
+  timed("many renames", many_renames)
 }
