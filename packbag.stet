@@ -6,7 +6,7 @@ pub module
 
 import ./core/counts { Counts, adjust, count_of, held, quantity, room_for, to_map }
 import ./core/filling
-import ./core/keys { move_count, replace_key }
+import ./core/keys { are_packs_renamed, former_key, is_count_moved, move_count, replace_key }
 import ./core/openings {
   Purpose, are_leftovers, can_follow, count_in, has_none_to_spare, loose_after, meets,
   opens_only_for_needs,
@@ -28,6 +28,11 @@ pub type Bag<K: Key + Copy + Owned> {
   policy: Policy<K> = Policy {},
   repackable: Set<K> = Set(),
 }
+  // Only packs have settings, so a key that's given up starts afresh.
+  claim every key: K {
+    @stock.catalog.packs.has(key)
+      or not (@policy.preferred.has(key) or @policy.kept.has(key) or @repackable.has(key))
+  }
   // Each part of a bag is changed only by the calls that are for that.
   claim every method except [define, rename] { identical(@stock.catalog, old @stock.catalog) }
   claim every method except [prefer, rename] { identical(@policy.preferred, old @policy.preferred) }
@@ -62,7 +67,63 @@ pub fn Bag.define(edit self, pack: K, contents: [(K, Int)]) fails Problem<K> {
 // the two become one item, which is a pack if either was. That's refused if both are packs, or if
 // one is inside the other.
 pub fn Bag.rename(edit self, old_key: K, new_key: K) fails Problem<K> {
+  spec stock = old @stock
+  spec packs = old @stock.catalog.packs
+  spec sealed = (old @stock).new_packs(old_key, new_key)
+  spec has_renamed = succeeds and old_key != new_key
+
+  claim if fails { identical(self, old self) }
+  claim if old_key == new_key or not stock.is_in_use(old_key) {
+    succeeds and identical(self, old self)
+  }
+
+  // The new key has what both had, loose and in each pack, and the old one is unknown.
+  claim if has_renamed {
+    is_count_moved(stock.loose, @stock.loose, old_key, new_key)
+      and are_packs_renamed(packs, @stock.catalog.packs, old_key, new_key)
+      and not @stock.is_in_use(old_key)
+  }
+
+  // Every pack keeps its settings.
+  claim if has_renamed {
+    every key: K {
+      former = former_key(packs, old_key, new_key, key)
+      @policy.preferred.position(key) == (old @policy).preferred.position(former)
+        and @kept_sealed(key) == (old self).kept_sealed(former)
+        and @repackable.has(key) == (old @repackable).has(former)
+    }
+  }
+
+  // The two totals are added, and the others only gain what's in items that have become packs.
+  claim if has_renamed {
+    every item: K {
+      @total(item) == stock.merged_total(old_key, new_key, sealed, item)
+    }
+  }
+
+  claim if has_renamed
+      and (not stock.is_in_use(new_key) or not (packs.has(old_key) or packs.has(new_key))) {
+    is_count_moved(stock.totals, @stock.totals, old_key, new_key)
+  }
+
+  // It's refused just for two packs, a pack that would contain itself or a count that's too large.
+  claim if old_key != new_key and stock.is_in_use(old_key) {
+    succeeds == stock.can_merge(old_key, new_key, sealed)
+  }
+
+  claim if not stock.is_in_use(new_key) { succeeds }
+
+  prove every item: K {
+    if sealed.is_empty() { stock.catalog.total_in(sealed, item) == 0 }
+  } by {
+    stock.catalog.none_is_inside(sealed, item)
+  }
+
   if old_key == new_key or not @stock.is_in_use(old_key) { return }
+  prove if not stock.is_in_use(new_key) { not stock.catalog.has_inside(old_key, new_key) } by {
+    stock.catalog.is_inside_none(old_key, new_key)
+  }
+
   @stock.rename(old_key, new_key)
   replace_key(edit @policy.preferred, old_key, new_key)
   move_count(edit @policy.kept, old_key, new_key)

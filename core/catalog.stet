@@ -6,7 +6,7 @@ import ./counts {
   Counts, Packs, Positive, adjust, are_totals, count_of, directly_inside, held,
   held_is_directly_inside, more_packs_hold_more, quantity, room_for,
 }
-import ./keys { move_count, replace_key }
+import ./keys { are_packs_renamed, former_key, merged, move_count, replace_key, swapped }
 import ./pile { Pile }
 import ./problem { Problem }
 
@@ -23,11 +23,8 @@ pub type Catalog<K: Key + Copy + Owned> {
     every item, _ in contents { rank_in(@ranks, item) < rank_in(@ranks, pack) }
   }
   claim @last_rank >= 0 and every _, rank in @ranks { 0 < rank <= @last_rank }
-  claim every item: K {
-    every pack: K {
-      is_listed(@holders, item, pack) == (quantity(@packs, pack, item) > 0)
-    }
-  }
+  claim every key: K { @ranks.has(key) == @packs.has(key) }
+  claim are_holders(@packs, @holders)
 
 pub fn Catalog.new() -> Catalog<K> {
   claim result.packs.is_empty()
@@ -102,6 +99,8 @@ pub fn Catalog.define(edit self, pack: K, contents: Counts<K>) fails Problem<K> 
 
 // Whether this is a pack, or is listed in one.
 pub fn Catalog.mentions(self, key: K) -> Bool {
+  claim result == (@packs.has(key) or any pack: K { quantity(@packs, pack, key) > 0 })
+
   @packs.has(key) or (@holders.get(key) is some(packs) and not packs.is_empty())
 }
 
@@ -111,11 +110,25 @@ pub fn Catalog.pack_and_other(self, a: K, b: K) -> (K, K)? {
   if @packs.has(a) { (a, b) } else { (b, a) }
 }
 
+// Whether two keys could be one without merging two packs, or putting a pack inside itself.
+pub spec fn Catalog.can_merge(self, a: K, b: K) -> Bool {
+  not (@packs.has(a) and @packs.has(b)) and not @has_inside(a, b) and not @has_inside(b, a)
+}
+
+// Whether each pack could count two items together.
+pub spec fn Catalog.can_count_as_one(self, a: K, b: K) -> Bool {
+  every pack: K {
+    quantity(@packs, pack, a) + quantity(@packs, pack, b) <= Int.max_value()
+  }
+}
+
 // Fails if the definitions don't allow these two keys to become one.
 pub fn Catalog.check_rename(self, old_key: K, new_key: K) fails Problem<K> {
+  claim succeeds == (@can_merge(old_key, new_key) and @can_count_as_one(old_key, new_key))
+
   if @packs.has(old_key) and @packs.has(new_key) { fail :both_packs(old_key, new_key) }
   if @pack_and_other(old_key, new_key) is some((pack, other)) {
-    outer = @with_outer_packs([other])
+    outer = @packs_around(other)
     if outer.has(pack) {
       // That's `other`, `pack`, the packs between them and `other` again.
       chain = @cycle(other, pack, outer)
@@ -131,32 +144,48 @@ pub fn Catalog.check_rename(self, old_key: K, new_key: K) fails Problem<K> {
 }
 
 // Puts the new key in the old one's place, in what packs contain and as a pack's own name. Where a
-// pack lists both, their counts are added. `check_rename` has to have passed.
+// pack lists both, their counts are added.
 pub fn Catalog.rename(edit self, old_key: K, new_key: K) {
-  // The packs around a basic item that becomes a pack go to the end of the order, behind it.
-  if @pack_and_other(old_key, new_key) is some((_, other)) {
-    var outer = @with_outer_packs([other])
-    outer.swap_remove(other)
-    move_to_end(edit @ranks, outer, @last_rank)
-    @last_rank += outer.size
+  proved require old_key != new_key and @can_merge(old_key, new_key)
+  claim are_packs_renamed(old @packs, @packs, old_key, new_key)
+
+  if @pack_and_other(old_key, new_key) is some((pack, other)) { @move_behind(pack, other) }
+  prove @are_ranked_alike(old_key, new_key)
+  spec before = self
+  rename_in_contents(edit @packs, edit @holders, old_key, new_key)
+  rename_pack(edit @packs, edit @holders, old_key, new_key)
+  move_rank(edit @ranks, old_key, new_key)
+  prove every pack, contents in @packs {
+    every item, _ in contents { rank_in(@ranks, item) < rank_in(@ranks, pack) }
+  } by {
+    before.still_outranks(@packs, @ranks, old_key, new_key, pack, item)
+  }
+}
+
+// The packs around a basic item that's to become this pack go to the end of the order, behind it.
+fn Catalog.move_behind(edit self, pack: K, item: K) {
+  proved require not @packs.has(item) and @packs.has(pack) and not @has_inside(pack, item)
+  claim identical(@packs, old @packs) and @are_ranked_alike(pack, item)
+
+  var outer = @packs_around(item)
+  outer.swap_remove(item)
+  prove every holder, contents in @packs {
+    every inner, _ in contents {
+      if inner == item or outer.has(inner) { outer.has(holder) }
+    }
   }
 
-  if @holders.swap_remove(old_key) is some(holders) {
-    for holder in holders { move_count(edit @packs[holder], old_key, new_key) }
-    @holders.get_or_insert(new_key, Set()).add_all(holders)
-  }
-
-  if @packs.swap_remove(old_key) is some(contents) {
-    for item, _ in contents { replace_key(edit @holders[item], old_key, new_key) }
-    @packs[new_key] = contents
-  }
-
-  if @ranks.swap_remove(old_key) is some(rank) { @ranks[new_key] = rank }
+  prove every key in outer { @packs.has(key) }
+  move_to_end(edit @ranks, outer, @last_rank)
+  @last_rank += outer.size
 }
 
 // Counts these items and all that's inside them, at any depth.
 pub fn Catalog.totals_of(self, items: Counts<K>) -> Counts<K> fails Problem<K> {
   claim if succeeds { are_totals(@packs, items, result) }
+  claim if fails {
+    any item: K { @total_in(items, item) > Int.max_value() }
+  }
 
   var totals = Counts<K>(), uncounted = Pile<K>.new()
   @pile_up(edit uncounted, items, 1)
@@ -166,7 +195,17 @@ pub fn Catalog.totals_of(self, items: Counts<K>) -> Counts<K> fails Problem<K> {
         == count_of(items, item) + held(@packs, totals, item)
     }
 
+    invariant every item: K {
+      count_of(totals, item) + count_of(uncounted.counts, item) <= @total_in(items, item)
+    }
+
     adjust(edit totals, key, count)
+    prove every item: K {
+      count_of(items, item) + held(@packs, totals, item) <= @total_in(items, item)
+    } by {
+      @stays_within_total(items, totals, item)
+    }
+
     if @packs.get(key) is some(contents) { @pile_up(edit uncounted, contents, count) }
   }
 
@@ -206,8 +245,16 @@ pub fn Catalog.with_outer_packs(self, items: [K]) -> Set<K> {
     }
   }
 
+  claim every key in result {
+    any item in items { key == item or @has_inside(key, item) }
+  }
+
   var found = Set.of(items), done = 0
   while done < found.size {
+    invariant every key in found {
+      any item in items { key == item or @has_inside(key, item) }
+    }
+
     invariant 0 <= done <= found.size and every item in items { found.has(item) }
     invariant every at in 0..done {
       every pack: K {
@@ -220,6 +267,25 @@ pub fn Catalog.with_outer_packs(self, items: [K]) -> Set<K> {
   }
 
   found
+}
+
+// The same for one item.
+fn Catalog.packs_around(self, item: K) -> Set<K> {
+  claim every key: K { result.has(key) == (key == item or @has_inside(key, item)) }
+  claim every pack, contents in @packs {
+    every inner, _ in contents {
+      if result.has(inner) { result.has(pack) }
+    }
+  }
+
+  outer = @with_outer_packs([item])
+  prove every key: K {
+    if @has_inside(key, item) { outer.has(key) }
+  } by {
+    @has_all_around(outer, key, item)
+  }
+
+  outer
 }
 
 // The chain from `pack` back to itself that there would be if it contained `item`, which is among
@@ -305,8 +371,91 @@ fn unlist<K: Key + Copy + Owned>(edit holders: Map<K, Set<K>>, pack: K, contents
   }
 }
 
+fn rename_in_contents<K: Key + Copy + Owned>(
+  edit packs: Packs<K>,
+  edit holders: Map<K, Set<K>>,
+  old_key: K,
+  new_key: K,
+) {
+  proved require old_key != new_key and are_holders(packs, holders)
+  claim are_holders(packs, holders)
+  claim every pack: K {
+    packs.has(pack) == (old packs).has(pack) and every item: K {
+      quantity(packs, pack, item)
+        == merged(key => quantity(old packs, pack, key), old_key, new_key, item)
+    }
+  }
+
+  moved = holders.swap_remove(old_key) else return
+  for holder in moved {
+    invariant every pack: K {
+      packs.has(pack) == (old packs).has(pack) and every item: K {
+        quantity(packs, pack, item)
+          == if _rest.has(pack) {
+            quantity(old packs, pack, item)
+          } else {
+            merged(key => quantity(old packs, pack, key), old_key, new_key, item)
+          }
+      }
+    }
+
+    move_count(edit packs[holder], old_key, new_key)
+  }
+
+  holders.get_or_insert(new_key, Set()).add_all(moved)
+}
+
+fn rename_pack<K: Key + Copy + Owned>(
+  edit packs: Packs<K>,
+  edit holders: Map<K, Set<K>>,
+  old_key: K,
+  new_key: K,
+) {
+  proved require not (packs.has(old_key) and packs.has(new_key)) and are_holders(packs, holders)
+  claim are_holders(packs, holders)
+  claim every pack: K {
+    identical(packs.get(pack), (old packs).get(former_key(old packs, old_key, new_key, pack)))
+  }
+
+  contents = packs.swap_remove(old_key) else return
+  for inner, _ in contents {
+    invariant every item: K {
+      every pack: K {
+        is_listed(holders, item, pack) == is_listed(
+          old holders,
+          item,
+          if _rest.has(item) { pack } else { swapped(pack, old_key, new_key) },
+        )
+      }
+    }
+
+    replace_key(edit holders[inner], old_key, new_key)
+  }
+
+  packs[new_key] = contents
+}
+
+fn move_rank<K: Key + Copy + Owned>(edit ranks: Map<K, Int>, old_key: K, new_key: K) {
+  proved require not (ranks.has(old_key) and ranks.has(new_key))
+  claim every key: K {
+    ranks.get(key) == (old ranks).get(
+      if (old ranks).has(old_key) { swapped(key, old_key, new_key) } else { key }
+    )
+  }
+
+  if ranks.swap_remove(old_key) is some(rank) { ranks[new_key] = rank }
+}
+
 fn rank_in<K: Key>(ranks: Map<K, Int>, key: K) -> Int { ranks.get(key) else 0 }
 
 spec fn is_listed<K: Key>(holders: Map<K, Set<K>>, item: K, pack: K) -> Bool {
   holders.get(item) is some(packs) and packs.has(pack)
+}
+
+spec fn are_holders<K: Key>(packs: Packs<K>, holders: Map<K, Set<K>>) -> Bool {
+  every item: K {
+    every pack: K {
+      is_listed(holders, item, pack) == (quantity(packs, pack, item) > 0)
+    }
+  }
 }

@@ -81,3 +81,120 @@ proof fn Catalog.outranks_contents(self, pack: K, item: K) {
     }
   }
 }
+
+// A set that has the holders of everything in it has every pack around those, at any depth.
+proof fn Catalog.has_all_around(self, outer: Set<K>, pack: K, item: K) {
+  require outer.has(item) and every holder, contents in @packs {
+    every inner, _ in contents {
+      if outer.has(inner) { outer.has(holder) }
+    }
+  }
+
+  decreases @rank(pack)
+  claim if @has_inside(pack, item) { outer.has(pack) }
+
+  if @packs.get(pack) is some(contents) {
+    prove every inner, _ in contents { not @has_inside(inner, item) or outer.has(inner) } by {
+      @has_all_around(outer, inner, item)
+    }
+  }
+}
+
+// What's in an inner pack is inside the outer one too.
+proof fn Catalog.has_inner_contents(self, pack: K, holder: K, item: K) {
+  require quantity(@packs, holder, item) > 0
+  decreases @rank(pack)
+  claim if pack == holder or @has_inside(pack, holder) { @has_inside(pack, item) }
+
+  if @packs.get(pack) is some(contents) {
+    prove every inner, _ in contents {
+      if inner == holder or @has_inside(inner, holder) { @has_inside(inner, item) }
+    } by {
+      @has_inner_contents(inner, holder, item)
+    }
+  }
+}
+
+// If none of these items has a key inside, its total is just how many are listed.
+pub proof fn Catalog.none_is_inside(self, items: Counts<K>, item: K) {
+  require every pack, _ in items { not @has_inside(pack, item) }
+  decreases @depth(item)
+  claim @total_in(items, item) == count_of(items, item)
+
+  prove every holder: K {
+    if quantity(@packs, holder, item) > 0 { @total_in(items, holder) == 0 }
+  } by {
+    prove every pack, _ in items { pack != holder and not @has_inside(pack, holder) } by {
+      @has_inner_contents(pack, holder, item)
+    }
+
+    @none_is_inside(items, holder)
+  }
+
+  @total_in_adds_up(items, item)
+  more_packs_hold_more(@packs, pack => @total_in(items, pack), _ => 0, item)
+}
+
+// A key that no pack lists is inside none.
+pub proof fn Catalog.is_inside_none(self, pack: K, item: K) {
+  require every holder: K { quantity(@packs, holder, item) == 0 }
+  decreases @rank(pack)
+  claim not @has_inside(pack, item)
+
+  if @packs.get(pack) is some(contents) {
+    prove every inner, _ in contents { not @has_inside(inner, item) } by {
+      @is_inside_none(inner, item)
+    }
+  }
+}
+
+// Counting what's in the packs that have been counted so far never goes past the total.
+proof fn Catalog.stays_within_total(self, items: Counts<K>, counted: Counts<K>, item: K) {
+  require every key: K { count_of(counted, key) <= @total_in(items, key) }
+  claim count_of(items, item) + held(@packs, counted, item) <= @total_in(items, item)
+
+  @total_in_adds_up(items, item)
+  held_is_directly_inside(@packs, counted, item)
+  more_packs_hold_more(
+    @packs,
+    pack => count_of(counted, pack),
+    pack => @total_in(items, pack),
+    item,
+  )
+}
+
+// Whether both keys would rank below each pack that lists either.
+spec fn Catalog.are_ranked_alike(self, a: K, b: K) -> Bool {
+  every pack: K {
+    if quantity(@packs, pack, a) + quantity(@packs, pack, b) > 0 {
+      max(@rank(a), @rank(b)) < @rank(pack)
+    }
+  }
+}
+
+proof fn Catalog.still_outranks(
+  self,
+  packs: Packs<K>,
+  ranks: Map<K, Int>,
+  old_key: K,
+  new_key: K,
+  pack: K,
+  item: K,
+) {
+  spec former = former_key(@packs, old_key, new_key, pack)
+
+  require old_key != new_key and not (@packs.has(old_key) and @packs.has(new_key))
+  require @are_ranked_alike(old_key, new_key) and are_packs_renamed(@packs, packs, old_key, new_key)
+  require every key: K {
+    ranks.get(key) == @ranks.get(former_key(@packs, old_key, new_key, key))
+  }
+
+  require quantity(packs, pack, item) > 0
+
+  claim rank_in(ranks, item) < rank_in(ranks, pack)
+
+  prove quantity(packs, pack, item)
+    == merged(key => quantity(@packs, former, key), old_key, new_key, item)
+  prove rank_in(ranks, pack) == @rank(former)
+  prove rank_in(ranks, item) == @rank(former_key(@packs, old_key, new_key, item))
+}

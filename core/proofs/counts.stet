@@ -40,7 +40,7 @@ pub proof fn held_is_directly_inside<K: Key + Copy>(packs: Packs<K>, counts: Cou
   first_are_directly_inside(packs, counts, counts.size, item)
 }
 
-spec fn count_in_first<K: Key>(counts: Counts<K>, kinds: Int, key: K) -> Int {
+pub spec fn count_in_first<K: Key>(counts: Counts<K>, kinds: Int, key: K) -> Int {
   if counts.position(key) is some(at) and at < kinds { count_of(counts, key) } else { 0 }
 }
 
