@@ -460,6 +460,8 @@ pub fn Bag.most_fillable(self, key: K) -> Int {
   while low < high {
     // The answer is from `low` to `high`.
     invariant 0 <= low <= high and (low == 0 or @can_fill([(key, low)]))
+
+    // One more than `high` can't be filled.
     invariant high == Int.max_value() or not @can_fill([(key, high + 1)])
 
     count = low + 1 + min(low, (high - low) / 2)

@@ -49,6 +49,5 @@ proof fn totals_still_add_up<K: Key + Copy + Owned>(
       == count_of(before.totals, key) - count_of(before.loose, key) + count_of(gained, key)
   }
 
-  prove quantity(was, old_key, old_key) == 0 and quantity(was, old_key, new_key) == 0
   held_after_rename(was, packs, old_key, new_key, totals, item)
 }
