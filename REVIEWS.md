@@ -27,3 +27,30 @@ These are about speed, and were timed with Text keys.
 - README.md's example from a separate program, through `stet add`, and then record, variant, empty and very large keys.
 - test/scale.stet, whose times were within README.md's, and merging 1,000 codes into a screw that's in 100,000 kinds of box.
 - Each sentence under "What's proved" in README.md, against its claims. None was false.
+
+## 2027-01-09, a second look at the same code
+No new bug. The bug and the three questions above are still open.
+
+### For the owner to decide
+These are about speed, and were timed with Text keys. README.md says that three things cost more, and neither of these is as it describes.
+1. **Should one wide kit slow small withdrawals that never open it?** Define 100,000 products, each 50 to a box and 12 boxes to a case, and add 1,000 cases of each. Then define a hamper that lists one of every box, add one hamper, and withdraw 60 of each product in turn.
+   - Without the hamper, that takes 0.5 s in all, as README.md says. With it, each call takes about 4 ms, so about 6 minutes in all. The one full run took 13 minutes, on a busy machine. No plan opens the hamper.
+   - With 10,000 products it's 3.2 s against 0.04 s, and with 1,000 it's 40 ms against 4 ms.
+   - Fills are slowed too. Keeping the hamper sealed cuts the time to a quarter, and a hamper that's out of stock costs nothing.
+   - README.md gives a cost only for a large request from a wide kit.
+2. **Is it acceptable that nesting can cost the cube of its depth?** README.md says the square, which holds for a request for one item. Let each layer hold the one below and 2 of its own piece, and add 100,000 of the outermost. Then preview a request for 1 of the innermost layer's piece, 3 of the next, 5 of the next, and so on.
+   - That takes 25 ms with 100 layers, 3 s with 500, 22 s with 1,000 and 3.5 minutes with 2,000, which is the depth in test/scale.stet.
+   - Real supplies aren't nested so deep, so it may be enough to correct README.md.
+
+### What I tried
+The calls came from a separate program, and its random bags had up to 40 kinds of pack.
+- Changes that shouldn't matter, in 30,000 random bags. Every preview and refusal stayed the same after:
+  - shuffling requests and definitions, and splitting their counts over two entries
+  - building the bag under shuffled keys, and swapping them back through a spare key, with some renames repeated
+  - refused and repeated definitions, stock that came and went, and unrelated packs.
+- Counting every basic item in millionths, in 20,000 bags with about half of their kinds given a number to keep sealed. The openings and repacks were the same. Each of their 13,500 shortages was enough once added, and wasn't with one fewer of any item.
+- The ties that the last review left untraced. In 129 of 200,000 plans, a different pack stayed sealed than going one at a time would leave. NOTES.md's rule on packs that are listed together explains all 129, and the number of packs opened differed by at most one.
+- About 50 calls at the edges: several faults at once, empty lists, counts of 0 and of the smallest and largest Int, and the text of each refusal.
+- Optional keys, including none as a piece and as a pack, and tuple, list, decimal, character and look-alike Unicode keys. A copy of a bag was unaffected by changes to the original.
+- A million renames of one pack, a million redefinitions, and a million items that came and went. None slowed down as it went.
+- The package's tests as JavaScript and as Wasm, `stet release` of the package and of a program that adds it, and `stet prove deps` there. All passed.
