@@ -48,6 +48,7 @@ pub fn Bag.new() -> Bag<K> { Bag { stock: Stock.new() } }
 // changed while the bag has any of that key, loose or inside another pack.
 pub fn Bag.define(edit self, pack: K, contents: [(K, Int)]) fails Problem<K> {
   claim if fails { identical(self, old self) }
+  claim if first_negative(contents) is some(key) { fails :negative_count(named) and named == key }
   claim every item: K { @total(item) == (old self).total(item) }
   claim if succeeds {
     every item: K {
@@ -334,6 +335,7 @@ pub fn Bag.plan(self, request: [(K, Int)]) -> Plan<K> fails Problem<K> {
   claim if succeeds { has_none_to_spare(@stock, tally(request), result.openings) }
 
   claim if succeeds { result.repacks.is_empty() }
+  claim if first_negative(request) is some(key) { fails :negative_count(named) and named == key }
 
   // A request that can be met in any way is never refused.
   claim if fails and tally(request) returns wanted {
@@ -349,6 +351,7 @@ pub fn Bag.withdraw(edit self, request: [(K, Int)]) -> Plan<K> fails Problem<K> 
   spec packs = old @stock.catalog.packs
 
   claim if fails { identical(self, old self) }
+  claim if first_negative(request) is some(key) { fails :negative_count(named) and named == key }
 
   // It does what the preview says.
   claim fails == ((old self).plan(request) fails)
@@ -384,6 +387,7 @@ pub fn Bag.withdraw(edit self, request: [(K, Int)]) -> Plan<K> fails Problem<K> 
 // Previews `fill`, and changes nothing.
 pub fn Bag.plan_fill(self, request: [(K, Int)]) -> Plan<K> fails Problem<K> {
   claim succeeds == @can_fill(request)
+  claim if first_negative(request) is some(key) { fails :negative_count(named) and named == key }
   claim if succeeds {
     @is_best_way(tally(request), :hand_over, result.openings, result.repacks)
   }
@@ -409,6 +413,7 @@ pub fn Bag.plan_fill(self, request: [(K, Int)]) -> Plan<K> fails Problem<K> {
 // kind, it makes the rest if that's allowed, and gets their contents in the same way.
 pub fn Bag.fill(edit self, request: [(K, Int)]) -> Plan<K> fails Problem<K> {
   claim if fails { identical(self, old self) }
+  claim if first_negative(request) is some(key) { fails :negative_count(named) and named == key }
 
   // It does what the preview says.
   claim fails == ((old self).plan_fill(request) fails)
@@ -634,6 +639,7 @@ fn multiplied<K: Key + Copy + Owned>(items: Counts<K>, times: Int) -> Counts<K> 
 fn tally<K: Key + Copy + Owned>(amounts: [(K, Int)]) -> Counts<K> fails Problem<K> {
   claim succeeds
     == every (key, count) in amounts { count >= 0 and asked(amounts, key) <= Int.max_value() }
+  claim if first_negative(amounts) is some(key) { fails :negative_count(named) and named == key }
   claim if succeeds {
     every item: K { count_of(result, item) == asked(amounts, item) }
   }
@@ -732,4 +738,9 @@ spec fn lack_of<K: Key>(missing: Map<K, Int>, item: K) -> Int { missing.get(item
 
 spec fn asked<K: Key>(request: [(K, Int)], item: K) -> Int {
   request.sum(((key, count)) => if key == item { count } else { 0 })
+}
+
+// The first item that's listed with a negative count.
+spec fn first_negative<K: Key + Copy>(amounts: [(K, Int)]) -> K? {
+  amounts[try amounts.find_where(((_, count)) => count < 0)].0
 }
