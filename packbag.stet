@@ -644,9 +644,10 @@ fn tally<K: Key + Copy + Owned>(amounts: [(K, Int)]) -> Counts<K> fails Problem<
     every item: K { count_of(result, item) == asked(amounts, item) }
   }
 
+  for (key, count) in amounts { check_count(key, count) }
+
   var sums = Counts<K>()
   for (key, count) in amounts {
-    check_count(key, count)
     if count > room_for(sums, key) { fail :too_many(key) }
     adjust(edit sums, key, count)
   }
