@@ -1,0 +1,63 @@
+// Examples of when a kit that holds a box of every product is opened, kept sealed or made.
+// test/wide_kits.stet times the requests that leave it alone.
+
+import packbag { Bag, Batch, Plan }
+
+fn store() -> Bag<Text> {
+  var bag = Bag<Text>.new()
+  for piece in ["A", "B", "C"] {
+    bag.define("box {piece}", [(piece, 50)])
+    bag.define("case {piece}", [("box {piece}", 12)])
+    bag.add("case {piece}", 1)
+  }
+
+  bag.define("hamper", [("box A", 1), ("box B", 1), ("box C", 1)])
+  bag.add("hamper", 1)
+  bag
+}
+
+fn in_order(batches: [Batch<Text>]) -> Text {
+  batches.map(batch => "{batch.count} {batch.pack}").join(", ")
+}
+
+fn left(plan: Plan<Text>) -> Text {
+  plan.leftovers.into_list().sorted().map(((key, count)) => "{count} {key}").join(", ")
+}
+
+test "a hamper is opened once the cases have run out" {
+  var bag = store()
+  plan = bag.withdraw([("A", 601)])
+  expect in_order(plan.openings) == "1 case A, 12 box A, 1 hamper, 1 box A"
+  expect left(plan) == "49 A, 1 box B, 1 box C"
+}
+
+test "a hamper that's kept sealed can't make up a shortage" {
+  var bag = store()
+  bag.keep_sealed("hamper")
+  expect bag.withdraw([("A", 601)]) fails :short(missing) and missing == Map.of_pairs([("A", 1)])
+}
+
+test "a preferred hamper goes first" {
+  var bag = store()
+  bag.prefer(["hamper"])
+  plan = bag.withdraw([("A", 50)])
+  expect in_order(plan.openings) == "1 hamper, 1 box A" and left(plan) == "1 box B, 1 box C"
+}
+
+test "the box in a hamper counts as kept, unless the hamper leaves" {
+  var bag = store()
+  bag.keep_sealed("box A", 12)
+  expect bag.withdraw([("A", 50), ("hamper", 1)]) fails :short(missing)
+    and missing == Map.of_pairs([("A", 50)])
+
+  plan = bag.withdraw([("A", 50)])
+  expect in_order(plan.openings) == "1 case A, 1 box A" and left(plan) == "11 box A"
+}
+
+test "a second hamper is made from a case of each product" {
+  var bag = store()
+  bag.allow_repacking("hamper")
+  plan = bag.fill([("hamper", 2)])
+  expect in_order(plan.openings) == "1 case A, 1 case B, 1 case C"
+  expect in_order(plan.repacks) == "1 hamper" and left(plan) == "11 box A, 11 box B, 11 box C"
+}
