@@ -3,17 +3,18 @@
 part proofs/catalog
 
 import ./counts {
-  Counts, Packs, Positive, adjust, are_totals, count_of, directly_inside, held,
+  Counts, Packs, Positive, adjust, adjust_all, are_totals, count_of, directly_inside, held,
   held_is_directly_inside, more_packs_hold_more, quantity, room_for,
 }
-import ./keys { are_packs_renamed, former_key, merged, move_count, replace_key, swapped }
+import ./keys { are_packs_renamed, former_key, merged, move_count, swapped }
 import ./pile { Pile }
 import ./problem { Problem }
 
 pub type Catalog<K: Key + Copy + Owned> {
   pub readonly packs: Packs<K> = Map(),
-  // The packs that directly contain each item.
-  pub readonly holders: Map<K, Set<K>> = Map(),
+  // The packs that directly contain each item, and how many are in one of each. A plan looks here
+  // for the packs that it may never open, since a kit can list a great many other items.
+  pub readonly holders: Map<K, Counts<K>> = Map(),
   // The order in which the packs were defined, except that each comes after the packs inside it.
   ranks: Map<K, Int> = Map(),
   last_rank: Int = 0,
@@ -137,9 +138,8 @@ pub fn Catalog.check_rename(self, old_key: K, new_key: K) fails Problem<K> {
   }
 
   holders = @holders.get(old_key) else return
-  for holder in holders {
-    contents = @packs[holder]
-    if count_of(contents, old_key) > room_for(contents, new_key) { fail :too_many(new_key) }
+  for holder, each in holders {
+    if each > room_for(@packs[holder], new_key) { fail :too_many(new_key) }
   }
 }
 
@@ -236,6 +236,19 @@ pub fn Catalog.pile_up(self, edit pile: Pile<K>, items: Counts<K>, times: Positi
   }
 }
 
+// How many of an item are directly inside these packs.
+pub fn Catalog.held_in(self, packs: Counts<K>, item: K) -> Int {
+  claim result == held(@packs, packs, item)
+
+  if packs.is_empty() { return 0 }
+  holders = @holders.get(item) else return 0
+  if packs.size <= holders.size {
+    sum_of_products(packs, holders)
+  } else {
+    sum_of_products(holders, packs)
+  }
+}
+
 // Returns these items and every pack that has one of them inside, at any depth, nearest first.
 pub fn Catalog.with_outer_packs(self, items: [K]) -> Set<K> {
   claim every item in items { result.has(item) }
@@ -258,11 +271,14 @@ pub fn Catalog.with_outer_packs(self, items: [K]) -> Set<K> {
     invariant 0 <= done <= found.size and every item in items { found.has(item) }
     invariant every at in 0..done {
       every pack: K {
-        if is_listed(@holders, found.key_at(at), pack) { found.has(pack) }
+        if listed(@holders, found.key_at(at), pack) > 0 { found.has(pack) }
       }
     }
 
-    if @holders.get(found.key_at(done)) is some(holders) { found.add_all(holders) }
+    if @holders.get(found.key_at(done)) is some(holders) {
+      for holder, _ in holders { found.add(holder) }
+    }
+
     done += 1
   }
 
@@ -328,42 +344,59 @@ fn move_to_end<K: Key + Copy + Owned>(edit ranks: Map<K, Int>, moved: Set<K>, la
   }
 }
 
+// Multiplies the two counts of each key, and adds them up. It only goes through the first.
+fn sum_of_products<K: Key + Copy>(counts: Counts<K>, other: Counts<K>) -> Int {
+  var sum = 0
+  for key, count in counts { sum += count * count_of(other, key) }
+  sum
+}
+
 // Lists a pack as a holder of each of these items.
-fn enlist<K: Key + Copy + Owned>(edit holders: Map<K, Set<K>>, pack: K, contents: Counts<K>) {
+fn enlist<K: Key + Copy + Owned>(edit holders: Map<K, Counts<K>>, pack: K, contents: Counts<K>) {
   claim every item: K {
     every other: K {
-      is_listed(holders, item, other)
-        == (is_listed(old holders, item, other) or (other == pack and contents.has(item)))
+      listed(holders, item, other)
+        == if other == pack and contents.has(item) {
+          count_of(contents, item)
+        } else {
+          listed(old holders, item, other)
+        }
     }
   }
 
-  for added, _ in contents {
+  for added, each in contents {
     invariant every item: K {
       every other: K {
-        is_listed(holders, item, other)
-          == (is_listed(old holders, item, other)
-            or (other == pack and contents.has(item) and not _rest.has(item)))
+        listed(holders, item, other)
+          == if other == pack and contents.has(item) and not _rest.has(item) {
+            count_of(contents, item)
+          } else {
+            listed(old holders, item, other)
+          }
       }
     }
 
-    holders.get_or_insert(added, Set()).add(pack)
+    holders.get_or_insert(added, Map()).set(pack, each)
   }
 }
 
-fn unlist<K: Key + Copy + Owned>(edit holders: Map<K, Set<K>>, pack: K, contents: Counts<K>) {
+fn unlist<K: Key + Copy + Owned>(edit holders: Map<K, Counts<K>>, pack: K, contents: Counts<K>) {
   claim every item: K {
     every other: K {
-      is_listed(holders, item, other)
-        == (is_listed(old holders, item, other) and not (other == pack and contents.has(item)))
+      listed(holders, item, other)
+        == if other == pack and contents.has(item) { 0 } else { listed(old holders, item, other) }
     }
   }
 
   for removed, _ in contents {
     invariant every item: K {
       every other: K {
-        is_listed(holders, item, other)
-          == (is_listed(old holders, item, other)
-            and not (other == pack and contents.has(item) and not _rest.has(item)))
+        listed(holders, item, other)
+          == if other == pack and contents.has(item) and not _rest.has(item) {
+            0
+          } else {
+            listed(old holders, item, other)
+          }
       }
     }
 
@@ -373,7 +406,7 @@ fn unlist<K: Key + Copy + Owned>(edit holders: Map<K, Set<K>>, pack: K, contents
 
 fn rename_in_contents<K: Key + Copy + Owned>(
   edit packs: Packs<K>,
-  edit holders: Map<K, Set<K>>,
+  edit holders: Map<K, Counts<K>>,
   old_key: K,
   new_key: K,
 ) {
@@ -387,7 +420,7 @@ fn rename_in_contents<K: Key + Copy + Owned>(
   }
 
   moved = holders.swap_remove(old_key) else return
-  for holder in moved {
+  for holder, _ in moved {
     invariant every pack: K {
       packs.has(pack) == (old packs).has(pack) and every item: K {
         quantity(packs, pack, item)
@@ -402,12 +435,12 @@ fn rename_in_contents<K: Key + Copy + Owned>(
     move_count(edit packs[holder], old_key, new_key)
   }
 
-  holders.get_or_insert(new_key, Set()).add_all(moved)
+  adjust_all(edit holders.get_or_insert(new_key, Map()), moved, 1)
 }
 
 fn rename_pack<K: Key + Copy + Owned>(
   edit packs: Packs<K>,
-  edit holders: Map<K, Set<K>>,
+  edit holders: Map<K, Counts<K>>,
   old_key: K,
   new_key: K,
 ) {
@@ -418,10 +451,10 @@ fn rename_pack<K: Key + Copy + Owned>(
   }
 
   contents = packs.swap_remove(old_key) else return
-  for inner, _ in contents {
+  for inner, each in contents {
     invariant every item: K {
       every pack: K {
-        is_listed(holders, item, pack) == is_listed(
+        listed(holders, item, pack) == listed(
           old holders,
           item,
           if _rest.has(item) { pack } else { swapped(pack, old_key, new_key) },
@@ -429,7 +462,9 @@ fn rename_pack<K: Key + Copy + Owned>(
       }
     }
 
-    replace_key(edit holders[inner], old_key, new_key)
+    edit around = holders[inner]
+    around[new_key] = each
+    around.swap_remove(old_key)
   }
 
   packs[new_key] = contents
@@ -448,14 +483,13 @@ fn move_rank<K: Key + Copy + Owned>(edit ranks: Map<K, Int>, old_key: K, new_key
 
 fn rank_in<K: Key>(ranks: Map<K, Int>, key: K) -> Int { ranks.get(key) else 0 }
 
-spec fn is_listed<K: Key>(holders: Map<K, Set<K>>, item: K, pack: K) -> Bool {
-  holders.get(item) is some(packs) and packs.has(pack)
+// How many of an item `holders` says that a pack has.
+spec fn listed<K: Key>(holders: Map<K, Counts<K>>, item: K, pack: K) -> Int {
+  if holders.get(item) is some(packs) { count_of(packs, pack) } else { 0 }
 }
 
-spec fn are_holders<K: Key>(packs: Packs<K>, holders: Map<K, Set<K>>) -> Bool {
+spec fn are_holders<K: Key>(packs: Packs<K>, holders: Map<K, Counts<K>>) -> Bool {
   every item: K {
-    every pack: K {
-      is_listed(holders, item, pack) == (quantity(packs, pack, item) > 0)
-    }
+    every pack: K { listed(holders, item, pack) == quantity(packs, pack, item) }
   }
 }

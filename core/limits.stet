@@ -3,8 +3,7 @@
 part proofs/limits
 
 import ./counts {
-  Counts, adjust, adjust_all, count_of, held, held_is_directly_inside, more_packs_hold_more,
-  quantity,
+  Counts, adjust, count_of, held, held_is_directly_inside, more_packs_hold_more, quantity,
 }
 import ./openings {
   Batch, Purpose, can_follow, count_in, counts_are_not_negative, frees_enough, keeps_sealed,
@@ -37,14 +36,8 @@ pub fn most_openable<K: Key + Copy + Owned>(
     }
   }
 
-  var openable = Counts<K>(), coming_out = Counts<K>()
-  var leaving = Counts<K>(), leaving_inside = Counts<K>()
+  var openable = Counts<K>(), leaving = Counts<K>()
   for at, pack in reverse packs {
-    invariant every item: K {
-      count_of(coming_out, item) == held(contents, openable, item)
-        and count_of(leaving_inside, item) == held(contents, leaving, item)
-    }
-
     invariant are_limits(stock, kept, wanted, purpose, packs[at..], openable, leaving)
 
     prove not packs[at + 1..].has(pack)
@@ -53,16 +46,14 @@ pub fn most_openable<K: Key + Copy + Owned>(
       packs[at..].has(key) == (key == pack or packs[at + 1..].has(key))
     }
 
-    reachable = count_of(stock.loose, pack) + count_of(coming_out, pack)
+    reachable = count_of(stock.loose, pack) + stock.catalog.held_in(openable, pack)
     handed_over = min(reachable, count_of(wanted, pack))
-    gone = handed_over + count_of(leaving_inside, pack)
+    gone = handed_over + stock.catalog.held_in(leaving, pack)
     unkept = most_unkept(purpose, pack, count_of(stock.totals, pack), gone, count_of(kept, pack))
     count = min(reachable - handed_over, unkept)
 
     adjust(edit openable, pack, count)
-    adjust_all(edit coming_out, stock.catalog.packs[pack], count)
     adjust(edit leaving, pack, gone)
-    adjust_all(edit leaving_inside, stock.catalog.packs[pack], gone)
   }
 
   prove every way: List<Batch<K>> {

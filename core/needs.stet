@@ -138,7 +138,7 @@ fn retire<K: Key + Copy + Owned>(
     }
 
     holders = catalog.holders.get(key) else continue
-    for holder in holders {
+    for holder, _ in holders {
       invariant every pack, _ in useful { (old useful).has(pack) }
       invariant every pack: K {
         count_of(useful, pack)

@@ -7,7 +7,7 @@
 part proofs/supply
 
 import ./counts {
-  Counts, Positive, adjust, adjust_all, count_of, more_packs_hold_more, quantity, room_for,
+  Counts, Positive, adjust, count_of, held, more_packs_hold_more, quantity, room_for,
 }
 import ./limits { most_unkept }
 import ./openings {
@@ -23,21 +23,21 @@ pub type Supply<K: Key + Copy + Owned> {
   pub readonly taken: Counts<K> = Map(),
   // The kinds of pack that the counts below cover.
   pub readonly counted: Set<K> = Set(),
-  // What would come out of them, if every one were opened that could be.
-  coming_out: Counts<K> = Map(),
-  // What's directly inside those that are taken, by themselves or inside others.
-  taken_inside: Counts<K> = Map(),
+  // How many of each would be opened, if every one were that could be.
+  openable: Counts<K> = Map(),
+  // How many of each are taken, by themselves or inside others.
+  leaving: Counts<K> = Map(),
   // What would stay in the bag of the things on the shopping list, and what's inside those. More
   // than an Int holds is counted as the largest Int, which is enough for any number to keep sealed.
   bought: Counts<K> = Map(),
-  // The packs that `coming_out` and `taken_inside` are the contents of.
+  // `openable` and `leaving` as lists, outermost first.
   pub readonly openings: ProofOnly<List<Batch<K>>> = proof_only([]),
   pub readonly gone: ProofOnly<List<Batch<K>>> = proof_only([]),
 }
   claim can_follow(@stock, @openings) and frees_enough(@stock, @taken, @openings)
   claim every item: K {
-    count_of(@coming_out, item) == released(@stock.catalog.packs, @openings, item)
-      and count_of(@taken_inside, item) == released(@stock.catalog.packs, @gone, item)
+    held(@stock.catalog.packs, @openable, item) == released(@stock.catalog.packs, @openings, item)
+      and held(@stock.catalog.packs, @leaving, item) == released(@stock.catalog.packs, @gone, item)
   }
   claim @openings.size <= @counted.size and every pack: K { @has_right_counts(pack) }
   claim every method {
@@ -73,10 +73,14 @@ pub fn Supply.draw(edit self, item: K, count: Positive) -> Int {
   claim if (old self).has_bought_nothing() { @has_bought_nothing() }
 
   loose = count_of(@stock.loose, item)
-  if count > loose and count_of(@stock.totals, item) > loose { @count_packs_around(item) }
+  var found = min(count, loose)
+  if count > loose and count_of(@stock.totals, item) > loose {
+    @count_packs_around(item)
+    found = min(count, loose + @stock.catalog.held_in(@openable, item))
+  }
+
   prove count <= loose or @is_settled(item)
-  prove count_in(@openings, item) == 0 and count_of(@coming_out, item) >= 0
-  found = min(count, loose + count_of(@coming_out, item))
+  prove count_in(@openings, item) == 0 and held(@stock.catalog.packs, @openable, item) >= 0
   adjust(edit @taken, item, found)
   count - found
 }
@@ -165,8 +169,8 @@ fn Supply.add_holders(self, edit found: Set<K>, item: K) {
   }
 
   holders = @stock.catalog.holders.get(item) else return
-  for holder in holders {
-    invariant every pack in holders {
+  for holder, _ in holders {
+    invariant every pack, _ in holders {
       _rest.has(pack) or not @stock.totals.has(pack) or @counted.has(pack) or found.has(pack)
     }
 
@@ -189,20 +193,19 @@ fn Supply.count_openable(edit self, pack: K) {
   @counted.add(pack)
   total = @stock.totals.get(pack) else return
   taken = count_of(@taken, pack)
-  spare = count_of(@stock.loose, pack) + count_of(@coming_out, pack) - taken
-  gone = taken + count_of(@taken_inside, pack)
+  spare = count_of(@stock.loose, pack) + @stock.catalog.held_in(@openable, pack) - taken
+  gone = taken + @stock.catalog.held_in(@leaving, pack)
   kept = max(0, count_of(@kept, pack) - count_of(@bought, pack))
   openable = min(spare, most_unkept(@purpose, pack, total, gone, kept))
 
-  contents = @stock.catalog.packs[pack]
   if openable > 0 {
-    adjust_all(edit @coming_out, contents, openable)
+    adjust(edit @openable, pack, openable)
     proof one_more_can_follow(@stock, @openings, Batch { pack, count: openable })
     @openings = proof_only(@openings + [Batch { pack, count: openable }])
   }
 
   if gone > 0 {
-    adjust_all(edit @taken_inside, contents, gone)
+    adjust(edit @leaving, pack, gone)
     @gone = proof_only(@gone + [Batch { pack, count: gone }])
   }
 
@@ -213,10 +216,10 @@ fn Supply.count_openable(edit self, pack: K) {
   }
 
   prove every key: K {
-    count_of(@coming_out, key) >= count_of(old @coming_out, key)
+    held(packs, @openable, key) >= held(packs, old @openable, key)
       and if (old self).is_settled(key) {
-        count_of(@coming_out, key) == count_of(old @coming_out, key)
-          and count_of(@taken_inside, key) == count_of(old @taken_inside, key)
+        held(packs, @openable, key) == held(packs, old @openable, key)
+          and held(packs, @leaving, key) == held(packs, old @leaving, key)
       }
   }
 }

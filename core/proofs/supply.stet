@@ -33,7 +33,8 @@ pub spec fn Supply.unkept(self, pack: K) -> Int {
 spec fn Supply.has_right_counts(self, pack: K) -> Bool {
   if @counted.has(pack) and @stock.totals.has(pack) {
     @is_settled(pack)
-      and count_in(@gone, pack) == count_of(@taken, pack) + count_of(@taken_inside, pack)
+      and count_in(@gone, pack)
+        == count_of(@taken, pack) + held(@stock.catalog.packs, @leaving, pack)
       and count_in(@openings, pack) >= min(@spare(pack), @unkept(pack))
       and (count_of(@bought, pack) > 0 or count_in(@openings, pack) <= @unkept(pack))
   } else {
