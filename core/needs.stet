@@ -31,24 +31,9 @@ pub fn Needs.new(
   claim identical(result.missing, missing) and identical(result.openable, openable)
 
   var useful = Counts<K>()
-  for at, pack in packs {
-    invariant every key: K {
-      count_of(useful, key)
-        == if openable.has(key) and packs[..at].has(key) {
-          needed_kinds(catalog.packs, missing, useful, key)
-        } else {
-          0
-        }
-    }
-
-    if not openable.has(pack) { continue }
-    kinds = catalog.packs[pack].count((item, _) => missing.has(item) or useful.has(item))
-    spec before = useful
-    prove not packs[..at].has(pack)
-    prove kinds == needed_kinds(catalog.packs, missing, useful, pack)
-    adjust(edit useful, pack, kinds)
-    proof one_item_differs(catalog.packs, missing, useful, missing, before, pack)
-    prove every key in packs[..=at] { quantity(catalog.packs, key, pack) == 0 }
+  for item, _ in missing { announce(edit useful, catalog, openable, item) }
+  for pack in packs {
+    if useful.has(pack) and not missing.has(pack) { announce(edit useful, catalog, openable, pack) }
   }
 
   Needs { catalog, missing, openable, useful }
@@ -95,6 +80,23 @@ pub fn Needs.spend(edit self, pack: K, count: Int) {
     proof one_item_differs(@catalog.packs, @missing, old @useful, @missing, @useful, pack)
     if not @missing.has(pack) {
       retire(edit @useful, @catalog, @missing, proof_only(@openable), pack)
+    }
+  }
+}
+
+// Tells the openable packs that directly contain an item that it's needed.
+fn announce<K: Key + Copy + Owned>(
+  edit useful: Counts<K>,
+  catalog: Catalog<K>,
+  openable: Counts<K>,
+  item: K,
+) {
+  holders = catalog.holders.get(item) else return
+  for holder, _ in holders {
+    if edit useful.get(holder) is some(kinds) {
+      kinds += 1
+    } else if openable.has(holder) {
+      useful[holder] = 1
     }
   }
 }
