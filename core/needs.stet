@@ -5,6 +5,9 @@ part proofs/needs
 import ./catalog { Catalog }
 import ./counts { Counts, Packs, adjust, count_of, quantity }
 
+// It's quicker to pass over a few items that aren't needed than to make a list without them.
+const most_listed_for_each_needed = 8
+
 pub type Needs<K: Key + Copy + Owned> {
   pub readonly catalog: read Catalog<K>,
   // The part of the request that hasn't been found yet.
@@ -13,6 +16,9 @@ pub type Needs<K: Key + Copy + Owned> {
   pub readonly openable: Counts<K>,
   // The packs that are worth opening, each with how many kinds of its contents are needed.
   pub readonly useful: Counts<K>,
+  // For the useful packs that mostly hold other things, just the contents that were needed at
+  // first.
+  narrowed: Packs<K>,
 }
   claim every pack: K {
     count_of(@useful, pack)
@@ -36,7 +42,14 @@ pub fn Needs.new(
     if useful.has(pack) and not missing.has(pack) { announce(edit useful, catalog, openable, pack) }
   }
 
-  Needs { catalog, missing, openable, useful }
+  narrowed = narrow(catalog, missing, useful)
+  Needs { catalog, missing, openable, useful, narrowed }
+}
+
+// A useful pack's contents, which may leave out any that aren't needed. Going through them takes no
+// longer for the number of other items in the pack.
+pub fn Needs.contents(self, pack: K) -> read Counts<K> {
+  @narrowed.get(pack) else @catalog.packs[pack]
 }
 
 // Whether the item is wanted for itself, or for something inside it.
@@ -81,6 +94,30 @@ pub fn Needs.spend(edit self, pack: K, count: Int) {
     if not @missing.has(pack) {
       retire(edit @useful, @catalog, @missing, proof_only(@openable), pack)
     }
+  }
+}
+
+fn narrow<K: Key + Copy + Owned>(
+  catalog: Catalog<K>,
+  missing: Counts<K>,
+  useful: Counts<K>,
+) -> Packs<K> {
+  var narrowed = Packs<K>()
+  for pack, kinds in useful {
+    if catalog.packs[pack].size > most_listed_for_each_needed * kinds { narrowed[pack] = Map() }
+  }
+
+  if narrowed.is_empty() { return narrowed }
+  for item, _ in missing { list_in(edit narrowed, catalog, item) }
+  for pack, _ in useful { list_in(edit narrowed, catalog, pack) }
+  narrowed
+}
+
+// Lists an item in each of these packs that contains it.
+fn list_in<K: Key + Copy + Owned>(edit packs: Packs<K>, catalog: Catalog<K>, item: K) {
+  holders = catalog.holders.get(item) else return
+  for holder, each in holders {
+    if edit packs.get(holder) is some(contents) { contents[item] = each }
   }
 }
 

@@ -314,7 +314,7 @@ fn Planner.empty_one(self, pack: K) -> (Counts<K>, Counts<K>) {
         == held(packs, was_open, item) + count * quantity(packs, outer, item)
     }
 
-    contents = catalog.packs[outer]
+    contents = @needs.contents(outer)
     for item, each in contents {
       invariant sealed.is_ranked_by(catalog)
       invariant every key: K {
