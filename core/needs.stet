@@ -130,11 +130,7 @@ fn announce<K: Key + Copy + Owned>(
 ) {
   holders = catalog.holders.get(item) else return
   for holder, _ in holders {
-    if edit useful.get(holder) is some(kinds) {
-      kinds += 1
-    } else if openable.has(holder) {
-      useful[holder] = 1
-    }
+    if openable.has(holder) { adjust(edit useful, holder, 1) }
   }
 }
 

@@ -159,7 +159,7 @@ fn packs_around<K: Key + Copy + Owned>(stock: Stock<K>, items: Counts<K>) -> Lis
   catalog = stock.catalog
   around = catalog.with_outer_packs(items.keys())
   packs = around.keys()
-    .filter(key => catalog.packs.has(key) and stock.totals.has(key))
+    .filter(key => stock.totals.has(key) and catalog.packs.has(key))
     .sorted_by(pack => catalog.rank(pack))
   prove every key: K {
     packs.has(key) == (around.has(key) and catalog.packs.has(key) and stock.totals.has(key))

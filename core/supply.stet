@@ -199,13 +199,13 @@ fn Supply.count_openable(edit self, pack: K) {
   openable = min(spare, most_unkept(@purpose, pack, total, gone, kept))
 
   if openable > 0 {
-    adjust(edit @openable, pack, openable)
+    @openable[pack] = openable
     proof one_more_can_follow(@stock, @openings, Batch { pack, count: openable })
     @openings = proof_only(@openings + [Batch { pack, count: openable }])
   }
 
   if gone > 0 {
-    adjust(edit @leaving, pack, gone)
+    @leaving[pack] = gone
     @gone = proof_only(@gone + [Batch { pack, count: gone }])
   }
 
