@@ -4,7 +4,7 @@ part proofs/catalog
 
 import ./counts {
   Counts, Packs, Positive, adjust, adjust_all, are_totals, count_of, directly_inside, held,
-  held_is_directly_inside, more_packs_hold_more, quantity, room_for,
+  held_is_directly_inside, more_packs_hold_more, quantity, room_for, sum_of_products,
 }
 import ./keys { are_packs_renamed, former_key, merged, move_count, swapped }
 import ./pile { Pile }
@@ -242,11 +242,8 @@ pub fn Catalog.held_in(self, packs: Counts<K>, item: K) -> Int {
 
   if packs.is_empty() { return 0 }
   holders = @holders.get(item) else return 0
-  if packs.size <= holders.size {
-    sum_of_products(packs, holders)
-  } else {
-    sum_of_products(holders, packs)
-  }
+  prove every pack: K { count_of(holders, pack) == quantity(@packs, pack, item) }
+  sum_of_products(packs, holders)
 }
 
 // Returns these items and every pack that has one of them inside, at any depth, nearest first.
@@ -275,10 +272,7 @@ pub fn Catalog.with_outer_packs(self, items: [K]) -> Set<K> {
       }
     }
 
-    if @holders.get(found.key_at(done)) is some(holders) {
-      for holder, _ in holders { found.add(holder) }
-    }
-
+    if @holders.get(found.key_at(done)) is some(holders) { add_keys(edit found, holders) }
     done += 1
   }
 
@@ -317,6 +311,14 @@ fn Catalog.cycle(self, pack: K, item: K, outer: Set<K>) -> List<K> {
   chain
 }
 
+fn add_keys<K: Key + Copy + Owned>(edit keys: Set<K>, counts: Counts<K>) {
+  claim every key: K { keys.has(key) == ((old keys).has(key) or counts.has(key)) }
+  claim keys.size >= old keys.size
+    and every at in 0..old keys.size { keys.key_at(at) == (old keys).key_at(at) }
+
+  for key, _ in counts { keys.add(key) }
+}
+
 // Gives these packs the ranks that follow `last_rank`, and keeps their order among themselves.
 fn move_to_end<K: Key + Copy + Owned>(edit ranks: Map<K, Int>, moved: Set<K>, last_rank: Int) {
   claim every key: K {
@@ -342,13 +344,6 @@ fn move_to_end<K: Key + Copy + Owned>(edit ranks: Map<K, Int>, moved: Set<K>, la
 
     ranks[key] = last_rank + 1 + at
   }
-}
-
-// Multiplies the two counts of each key, and adds them up. It only goes through the first.
-fn sum_of_products<K: Key + Copy>(counts: Counts<K>, other: Counts<K>) -> Int {
-  var sum = 0
-  for key, count in counts { sum += count * count_of(other, key) }
-  sum
 }
 
 // Lists a pack as a holder of each of these items.

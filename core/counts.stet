@@ -73,6 +73,27 @@ pub fn adjust_all<K: Key + Copy + Owned>(edit counts: Counts<K>, other: Counts<K
   }
 }
 
+// Multiplies each key's two counts, and adds those up. It only goes through the shorter of the two.
+pub fn sum_of_products<K: Key + Copy>(a: Counts<K>, b: Counts<K>) -> Int {
+  claim result == products(a, b, a.size)
+
+  proof products_are_symmetric(a, b)
+  if a.size <= b.size { add_up_products(a, b) } else { add_up_products(b, a) }
+}
+
+fn add_up_products<K: Key + Copy>(counts: Counts<K>, other: Counts<K>) -> Int {
+  claim result == products(counts, other, counts.size)
+
+  var sum = 0
+  for at in 0..counts.size {
+    invariant sum == products(counts, other, at)
+
+    sum += counts.value_at(at) * count_of(other, counts.key_at(at))
+  }
+
+  sum
+}
+
 // A copy for the package's users, whose own maps hold plain Ints.
 pub fn to_map<K: Key + Copy + Owned>(counts: Counts<K>) -> Map<K, Int> {
   claim every key: K { (result.get(key) else 0) == count_of(counts, key) }

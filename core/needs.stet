@@ -24,6 +24,7 @@ pub type Needs<K: Key + Copy + Owned> {
     count_of(@useful, pack)
       == if @openable.has(pack) { needed_kinds(@catalog.packs, @missing, @useful, pack) } else { 0 }
   }
+  claim has_all_needed(@catalog.packs, @missing, @useful, @narrowed)
 
 // `packs` lists the openable packs, and maybe others, innermost first.
 pub fn Needs.new(
@@ -37,11 +38,31 @@ pub fn Needs.new(
   claim identical(result.missing, missing) and identical(result.openable, openable)
 
   var useful = Counts<K>()
-  for item, _ in missing { announce(edit useful, catalog, openable, item) }
-  for pack in packs {
-    if useful.has(pack) and not missing.has(pack) { announce(edit useful, catalog, openable, pack) }
+  spec var told: List<K> = []
+  for item, _ in missing {
+    invariant counts_kinds(catalog.packs, openable, told, useful)
+    invariant every key: K { told.has(key) == (missing.has(key) and not _rest.has(key)) }
+
+    announce(edit useful, catalog, openable, item)
+    proof one_more_kind(catalog.packs, told, item)
+    spec told += [item]
   }
 
+  for at, pack in packs {
+    invariant counts_kinds(catalog.packs, openable, told, useful)
+    invariant every key: K {
+      told.has(key) == (missing.has(key) or (useful.has(key) and packs[..at].has(key)))
+    }
+
+    if missing.has(pack) or not useful.has(pack) { continue }
+    prove not packs[..at].has(pack)
+    prove every key in packs[..=at] { quantity(catalog.packs, key, pack) == 0 }
+    announce(edit useful, catalog, openable, pack)
+    proof one_more_kind(catalog.packs, told, pack)
+    spec told += [pack]
+  }
+
+  proof all_are_told(catalog.packs, missing, useful, told)
   narrowed = narrow(catalog, missing, useful)
   Needs { catalog, missing, openable, useful, narrowed }
 }
@@ -49,6 +70,12 @@ pub fn Needs.new(
 // A useful pack's contents, which may leave out any that aren't needed. Going through them takes no
 // longer for the number of other items in the pack.
 pub fn Needs.contents(self, pack: K) -> read Counts<K> {
+  claim every item: K {
+    if @has(item) {
+      count_of(result, item) == quantity(@catalog.packs, pack, item)
+    }
+  }
+
   @narrowed.get(pack) else @catalog.packs[pack]
 }
 
@@ -97,27 +124,51 @@ pub fn Needs.spend(edit self, pack: K, count: Int) {
   }
 }
 
+// Picks out the needed contents of each useful pack that mostly holds other things.
 fn narrow<K: Key + Copy + Owned>(
   catalog: Catalog<K>,
   missing: Counts<K>,
   useful: Counts<K>,
 ) -> Packs<K> {
+  claim has_all_needed(catalog.packs, missing, useful, result)
+
   var narrowed = Packs<K>()
   for pack, kinds in useful {
+    invariant every _, contents in narrowed { contents.is_empty() }
+
     if catalog.packs[pack].size > most_listed_for_each_needed * kinds { narrowed[pack] = Map() }
   }
 
   if narrowed.is_empty() { return narrowed }
-  for item, _ in missing { list_in(edit narrowed, catalog, item) }
-  for pack, _ in useful { list_in(edit narrowed, catalog, pack) }
+  list_in(edit narrowed, catalog, missing)
+  list_in(edit narrowed, catalog, useful)
   narrowed
 }
 
-// Lists an item in each of these packs that contains it.
-fn list_in<K: Key + Copy + Owned>(edit packs: Packs<K>, catalog: Catalog<K>, item: K) {
-  holders = catalog.holders.get(item) else return
-  for holder, each in holders {
-    if edit packs.get(holder) is some(contents) { contents[item] = each }
+// Lists each of these items in the narrowed packs that contain it.
+fn list_in<K: Key + Copy + Owned>(edit narrowed: Packs<K>, catalog: Catalog<K>, items: Counts<K>) {
+  claim has_listed(catalog.packs, old narrowed, narrowed, (_, key) => items.has(key))
+
+  for item, _ in items {
+    invariant has_listed(
+      catalog.packs,
+      old narrowed,
+      narrowed,
+      (_, key) => items.has(key) and not _rest.has(key),
+    )
+
+    spec before = narrowed
+    holders = catalog.holders.get(item) else continue
+    for holder, each in holders {
+      invariant has_listed(
+        catalog.packs,
+        before,
+        narrowed,
+        (pack, key) => key == item and not _rest.has(pack),
+      )
+
+      if edit narrowed.get(holder) is some(contents) { contents[item] = each }
+    }
   }
 }
 
@@ -128,8 +179,24 @@ fn announce<K: Key + Copy + Owned>(
   openable: Counts<K>,
   item: K,
 ) {
+  claim every pack: K {
+    count_of(useful, pack)
+      == count_of(old useful, pack)
+        + if openable.has(pack) { one_if_inside(catalog.packs, pack, item) } else { 0 }
+  }
+
   holders = catalog.holders.get(item) else return
   for holder, _ in holders {
+    invariant every pack: K {
+      count_of(useful, pack)
+        == count_of(old useful, pack)
+          + if openable.has(pack) and not _rest.has(pack) {
+            one_if_inside(catalog.packs, pack, item)
+          } else {
+            0
+          }
+    }
+
     if openable.has(holder) { adjust(edit useful, holder, 1) }
   }
 }

@@ -7,7 +7,8 @@
 part proofs/supply
 
 import ./counts {
-  Counts, Positive, adjust, count_of, held, more_packs_hold_more, quantity, room_for,
+  Counts, Positive, adjust, count_of, held, held_is_directly_inside, more_packs_hold_more, quantity,
+  room_for,
 }
 import ./limits { most_unkept }
 import ./openings {
@@ -38,6 +39,9 @@ pub type Supply<K: Key + Copy + Owned> {
   claim every item: K {
     held(@stock.catalog.packs, @openable, item) == released(@stock.catalog.packs, @openings, item)
       and held(@stock.catalog.packs, @leaving, item) == released(@stock.catalog.packs, @gone, item)
+  }
+  claim every pack: K {
+    @counted.has(pack) or not (@openable.has(pack) or @leaving.has(pack))
   }
   claim @openings.size <= @counted.size and every pack: K { @has_right_counts(pack) }
   claim every method {
@@ -80,7 +84,9 @@ pub fn Supply.draw(edit self, item: K, count: Positive) -> Int {
   }
 
   prove count <= loose or @is_settled(item)
-  prove count_in(@openings, item) == 0 and held(@stock.catalog.packs, @openable, item) >= 0
+  proof @only_frees_what_is_inside(item)
+  prove count_in(@openings, item) == 0
+  prove found == min(count, @spare(item))
   adjust(edit @taken, item, found)
   count - found
 }
@@ -213,6 +219,13 @@ fn Supply.count_openable(edit self, pack: K) {
     count_in(@openings, key)
         == count_in(old @openings, key) + (if key == pack { openable } else { 0 })
       and count_in(@gone, key) == count_in(old @gone, key) + if key == pack { gone } else { 0 }
+  }
+
+  prove every key: K {
+    held(packs, @openable, key)
+        == held(packs, old @openable, key) + openable * quantity(packs, pack, key)
+      and held(packs, @leaving, key)
+        == held(packs, old @leaving, key) + gone * quantity(packs, pack, key)
   }
 
   prove every key: K {

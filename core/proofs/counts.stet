@@ -66,3 +66,47 @@ proof fn first_are_directly_inside<K: Key + Copy>(
     )
   }
 }
+
+// The sum of the products of two counts, for the first few keys of one.
+pub spec fn products<K: Key + Copy>(counts: Counts<K>, other: Counts<K>, kinds: Int) -> Int {
+  require 0 <= kinds <= counts.size
+
+  counts.entry_list()[..kinds].sum(entry => entry.value * count_of(other, entry.key))
+}
+
+proof fn products_are_symmetric<K: Key + Copy>(a: Counts<K>, b: Counts<K>) {
+  claim products(a, b, a.size) == products(b, a, b.size)
+
+  first_products_are_symmetric(a, b, a.size)
+}
+
+proof fn first_products_are_symmetric<K: Key + Copy>(a: Counts<K>, b: Counts<K>, kinds: Int) {
+  require 0 <= kinds <= a.size
+  decreases kinds
+  claim products(a, b, kinds) == weighted(b, key => count_in_first(a, kinds, key))
+
+  if kinds > 0 {
+    first_products_are_symmetric(a, b, kinds - 1)
+    one_weight_differs(
+      b,
+      key => count_in_first(a, kinds - 1, key),
+      key => count_in_first(a, kinds, key),
+      a.entry_list()[kinds - 1].key,
+    )
+  }
+}
+
+spec fn weighted<K: Key + Copy>(counts: Counts<K>, weight: fn(K) -> Int) -> Int {
+  counts.entry_list().sum(entry => entry.value * weight(entry.key))
+}
+
+proof fn one_weight_differs<K: Key + Copy>(
+  counts: Counts<K>,
+  before: fn(K) -> Int,
+  now: fn(K) -> Int,
+  key: K,
+) {
+  require every other: K { other == key or before(other) == now(other) }
+  claim weighted(counts, now)
+    == weighted(counts, before) + (now(key) - before(key)) * count_of(counts, key)
+}

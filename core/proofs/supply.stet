@@ -70,6 +70,29 @@ spec fn Supply.has_found(self, item: K, found: Set<K>, done: Int) -> Bool {
     }
 }
 
+// No more of an item can come out than the bag has inside packs.
+proof fn Supply.only_frees_what_is_inside(self, item: K) {
+  spec packs = @stock.catalog.packs
+
+  claim 0
+    <= released(packs, @openings, item)
+    <= count_of(@stock.totals, item) - count_of(@stock.loose, item)
+
+  prove held(packs, @openable, item) >= 0
+  prove every pack: K { count_in(@openings, pack) <= count_of(@stock.totals, pack) } by {
+    totals_cover(@stock, @taken, @openings, pack)
+  }
+
+  released_is_directly_inside(packs, @openings, item)
+  held_is_directly_inside(packs, @stock.totals, item)
+  more_packs_hold_more(
+    packs,
+    pack => count_in(@openings, pack),
+    pack => count_of(@stock.totals, pack),
+    item,
+  )
+}
+
 pub proof fn Supply.gone_is_total(self, pack: K) {
   require @counted.has(pack) or not @stock.totals.has(pack)
   decreases @stock.catalog.depth(pack)
