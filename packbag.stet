@@ -640,6 +640,7 @@ fn tally<K: Key + Copy + Owned>(amounts: [(K, Int)]) -> Counts<K> fails Problem<
   claim succeeds
     == every (key, count) in amounts { count >= 0 and asked(amounts, key) <= Int.max_value() }
   claim if first_negative(amounts) is some(key) { fails :negative_count(named) and named == key }
+  claim if fails problem { problem is :negative_count(_) | :too_many(_) }
   claim if succeeds {
     every item: K { count_of(result, item) == asked(amounts, item) }
   }

@@ -156,6 +156,7 @@ pub fn sources<K: Key + Copy + Owned>(
       spec was_needed = needed.counts
       catalog.pile_up(edit needed, contents, lack)
       prove every key, _ in needed.counts { was_needed.has(key) or quantity(packs, pack, key) > 0 }
+      prove every key, _ in needed.counts { catalog.rank(key) <= level }
     } else {
       adjust(edit missing, item, lack)
       supply.buy(item, lack)
