@@ -1,14 +1,15 @@
 # Notes
 
 ## Open questions
-- Should a pack be merged with a basic item that's inside it, as in renaming bolt to box? The ticket on renaming doesn't list that among its refusals, but the pack would contain itself, against rule 5. So it's refused as `:contains_itself`, in either direction and at any depth.
+None.
 
 The owner has settled these:
 - A plan leaves sealed every pack that it can do without, even a preferred one. So loose boxes go before a preferred case, if they're enough.
 - Keeping sealed takes a kind or a number, and only stops packs from being opened. A kept pack may still leave whole, down to the last one.
 - Repacking is off for each kind until the user allows it.
-- The costs that README.md gives for very wide kits and widely shared pieces are acceptable.
+- The costs that README.md gives for deep nesting, long plans, very wide kits and widely shared items are acceptable. The target of 1,000 renames in a second is for items that are each in a few packs.
 - A shopping list that the bag has no room for is refused as `:short`, and not as `:too_many`.
+- Merging a pack with something inside it is refused as `:contains_itself`, in either direction and at any depth.
 
 ## Rules that always hold
 1. Opening and repacking never change the total of any basic item.
