@@ -25,6 +25,8 @@ The owner has settled these:
 11. After a rename to an unused key, every answer is as before, apart from that key.
 12. Merging two basic items adds their totals, and changes no other item's total.
 13. A rename that's refused changes nothing.
+14. A list with a negative count is refused for that count, wherever it stands in the list, and nothing changes. If there are several, the first one listed is named.
+15. A request that's met before a kit's turn comes, and that doesn't ask for that kit or make it, takes no longer for the number of other items in the kit. The same goes for a kit that's kept sealed. With a hamper of up to 100,000 products, such calls take at most three times as long as without it.
 
 ## Other rules
 - An item that's listed twice in a request or a definition is added up. A count of 0 is ignored, and a negative one is refused.
@@ -40,6 +42,7 @@ The owner has settled these:
 - The openings that remain keep their order. Of a batch that's no longer all loose at its place, the loose packs stay there, and the others move to just after the batches that free them. No batch is empty, and neighboring batches of one kind are joined.
 - The exception is a kind that moved packs free by very many routes. Once its batches have been split more times than there were batches to list, it waits behind the others. Otherwise the list could grow with the counts.
 - Packs of one kind are alike. So a loose box can be opened at its place even if the request names a box, so long as a later opening frees one to hand over.
+- Asking for a pack that has a kit inside counts as asking for that kit in rule 15, since the total of everything in the kit changes.
 - `repack` makes one layer: a case is made from loose boxes, and not from loose pieces.
 - An assembly may open a pack around the kind that it's assembling, for its other contents. Those of that kind that come out stay sealed, and don't count among the new ones.
 - Assembling 0 packs is refused for the same faults as any other count, and otherwise has an empty plan.
