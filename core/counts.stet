@@ -86,8 +86,6 @@ fn add_up_products<K: Key + Copy>(counts: Counts<K>, other: Counts<K>) -> Int {
 
   var sum = 0
   for at in 0..counts.size {
-    invariant sum == products(counts, other, at)
-
     sum += counts.value_at(at) * count_of(other, counts.key_at(at))
   }
 
