@@ -12,8 +12,8 @@ import ./problem { Problem }
 
 pub type Catalog<K: Key + Copy + Owned> {
   pub readonly packs: Packs<K> = Map(),
-  // The packs that directly contain each item, and how many are in one of each. A plan looks here
-  // for the packs that it may never open, since a kit can list a great many other items.
+  // The packs that directly contain each item, and how many are in one of each. Until a plan opens
+  // a pack, it goes by these and not by the pack's contents, which may be a very long list.
   pub readonly holders: Map<K, Counts<K>> = Map(),
   // The order in which the packs were defined, except that each comes after the packs inside it.
   ranks: Map<K, Int> = Map(),

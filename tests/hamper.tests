@@ -61,3 +61,16 @@ test "a second hamper is made from a case of each product" {
   expect in_order(plan.openings) == "1 case A, 1 case B, 1 case C"
   expect in_order(plan.repacks) == "1 hamper" and left(plan) == "11 box A, 11 box B, 11 box C"
 }
+
+test "a wide hamper inside a crate is opened for just the boxes that are needed" {
+  var bag = Bag<Text>.new()
+  for n in 0..30 { bag.define("box {n}", [("piece {n}", 50)]) }
+  bag.define("hamper", List.filled_by(30, n => ("box {n}", 1)))
+  bag.define("crate", [("hamper", 2)])
+  bag.add("crate", 5)
+
+  plan = bag.plan([("piece 7", 260), ("box 9", 5)])
+  expect in_order(plan.openings)
+    == "2 crate, 4 hamper, 4 box 7, 1 crate, 1 hamper, 1 box 7, 1 hamper, 1 box 7"
+  expect (plan.leftovers["piece 7"], plan.leftovers["box 9"], plan.leftovers["box 0"]) == (40, 1, 6)
+}
