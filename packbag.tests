@@ -1,3 +1,5 @@
+import ./tests/words { in_order }
+
 test "packs can be defined in any order, and repeated items add up" {
   var bag = Bag<Text>.new()
   bag.define("case", [("box", 4)])
@@ -113,10 +115,6 @@ test "a repack that's refused names everything that's missing" {
     and missing == Map.of_pairs([("bolt", 3), ("nut", 10)])
 }
 
-fn steps(plan: Plan<Text>) -> Text {
-  plan.openings.map(batch => "{batch.count} {batch.pack}").join(", ")
-}
-
 test "loose items are used before anything is opened" {
   var bag = hardware([("box", 1), ("bolt", 3)])
   plan = bag.withdraw([("bolt", 3), ("washer", 0)])
@@ -127,7 +125,7 @@ test "loose items are used before anything is opened" {
 test "a preview lists the openings and leftovers, and the withdrawal follows it" {
   var bag = hardware([("case", 2), ("box", 1), ("bolt", 3)])
   preview = bag.plan([("bolt", 20), ("bolt", 5)])
-  expect steps(preview) == "1 box, 1 case, 2 box"
+  expect in_order(preview.openings) == "1 box, 1 case, 2 box"
   expect preview.opened() == Map.of_pairs([("box", 3), ("case", 1)])
   expect preview.leftovers == Map.of_pairs([("box", 2), ("bolt", 8)])
 
@@ -139,12 +137,12 @@ test "packs that were loose at the start count as opened first, in the leftovers
   var bag = hardware([("box", 1), ("kit", 1)])
   bag.prefer(["kit"])
   plan = bag.plan([("bolt", 12), ("nut", 5)])
-  expect steps(plan) == "1 kit, 1 box" and plan.leftovers == Map.of_pairs([("box", 1)])
+  expect in_order(plan.openings) == "1 kit, 1 box" and plan.leftovers == Map.of_pairs([("box", 1)])
 }
 
 test "a pack that was asked for is handed over whole" {
   var bag = hardware([("case", 1), ("box", 1)])
-  expect steps(bag.withdraw([("bolt", 1), ("box", 2)])) == "1 case, 1 box"
+  expect in_order(bag.withdraw([("bolt", 1), ("box", 2)]).openings) == "1 case, 1 box"
   expect bag.loose_counts() == Map.of_pairs([("box", 2), ("bolt", 9)])
 }
 
@@ -166,15 +164,15 @@ test "the largest counts are planned in a few steps" {
 
 test "packs are opened in the order of preference, and then inner ones first" {
   var bag = hardware([("case", 1), ("kit", 1), ("box", 1)])
-  expect steps(bag.plan([("bolt", 11)])) == "1 box, 1 case, 1 box"
+  expect in_order(bag.plan([("bolt", 11)]).openings) == "1 box, 1 case, 1 box"
   bag.prefer(["kit"])
-  expect steps(bag.plan([("bolt", 2)])) == "1 kit"
-  expect steps(bag.plan([("bolt", 31)])) == "1 kit, 2 box, 1 case, 1 box"
+  expect in_order(bag.plan([("bolt", 2)]).openings) == "1 kit"
+  expect in_order(bag.plan([("bolt", 31)]).openings) == "1 kit, 2 box, 1 case, 1 box"
 
   // Three boxes are enough for these, so the kit stays sealed.
-  expect steps(bag.plan([("bolt", 23)])) == "1 box, 1 case, 2 box"
+  expect in_order(bag.plan([("bolt", 23)]).openings) == "1 box, 1 case, 2 box"
   bag.prefer(["box", "kit", "box"])
-  expect steps(bag.plan([("bolt", 11)])) == "1 box, 1 kit"
+  expect in_order(bag.plan([("bolt", 11)]).openings) == "1 box, 1 kit"
   expect bag.prefer(["case", "bolt"]) fails :not_a_pack("bolt")
 }
 
@@ -185,9 +183,9 @@ test "the packs in a kit are opened in the order of preference, even if all are 
   bag.define("kit", [("strip", 1), ("tub", 1)])
   bag.add("kit", 3)
   bag.prefer(["strip", "tub"])
-  expect steps(bag.plan([("pill", 101)])) == "1 kit, 1 strip, 1 tub"
-  expect steps(bag.plan([("pill", 102)])) == "1 kit, 1 strip, 1 tub"
-  expect steps(bag.plan([("pill", 306)])) == "3 kit, 3 strip, 3 tub"
+  expect in_order(bag.plan([("pill", 101)]).openings) == "1 kit, 1 strip, 1 tub"
+  expect in_order(bag.plan([("pill", 102)]).openings) == "1 kit, 1 strip, 1 tub"
+  expect in_order(bag.plan([("pill", 306)]).openings) == "3 kit, 3 strip, 3 tub"
 }
 
 test "a kind that's inside several packs of a run is listed after them all" {
@@ -195,16 +193,16 @@ test "a kind that's inside several packs of a run is listed after them all" {
   bag.define("pallet", [("box", 1), ("case", 1), ("kit", 1)])
   bag.add("pallet", 2)
   bag.prefer(["box", "case", "kit"])
-  expect steps(bag.plan([("bolt", 124)])) == "2 pallet, 2 case, 2 kit, 12 box"
+  expect in_order(bag.plan([("bolt", 124)]).openings) == "2 pallet, 2 case, 2 kit, 12 box"
 }
 
 test "a preferred pack stays sealed if nothing inside it is needed" {
   var bag = hardware([("case", 3), ("kit", 1)])
   bag.prefer(["case"])
-  expect steps(bag.plan([("nut", 1)])) == "1 kit"
+  expect in_order(bag.plan([("nut", 1)]).openings) == "1 kit"
 
   // The first case's boxes are used before a second case is opened.
-  expect steps(bag.plan([("bolt", 35)])) == "1 case, 4 box"
+  expect in_order(bag.plan([("bolt", 35)]).openings) == "1 case, 4 box"
 }
 
 test "a long withdrawal leaves the user's settings alone" {
@@ -216,7 +214,7 @@ test "a long withdrawal leaves the user's settings alone" {
   bag.add("wrap 40", 1)
 
   expect bag.withdraw([("wrap 0", 1)]).openings.size == 40
-  expect steps(bag.plan([("bolt", 1)])) == "1 kit"
+  expect in_order(bag.plan([("bolt", 1)]).openings) == "1 kit"
   expect bag.open("case", 1) fails :kept_sealed("case")
   expect bag.repack("box", 0) succeeds
 }
@@ -228,11 +226,11 @@ test "a kind that's kept sealed is never opened, but can leave whole" {
   expect bag.plan([("bolt", 3)]) fails :short(missing) and missing == Map.of_pairs([("bolt", 1)])
 
   // The case has bolts too, but opening it wouldn't get at them.
-  expect steps(bag.plan([("bolt", 2)])) == "1 kit"
-  expect steps(bag.plan([("box", 3)])) == "1 case"
+  expect in_order(bag.plan([("bolt", 2)]).openings) == "1 kit"
+  expect in_order(bag.plan([("box", 3)]).openings) == "1 case"
 
   bag.keep_sealed("box", 0)
-  expect steps(bag.plan([("bolt", 2)])) == "1 box"
+  expect in_order(bag.plan([("bolt", 2)]).openings) == "1 box"
   expect bag.keep_sealed("box", -1) fails :negative_count("box")
   expect bag.keep_sealed("bolt") fails :not_a_pack("bolt")
 }
@@ -249,8 +247,8 @@ test "a kind that's kept sealed is never opened, however many there are" {
 test "a number to keep counts packs inside others, and not those that leave" {
   var bag = hardware([("case", 1), ("box", 2)])
   bag.keep_sealed("box", 3)
-  expect steps(bag.plan([("bolt", 20)])) == "2 box"
-  expect steps(bag.plan([("bolt", 30)])) == "2 box, 1 case, 1 box"
+  expect in_order(bag.plan([("bolt", 20)]).openings) == "2 box"
+  expect in_order(bag.plan([("bolt", 30)]).openings) == "2 box, 1 case, 1 box"
   expect bag.plan([("bolt", 31)]) fails :short(_)
   expect bag.plan([("bolt", 21), ("box", 1)]) fails :short(_)
   expect bag.plan([("bolt", 1), ("case", 1)]) fails :short(_)

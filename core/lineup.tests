@@ -1,3 +1,4 @@
+import ../tests/words { in_order }
 import ./counts { Counts }
 
 // A box, a tin and a kit each hold a bolt, a case holds 2 boxes, and a crate a case and a tin.
@@ -7,9 +8,7 @@ fn lined_up(loose: [(Text, Int)], batches: [(Text, Int)]) -> Text {
   stock.define("case", counted([("box", 2)]))
   stock.define("crate", counted([("case", 1), ("tin", 1)]))
   stock.add(counted(loose))
-  line_up(stock, batches.map(((pack, count)) => Batch { pack, count }))
-    .map(batch => "{batch.count} {batch.pack}")
-    .join(", ")
+  in_order(line_up(stock, batches.map(((pack, count)) => Batch { pack, count })))
 }
 
 fn counted(amounts: [(Text, Int)]) -> Counts<Text> {

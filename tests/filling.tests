@@ -1,6 +1,7 @@
 // Examples of filling orders, and of assembling packs for the shelf.
 
-import packbag { Bag, Batch, Plan }
+import packbag { Bag }
+import ./words { listed, told }
 
 fn stocked(stock: [(Text, Int)]) -> Bag<Text> {
   var bag = Bag<Text>.new()
@@ -17,23 +18,6 @@ fn stocked(stock: [(Text, Int)]) -> Bag<Text> {
 
 fn mixed_stock() -> Bag<Text> {
   stocked([("nut", 1), ("box", 1), ("tub", 1), ("sachet", 2), ("kit", 1)])
-}
-
-fn listed(counts: Map<Text, Int>) -> Text {
-  counts.into_list().sorted().map(((key, count)) => "{count} {key}").join(", ")
-}
-
-fn in_order(batches: [Batch<Text>]) -> Text {
-  batches.map(batch => "{batch.count} {batch.pack}").join(", ")
-}
-
-// Leaves out the parts of a plan that are empty.
-fn told(plan: Plan<Text>) -> Text {
-  var parts = List<Text>()
-  if not plan.openings.is_empty() { parts.push("open {in_order(plan.openings)}") }
-  if not plan.repacks.is_empty() { parts.push("make {in_order(plan.repacks)}") }
-  if not plan.leftovers.is_empty() { parts.push("left {listed(plan.leftovers)}") }
-  parts.join("; ")
 }
 
 fn preview(bag: Bag<Text>, request: [(Text, Int)]) -> Text {

@@ -1,7 +1,8 @@
 // Examples of when a kit that holds a box of every product is opened, kept sealed or made.
 // test/wide_kits.stet times the requests that leave it alone.
 
-import packbag { Bag, Batch, Plan }
+import packbag { Bag }
+import ./words { in_order, listed }
 
 fn store() -> Bag<Text> {
   var bag = Bag<Text>.new()
@@ -16,19 +17,11 @@ fn store() -> Bag<Text> {
   bag
 }
 
-fn in_order(batches: [Batch<Text>]) -> Text {
-  batches.map(batch => "{batch.count} {batch.pack}").join(", ")
-}
-
-fn left(plan: Plan<Text>) -> Text {
-  plan.leftovers.into_list().sorted().map(((key, count)) => "{count} {key}").join(", ")
-}
-
 test "a hamper is opened once the cases have run out" {
   var bag = store()
   plan = bag.withdraw([("A", 601)])
   expect in_order(plan.openings) == "1 case A, 12 box A, 1 hamper, 1 box A"
-  expect left(plan) == "49 A, 1 box B, 1 box C"
+  expect listed(plan.leftovers) == "49 A, 1 box B, 1 box C"
 }
 
 test "a hamper that's kept sealed can't make up a shortage" {
@@ -41,7 +34,8 @@ test "a preferred hamper goes first" {
   var bag = store()
   bag.prefer(["hamper"])
   plan = bag.withdraw([("A", 50)])
-  expect in_order(plan.openings) == "1 hamper, 1 box A" and left(plan) == "1 box B, 1 box C"
+  expect in_order(plan.openings) == "1 hamper, 1 box A"
+    and listed(plan.leftovers) == "1 box B, 1 box C"
 }
 
 test "the box in a hamper counts as kept, unless the hamper leaves" {
@@ -51,7 +45,7 @@ test "the box in a hamper counts as kept, unless the hamper leaves" {
     and missing == Map.of_pairs([("A", 50)])
 
   plan = bag.withdraw([("A", 50)])
-  expect in_order(plan.openings) == "1 case A, 1 box A" and left(plan) == "11 box A"
+  expect in_order(plan.openings) == "1 case A, 1 box A" and listed(plan.leftovers) == "11 box A"
 }
 
 test "a second hamper is made from a case of each product" {
@@ -59,7 +53,8 @@ test "a second hamper is made from a case of each product" {
   bag.allow_repacking("hamper")
   plan = bag.fill([("hamper", 2)])
   expect in_order(plan.openings) == "1 case A, 1 case B, 1 case C"
-  expect in_order(plan.repacks) == "1 hamper" and left(plan) == "11 box A, 11 box B, 11 box C"
+  expect in_order(plan.repacks) == "1 hamper"
+    and listed(plan.leftovers) == "11 box A, 11 box B, 11 box C"
 }
 
 test "a wide hamper inside a crate is opened for just the boxes that are needed" {

@@ -1,6 +1,7 @@
 // Examples of giving an item a new key, and of merging two items.
 
-import packbag { Bag, Batch, Plan, Problem }
+import packbag { Bag, Problem }
+import ./words { in_order, listed, told }
 
 // BX and N6 are basic items.
 fn stocked() -> Bag<Text> {
@@ -14,24 +15,7 @@ fn stocked() -> Bag<Text> {
   bag
 }
 
-fn listed(counts: Map<Text, Int>) -> Text {
-  counts.into_list().sorted().map(((key, count)) => "{count} {key}").join(", ")
-}
-
 fn contents(bag: Bag<Text>, pack: Text) -> Text { listed(bag.contents(pack) else Map()) }
-
-fn in_order(batches: [Batch<Text>]) -> Text {
-  batches.map(batch => "{batch.count} {batch.pack}").join(", ")
-}
-
-// Leaves out the parts of a plan that are empty.
-fn told(plan: Plan<Text>) -> Text {
-  var parts = List<Text>()
-  if not plan.openings.is_empty() { parts.push("open {in_order(plan.openings)}") }
-  if not plan.repacks.is_empty() { parts.push("make {in_order(plan.repacks)}") }
-  if not plan.leftovers.is_empty() { parts.push("left {listed(plan.leftovers)}") }
-  parts.join("; ")
-}
 
 fn expect_unchanged(bag: Bag<Text>, before: Bag<Text>) {
   expect bag.loose_counts() == before.loose_counts() and bag.total_counts() == before.total_counts()
