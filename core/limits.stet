@@ -1,18 +1,53 @@
-// How many packs of each kind a withdrawal may open, given those that are kept sealed.
+// How many packs of each kind a request may open, given those that are kept sealed.
+//
+// `Limits.count` has the rule, for one kind at a time. A withdrawal knows its whole request at the
+// start, so `most_openable` counts every kind at once. A fill only learns what it takes as it goes
+// inward, so supply.stet counts each kind when it's first needed.
 
 part proofs/limits
 
-import ./counts {
-  Counts, adjust, count_of, held, held_is_directly_inside, more_packs_hold_more, quantity,
-}
+import ./counts { Counts, count_of, held, held_is_directly_inside, more_packs_hold_more, quantity }
 import ./openings {
   Batch, Purpose, can_follow, count_in, counts_are_not_negative, frees_enough, keeps_sealed,
   loose_after, released, released_is_directly_inside, totals_cover,
 }
 import ./stock { Stock }
 
-// How many of each of these packs would be opened if every one were that could be. Those that are
-// wanted, by themselves or inside others, aren't opened.
+pub data Limits<K: Key + Copy + Owned> {
+  // How many of each kind would be opened, if every one were that could be.
+  openable: Counts<K> = Map(),
+  // How many of each kind the request takes, by themselves or inside others.
+  leaving: Counts<K> = Map(),
+}
+
+// How many of an item are loose, or would come out of the openable packs.
+pub fn Limits.within_reach(self, stock: Stock<K>, item: K) -> Int {
+  count_of(stock.loose, item) + stock.catalog.held_in(@openable, item)
+}
+
+// Counts a kind of pack, once those around it have been. Any that are `bought` for an assembly
+// count toward the number to keep sealed.
+pub fn Limits.count(
+  edit self,
+  stock: Stock<K>,
+  kept: Counts<K>,
+  wanted: Counts<K>,
+  purpose: Purpose<K>,
+  pack: K,
+  bought: Int = 0,
+) {
+  total = stock.totals.get(pack) else return
+  reachable = @within_reach(stock, pack)
+  taken = min(reachable, count_of(wanted, pack))
+  leaving = taken + stock.catalog.held_in(@leaving, pack)
+  to_keep = max(0, count_of(kept, pack) - bought)
+  openable = min(reachable - taken, most_unkept(purpose, pack, total, leaving, to_keep))
+
+  if openable > 0 { @openable[pack] = openable }
+  if leaving > 0 { @leaving[pack] = leaving }
+}
+
+// How many of each of these packs a withdrawal may open.
 pub fn most_openable<K: Key + Copy + Owned>(
   stock: Stock<K>,
   kept: Counts<K>,
@@ -23,6 +58,7 @@ pub fn most_openable<K: Key + Copy + Owned>(
   spec contents = stock.catalog.packs
 
   proved require stock.catalog.is_innermost_first(packs) and has_all_holders(stock, packs)
+  proved require every pack in packs { stock.totals.has(pack) }
   claim every pack, _ in result { packs.has(pack) }
 
   // Of the ways to meet the request, these limits allow just those that keep enough sealed.
@@ -36,9 +72,9 @@ pub fn most_openable<K: Key + Copy + Owned>(
     }
   }
 
-  var openable = Counts<K>(), leaving = Counts<K>()
+  var limits = Limits<K> {}
   for at, pack in reverse packs {
-    invariant are_limits(stock, kept, wanted, purpose, packs[at..], openable, leaving)
+    invariant are_limits(stock, kept, wanted, purpose, packs[at..], limits.openable, limits.leaving)
 
     prove not packs[at + 1..].has(pack)
     prove every outer in packs[at..] { quantity(contents, pack, outer) == 0 }
@@ -46,16 +82,10 @@ pub fn most_openable<K: Key + Copy + Owned>(
       packs[at..].has(key) == (key == pack or packs[at + 1..].has(key))
     }
 
-    reachable = count_of(stock.loose, pack) + stock.catalog.held_in(openable, pack)
-    handed_over = min(reachable, count_of(wanted, pack))
-    gone = handed_over + stock.catalog.held_in(leaving, pack)
-    unkept = most_unkept(purpose, pack, count_of(stock.totals, pack), gone, count_of(kept, pack))
-    count = min(reachable - handed_over, unkept)
-
-    adjust(edit openable, pack, count)
-    adjust(edit leaving, pack, gone)
+    limits.count(stock, kept, wanted, purpose, pack)
   }
 
+  Limits { openable, leaving } = take limits
   prove every way: List<Batch<K>> {
     every pack in packs {
       if can_follow(stock, way)
@@ -72,17 +102,17 @@ pub fn most_openable<K: Key + Copy + Owned>(
   openable
 }
 
-// How many packs of a kind don't have to stay sealed, if a request takes `taken` of their `total`.
-// Those that it takes only count as kept if they stay in the bag.
-pub fn most_unkept<K: Key + Owned>(
+// How many packs of a kind don't have to stay sealed. Those that a request takes only count as kept
+// if they stay in the bag.
+fn most_unkept<K: Key + Owned>(
   purpose: Purpose<K>,
   pack: K,
   total: Int,
-  taken: Int,
+  leaving: Int,
   kept: Int,
 ) -> Int {
   match purpose {
-    :hand_over => max(0, total - taken - kept)
+    :hand_over => max(0, total - leaving - kept)
     :assemble(kind) => if pack == kind { 0 } else { max(0, total - kept) }
   }
 }

@@ -10,7 +10,7 @@ import ./counts {
   Counts, Positive, adjust, count_of, held, held_is_directly_inside, more_packs_hold_more, quantity,
   room_for,
 }
-import ./limits { most_unkept }
+import ./limits { Limits }
 import ./openings {
   Batch, Purpose, can_follow, count_in, counts_are_not_negative, frees_enough, meets,
   one_more_can_follow, released, released_is_directly_inside, totals_cover,
@@ -22,26 +22,25 @@ pub type Supply<K: Key + Copy + Owned> {
   pub readonly kept: read Counts<K>,
   pub readonly purpose: Purpose<K>,
   pub readonly taken: Counts<K> = Map(),
-  // The kinds of pack that the counts below cover.
+  // The kinds of pack that `limits` covers.
   pub readonly counted: Set<K> = Set(),
-  // How many of each would be opened, if every one were that could be.
-  openable: Counts<K> = Map(),
-  // How many of each are taken, by themselves or inside others.
-  leaving: Counts<K> = Map(),
+  limits: Limits<K> = Limits {},
   // What would stay in the bag of the things on the shopping list, and what's inside those. More
   // than an Int holds is counted as the largest Int, which is enough for any number to keep sealed.
   bought: Counts<K> = Map(),
-  // `openable` and `leaving` as lists, outermost first.
+  // The limits' `openable` and `leaving` as lists, outermost first.
   pub readonly openings: ProofOnly<List<Batch<K>>> = proof_only([]),
   pub readonly gone: ProofOnly<List<Batch<K>>> = proof_only([]),
 }
   claim can_follow(@stock, @openings) and frees_enough(@stock, @taken, @openings)
   claim every item: K {
-    held(@stock.catalog.packs, @openable, item) == released(@stock.catalog.packs, @openings, item)
-      and held(@stock.catalog.packs, @leaving, item) == released(@stock.catalog.packs, @gone, item)
+    held(@stock.catalog.packs, @limits.openable, item)
+        == released(@stock.catalog.packs, @openings, item)
+      and held(@stock.catalog.packs, @limits.leaving, item)
+        == released(@stock.catalog.packs, @gone, item)
   }
   claim every pack: K {
-    @counted.has(pack) or not (@openable.has(pack) or @leaving.has(pack))
+    @counted.has(pack) or not (@limits.openable.has(pack) or @limits.leaving.has(pack))
   }
   claim @openings.size <= @counted.size and every pack: K { @has_right_counts(pack) }
   claim every method {
@@ -80,7 +79,7 @@ pub fn Supply.draw(edit self, item: K, count: Positive) -> Int {
   var found = min(count, loose)
   if count > loose and count_of(@stock.totals, item) > loose {
     @count_packs_around(item)
-    found = min(count, loose + @stock.catalog.held_in(@openable, item))
+    found = min(count, @limits.within_reach(@stock, item))
   }
 
   prove count <= loose or @is_settled(item)
@@ -186,7 +185,7 @@ fn Supply.add_holders(self, edit found: Set<K>, item: K) {
   }
 }
 
-// Counts a kind of pack, once those around it have been.
+// Adds a kind of pack to the limits, once those around it are there.
 fn Supply.count_openable(edit self, pack: K) {
   spec packs = old @stock.catalog.packs
 
@@ -197,24 +196,17 @@ fn Supply.count_openable(edit self, pack: K) {
   }
 
   @counted.add(pack)
-  total = @stock.totals.get(pack) else return
-  taken = count_of(@taken, pack)
-  spare = count_of(@stock.loose, pack) + @stock.catalog.held_in(@openable, pack) - taken
-  gone = taken + @stock.catalog.held_in(@leaving, pack)
-  kept = max(0, count_of(@kept, pack) - count_of(@bought, pack))
-  openable = min(spare, most_unkept(@purpose, pack, total, gone, kept))
+  @limits.count(@stock, @kept, @taken, @purpose, pack, count_of(@bought, pack))
 
-  if openable > 0 {
-    @openable[pack] = openable
-    proof one_more_can_follow(@stock, @openings, Batch { pack, count: openable })
-    @openings = proof_only(@openings + [Batch { pack, count: openable }])
+  spec (openable, gone) = (count_of(@limits.openable, pack), count_of(@limits.leaving, pack))
+  prove if openable > 0 {
+    can_follow(@stock, @openings + [Batch { pack, count: openable }])
+  } by {
+    one_more_can_follow(@stock, @openings, Batch { pack, count: openable })
   }
 
-  if gone > 0 {
-    @leaving[pack] = gone
-    @gone = proof_only(@gone + [Batch { pack, count: gone }])
-  }
-
+  @openings = proof_only(with_batch(@openings, pack, @limits.openable))
+  @gone = proof_only(with_batch(@gone, pack, @limits.leaving))
   prove every key: K {
     count_in(@openings, key)
         == count_in(old @openings, key) + (if key == pack { openable } else { 0 })
@@ -222,17 +214,17 @@ fn Supply.count_openable(edit self, pack: K) {
   }
 
   prove every key: K {
-    held(packs, @openable, key)
-        == held(packs, old @openable, key) + openable * quantity(packs, pack, key)
-      and held(packs, @leaving, key)
-        == held(packs, old @leaving, key) + gone * quantity(packs, pack, key)
+    held(packs, @limits.openable, key)
+        == held(packs, old @limits.openable, key) + openable * quantity(packs, pack, key)
+      and held(packs, @limits.leaving, key)
+        == held(packs, old @limits.leaving, key) + gone * quantity(packs, pack, key)
   }
 
   prove every key: K {
-    held(packs, @openable, key) >= held(packs, old @openable, key)
+    held(packs, @limits.openable, key) >= held(packs, old @limits.openable, key)
       and if (old self).is_settled(key) {
-        held(packs, @openable, key) == held(packs, old @openable, key)
-          and held(packs, @leaving, key) == held(packs, old @leaving, key)
+        held(packs, @limits.openable, key) == held(packs, old @limits.openable, key)
+          and held(packs, @limits.leaving, key) == held(packs, old @limits.leaving, key)
       }
   }
 }

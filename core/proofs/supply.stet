@@ -29,12 +29,21 @@ pub spec fn Supply.unkept(self, pack: K) -> Int {
   max(0, count_of(@stock.totals, pack) - gone - count_of(@kept, pack))
 }
 
+// The list, and then this kind of pack if any are counted.
+spec fn with_batch<K: Key + Copy + Owned>(
+  batches: [Batch<K>],
+  pack: K,
+  counts: Counts<K>,
+) -> [Batch<K>] {
+  if counts.get(pack) is some(count) { batches + [Batch { pack, count }] } else { batches }
+}
+
 // What `count_openable` works out for one kind.
 spec fn Supply.has_right_counts(self, pack: K) -> Bool {
   if @counted.has(pack) and @stock.totals.has(pack) {
     @is_settled(pack)
       and count_in(@gone, pack)
-        == count_of(@taken, pack) + held(@stock.catalog.packs, @leaving, pack)
+        == count_of(@taken, pack) + held(@stock.catalog.packs, @limits.leaving, pack)
       and count_in(@openings, pack) >= min(@spare(pack), @unkept(pack))
       and (count_of(@bought, pack) > 0 or count_in(@openings, pack) <= @unkept(pack))
   } else {
@@ -78,7 +87,7 @@ proof fn Supply.only_frees_what_is_inside(self, item: K) {
     <= released(packs, @openings, item)
     <= count_of(@stock.totals, item) - count_of(@stock.loose, item)
 
-  prove held(packs, @openable, item) >= 0
+  prove held(packs, @limits.openable, item) >= 0
   prove every pack: K { count_in(@openings, pack) <= count_of(@stock.totals, pack) } by {
     totals_cover(@stock, @taken, @openings, pack)
   }
