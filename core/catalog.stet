@@ -129,7 +129,7 @@ pub fn Catalog.check_rename(self, old_key: K, new_key: K) fails Problem<K> {
 
   if @packs.has(old_key) and @packs.has(new_key) { fail :both_packs(old_key, new_key) }
   if @pack_and_other(old_key, new_key) is some((pack, other)) {
-    outer = @packs_around(other)
+    outer = @with_outer_packs([other])
     if outer.has(pack) {
       // That's `other`, `pack`, the packs between them and `other` again.
       chain = @cycle(other, pack, outer)
@@ -167,7 +167,7 @@ fn Catalog.move_behind(edit self, pack: K, item: K) {
   proved require not @packs.has(item) and @packs.has(pack) and not @has_inside(pack, item)
   claim identical(@packs, old @packs) and @are_ranked_alike(pack, item)
 
-  var outer = @packs_around(item)
+  var outer = @with_outer_packs([item])
   outer.swap_remove(item)
   prove every holder, contents in @packs {
     every inner, _ in contents {
@@ -248,54 +248,76 @@ pub fn Catalog.held_in(self, packs: Counts<K>, item: K) -> Int {
 
 // Returns these items and every pack that has one of them inside, at any depth, nearest first.
 pub fn Catalog.with_outer_packs(self, items: [K]) -> Set<K> {
-  claim every item in items { result.has(item) }
+  claim every key: K {
+    result.has(key) == any item in items { key == item or @has_inside(key, item) }
+  }
+
   claim every pack, contents in @packs {
     every item, _ in contents {
       if result.has(item) { result.has(pack) }
     }
   }
 
+  outer = @search_outward(items, _ => true)
+  prove every item in items {
+    every key: K {
+      if @has_inside(key, item) { outer.has(key) }
+    }
+  } by {
+    @has_all_around(outer, key, item)
+  }
+
+  outer
+}
+
+// The same, except that it leaves out any pack that doesn't matter, and doesn't look around that.
+pub fn Catalog.search_outward(self, items: [K], matters: pure fn(K) -> Bool) -> Set<K> {
+  claim every item in items { result.has(item) }
+  claim every pack, contents in @packs {
+    every item, _ in contents {
+      if result.has(item) and matters(pack) { result.has(pack) }
+    }
+  }
+
   claim every key in result {
-    any item in items { key == item or @has_inside(key, item) }
+    any item in items { key == item or (@has_inside(key, item) and matters(key)) }
   }
 
   var found = Set.of(items), done = 0
   while done < found.size {
     invariant every key in found {
-      any item in items { key == item or @has_inside(key, item) }
+      any item in items { key == item or (@has_inside(key, item) and matters(key)) }
     }
 
     invariant 0 <= done <= found.size and every item in items { found.has(item) }
     invariant every at in 0..done {
       every pack: K {
-        if listed(@holders, found.key_at(at), pack) > 0 { found.has(pack) }
+        if listed(@holders, found.key_at(at), pack) > 0 and matters(pack) { found.has(pack) }
       }
     }
 
-    if @holders.get(found.key_at(done)) is some(holders) { add_keys(edit found, holders) }
+    if @holders.get(found.key_at(done)) is some(holders) { add_keys(edit found, holders, matters) }
     done += 1
   }
 
   found
 }
 
-// The same for one item.
-fn Catalog.packs_around(self, item: K) -> Set<K> {
-  claim every key: K { result.has(key) == (key == item or @has_inside(key, item)) }
-  claim every pack, contents in @packs {
-    every inner, _ in contents {
-      if result.has(inner) { result.has(pack) }
-    }
+fn add_keys<K: Key + Copy + Owned>(
+  edit keys: Set<K>,
+  counts: Counts<K>,
+  matters: pure fn(K) -> Bool,
+) {
+  claim every key: K {
+    keys.has(key) == ((old keys).has(key) or (counts.has(key) and matters(key)))
   }
 
-  outer = @with_outer_packs([item])
-  prove every key: K {
-    if @has_inside(key, item) { outer.has(key) }
-  } by {
-    @has_all_around(outer, key, item)
-  }
+  claim keys.size >= old keys.size
+    and every at in 0..old keys.size { keys.key_at(at) == (old keys).key_at(at) }
 
-  outer
+  for key, _ in counts {
+    if matters(key) { keys.add(key) }
+  }
 }
 
 // The chain from `pack` back to itself that there would be if it contained `item`, which is among
@@ -309,14 +331,6 @@ fn Catalog.cycle(self, pack: K, item: K, outer: Set<K>) -> List<K> {
   }
 
   chain
-}
-
-fn add_keys<K: Key + Copy + Owned>(edit keys: Set<K>, counts: Counts<K>) {
-  claim every key: K { keys.has(key) == ((old keys).has(key) or counts.has(key)) }
-  claim keys.size >= old keys.size
-    and every at in 0..old keys.size { keys.key_at(at) == (old keys).key_at(at) }
-
-  for key, _ in counts { keys.add(key) }
 }
 
 // Gives these packs the ranks that follow `last_rank`, and keeps their order among themselves.

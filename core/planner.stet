@@ -129,7 +129,7 @@ pub fn draft<K: Key + Copy + Owned>(
   }
 
   missing = excess(wanted, stock.loose)
-  relevant = packs_around(stock, missing)
+  relevant = relevant_packs(stock, missing)
   openable = most_openable(stock, policy.kept, wanted, purpose, relevant)
 
   needs = Needs.new(stock.catalog, missing, openable, relevant)
@@ -148,8 +148,9 @@ pub fn draft<K: Key + Copy + Owned>(
 }
 
 // The packs in the bag that are among these items or have one inside, innermost first.
-fn packs_around<K: Key + Copy + Owned>(stock: Stock<K>, items: Counts<K>) -> List<K> {
+fn relevant_packs<K: Key + Copy + Owned>(stock: Stock<K>, items: Counts<K>) -> List<K> {
   claim stock.catalog.is_innermost_first(result) and has_all_holders(stock, result)
+  claim every pack in result { stock.totals.has(pack) }
   claim every item, _ in items {
     every pack, _ in stock.totals {
       quantity(stock.catalog.packs, pack, item) == 0 or result.has(pack)

@@ -144,45 +144,20 @@ fn Supply.uncounted_around(self, item: K) -> List<K> {
     }
   }
 
+  // A fill searches once for each item, so unlike a withdrawal it stops at the packs that it has
+  // counted. A kind that's out of stock only matters if it could be bought, or be in one that is.
   catalog = @stock.catalog
-  var found = Set.of([item]), done = 0
-  while done < found.size {
-    invariant 0 <= done <= found.size and @has_found(item, found, done)
+  found = catalog.search_outward([item], pack => {
+    (@stock.totals.has(pack) or not @bought.is_empty()) and not @counted.has(pack)
+  })
 
-    @add_holders(edit found, copy found.key_at(done))
-    done += 1
+  prove every pack in found { pack == item or catalog.rank(pack) > catalog.rank(item) } by {
+    catalog.outranks_contents(pack, item)
   }
 
   around = found.keys().filter(key => key != item).sorted_by(pack => catalog.rank(pack))
   prove every key: K { around.has(key) == (found.has(key) and key != item) }
   around
-}
-
-// Adds the uncounted packs that directly contain an item.
-fn Supply.add_holders(self, edit found: Set<K>, item: K) {
-  spec packs = @stock.catalog.packs
-
-  claim found.size >= old found.size
-    and every at in 0..old found.size { found.key_at(at) == (old found).key_at(at) }
-  claim every key in old found { found.has(key) }
-  claim every pack in found {
-    (old found).has(pack) or (quantity(packs, pack, item) > 0 and not @counted.has(pack))
-  }
-
-  claim every pack, _ in @stock.totals {
-    quantity(packs, pack, item) == 0 or @counted.has(pack) or found.has(pack)
-  }
-
-  holders = @stock.catalog.holders.get(item) else return
-  for holder, _ in holders {
-    invariant every pack, _ in holders {
-      _rest.has(pack) or not @stock.totals.has(pack) or @counted.has(pack) or found.has(pack)
-    }
-
-    // A kind that's out of stock only matters if it could be bought, or be in something that is.
-    matters = @stock.totals.has(holder) or not @bought.is_empty()
-    if matters and not @counted.has(holder) { found.add(holder) }
-  }
 }
 
 // Adds a kind of pack to the limits, once those around it are there.

@@ -69,7 +69,7 @@ pub proof fn Catalog.is_not_inside_itself(self, pack: K) {
   @outranks_contents(pack, pack)
 }
 
-proof fn Catalog.outranks_contents(self, pack: K, item: K) {
+pub proof fn Catalog.outranks_contents(self, pack: K, item: K) {
   decreases @rank(pack)
   claim if @has_inside(pack, item) { @rank(item) < @rank(pack) }
 

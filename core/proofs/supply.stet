@@ -60,25 +60,6 @@ spec fn Supply.has_only_counted_more(self, before: Supply<K>) -> Bool {
     }
 }
 
-// The search outward from an item has found the uncounted packs around the first few of these.
-spec fn Supply.has_found(self, item: K, found: Set<K>, done: Int) -> Bool {
-  catalog = @stock.catalog
-  found.has(item)
-    and (every key in found {
-      key == item
-        or (catalog.packs.has(key)
-          and not @counted.has(key)
-          and catalog.rank(key) > catalog.rank(item))
-    })
-    and every at in 0..min(done, found.size) {
-      every pack, _ in @stock.totals {
-        quantity(catalog.packs, pack, found.key_at(at)) == 0
-          or @counted.has(pack)
-          or found.has(pack)
-      }
-    }
-}
-
 // No more of an item can come out than the bag has inside packs.
 proof fn Supply.only_frees_what_is_inside(self, item: K) {
   spec packs = @stock.catalog.packs
