@@ -20,9 +20,9 @@ pub data Limits<K: Key + Copy + Owned> {
   leaving: Counts<K> = Map(),
 }
 
-// How many of an item are loose, or would come out of the openable packs.
-pub fn Limits.within_reach(self, stock: Stock<K>, item: K) -> Int {
-  count_of(stock.loose, item) + stock.catalog.held_in(@openable, item)
+// How many of an item would come out of the openable packs.
+pub fn Limits.freed(self, stock: Stock<K>, item: K) -> Int {
+  stock.catalog.held_in(@openable, item)
 }
 
 // Counts a kind of pack, once those around it have been. Any that are `bought` for an assembly
@@ -37,7 +37,7 @@ pub fn Limits.count(
   bought: Int = 0,
 ) {
   total = stock.totals.get(pack) else return
-  reachable = @within_reach(stock, pack)
+  reachable = count_of(stock.loose, pack) + @freed(stock, pack)
   taken = min(reachable, count_of(wanted, pack))
   leaving = taken + stock.catalog.held_in(@leaving, pack)
   to_keep = max(0, count_of(kept, pack) - bought)

@@ -79,7 +79,7 @@ pub fn Supply.draw(edit self, item: K, count: Positive) -> Int {
   var found = min(count, loose)
   if count > loose and count_of(@stock.totals, item) > loose {
     @count_packs_around(item)
-    found = min(count, @limits.within_reach(@stock, item))
+    found = min(count, loose + @limits.freed(@stock, item))
   }
 
   prove count <= loose or @is_settled(item)
@@ -120,8 +120,9 @@ fn Supply.count_packs_around(edit self, item: K) {
       packs[at..].has(key) == (key == pack or packs[at + 1..].has(key))
     }
 
-    @count_openable(pack)
-    @count_bought(pack)
+    bought = count_of(@bought, pack)
+    @add_to_limits(pack, bought)
+    if bought > 0 { @buy_contents(pack, bought) }
   }
 }
 
@@ -148,7 +149,7 @@ fn Supply.uncounted_around(self, item: K) -> List<K> {
   // counted. A kind that's out of stock only matters if it could be bought, or be in one that is.
   catalog = @stock.catalog
   found = catalog.search_outward([item], pack => {
-    (@stock.totals.has(pack) or not @bought.is_empty()) and not @counted.has(pack)
+    (not @bought.is_empty() or @stock.totals.has(pack)) and not @counted.has(pack)
   })
 
   prove every pack in found { pack == item or catalog.rank(pack) > catalog.rank(item) } by {
@@ -160,18 +161,19 @@ fn Supply.uncounted_around(self, item: K) -> List<K> {
   around
 }
 
-// Adds a kind of pack to the limits, once those around it are there.
-fn Supply.count_openable(edit self, pack: K) {
+// Counts a kind of pack, once those around it have been.
+fn Supply.add_to_limits(edit self, pack: K, bought: Int) {
   spec packs = old @stock.catalog.packs
 
   proved require packs.has(pack) and @is_settled(pack) and not @counted.has(pack)
+  proved require bought == count_of(@bought, pack)
   claim @has_only_counted_more(old self)
   claim every key: K {
     @counted.has(key) == (key == pack or (old @counted).has(key))
   }
 
   @counted.add(pack)
-  @limits.count(@stock, @kept, @taken, @purpose, pack, count_of(@bought, pack))
+  @limits.count(@stock, @kept, @taken, @purpose, pack, bought)
 
   spec (openable, gone) = (count_of(@limits.openable, pack), count_of(@limits.leaving, pack))
   prove if openable > 0 {
@@ -205,11 +207,11 @@ fn Supply.count_openable(edit self, pack: K) {
 }
 
 // Counts what's directly inside the packs of one kind that are bought.
-fn Supply.count_bought(edit self, pack: K) {
+fn Supply.buy_contents(edit self, pack: K, count: Positive) {
+  proved require count == count_of(@bought, pack)
   claim identical(self, Supply { ..old self, bought: @bought })
   claim if (old self).has_bought_nothing() { @has_bought_nothing() }
 
-  count = @bought.get(pack) else return
   for item, each in @stock.catalog.packs[pack] {
     invariant every key: K { count_of(@bought, key) >= count_of(old @bought, key) }
 

@@ -38,7 +38,7 @@ spec fn with_batch<K: Key + Copy + Owned>(
   if counts.get(pack) is some(count) { batches + [Batch { pack, count }] } else { batches }
 }
 
-// What `count_openable` works out for one kind.
+// What `add_to_limits` works out for one kind.
 spec fn Supply.has_right_counts(self, pack: K) -> Bool {
   if @counted.has(pack) and @stock.totals.has(pack) {
     @is_settled(pack)
