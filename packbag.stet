@@ -4,7 +4,10 @@
 
 pub module
 
-import ./core/counts { Counts, adjust, count_of, held, quantity, room_for, to_map }
+import ./core/amounts {
+  asked, check_count, first_negative, lack_of, multiplied, shortfall, tally, tally_one,
+}
+import ./core/counts { Counts, adjust, count_of, held, quantity, to_map }
 import ./core/filling
 import ./core/keys { are_packs_renamed, former_key, is_count_moved, move_count, replace_key }
 import ./core/openings {
@@ -267,19 +270,7 @@ pub fn Bag.repack(edit self, pack: K, count: Int) fails Problem<K> {
   claim has_same_basic_totals(old self, self)
 
   @check_repack(pack, count)
-
-  var missing = Map<K, Int>()
-  contents = @stock.catalog.packs[pack]
-  for item, each in contents {
-    invariant every key: K {
-      lack_of(missing, key)
-        == if _rest.has(key) { 0 } else { max(0, count * count_of(contents, key) - @loose(key)) }
-    }
-
-    needed = count.checked_mul(each) else fail :too_many(item)
-    if needed > @loose(item) { missing[item] = needed - @loose(item) }
-  }
-
+  missing = shortfall(@stock.catalog.packs[pack], count, @stock.loose)
   if not missing.is_empty() { fail :short(missing) }
   @stock.open(pack, -count)
 }
@@ -595,10 +586,6 @@ fn Bag.check_pack(self, key: K) fails Problem<K> {
   if not @is_pack(key) { fail :not_a_pack(key) }
 }
 
-fn check_count<K: Key + Copy + Owned>(key: K, count: Int) fails Problem<K> {
-  if count < 0 { fail :negative_count(key) }
-}
-
 fn Bag.check_repack(self, pack: K, count: Int) fails Problem<K> {
   @check_pack(pack)
   check_count(pack, count)
@@ -607,53 +594,6 @@ fn Bag.check_repack(self, pack: K, count: Int) fails Problem<K> {
 
 fn Bag.check_loose(self, key: K, count: Int) fails Problem<K> {
   if count > @loose(key) { fail :short(Map.of_pairs([(key, count - @loose(key))])) }
-}
-
-fn tally_one<K: Key + Copy + Owned>(key: K, count: Int) -> Counts<K> fails Problem<K> {
-  check_count(key, count)
-  var counts = Counts<K>()
-  adjust(edit counts, key, count)
-  counts
-}
-
-fn multiplied<K: Key + Copy + Owned>(items: Counts<K>, times: Int) -> Counts<K> fails Problem<K> {
-  proved require times >= 0
-  claim succeeds == every _, each in items { times * each <= Int.max_value() }
-  claim if succeeds {
-    every item: K { count_of(result, item) == times * count_of(items, item) }
-  }
-
-  var products = Counts<K>()
-  for item, each in items {
-    invariant every key: K {
-      count_of(products, key) == if _rest.has(key) { 0 } else { times * count_of(items, key) }
-    }
-
-    adjust(edit products, item, times.checked_mul(each) else fail :too_many(item))
-  }
-
-  products
-}
-
-// Adds up a list in which an item may appear more than once.
-fn tally<K: Key + Copy + Owned>(amounts: [(K, Int)]) -> Counts<K> fails Problem<K> {
-  claim succeeds
-    == every (key, count) in amounts { count >= 0 and asked(amounts, key) <= Int.max_value() }
-  claim if first_negative(amounts) is some(key) { fails :negative_count(named) and named == key }
-  claim if fails problem { problem is :negative_count(_) | :too_many(_) }
-  claim if succeeds {
-    every item: K { count_of(result, item) == asked(amounts, item) }
-  }
-
-  for (key, count) in amounts { check_count(key, count) }
-
-  var sums = Counts<K>()
-  for (key, count) in amounts {
-    if count > room_for(sums, key) { fail :too_many(key) }
-    adjust(edit sums, key, count)
-  }
-
-  sums
 }
 
 // The claims above are written in terms of these definitions.
@@ -734,15 +674,4 @@ spec fn Bag.withdraws_the_rest(
 
 spec fn Bag.can_make_none_of(self, items: Map<K, Int>) -> Bool {
   every item, _ in items { not can_be_made(@stock, @repackable, item) }
-}
-
-spec fn lack_of<K: Key>(missing: Map<K, Int>, item: K) -> Int { missing.get(item) else 0 }
-
-spec fn asked<K: Key>(request: [(K, Int)], item: K) -> Int {
-  request.sum(((key, count)) => if key == item { count } else { 0 })
-}
-
-// The first item that's listed with a negative count.
-spec fn first_negative<K: Key + Copy>(amounts: [(K, Int)]) -> K? {
-  amounts[try amounts.find_where(((_, count)) => count < 0)].0
 }
