@@ -4,9 +4,12 @@
 
 pub module
 
+part claim_terms
+
 import ./core/amounts {
   asked, check_count, first_negative, lack_of, multiplied, shortfall, tally, tally_one,
 }
+import ./core/carrying_out { open_all, repack_all }
 import ./core/counts { Counts, adjust, count_of, held, quantity, to_map }
 import ./core/filling
 import ./core/keys { are_packs_renamed, former_key, is_count_moved, move_count, replace_key }
@@ -541,47 +544,6 @@ pub fn Bag.assemble(edit self, pack: K, count: Int) -> Plan<K> fails Problem<K> 
   plan
 }
 
-fn open_all<K: Key + Copy + Owned>(edit stock: Stock<K>, openings: [Batch<K>]) {
-  proved require can_follow(stock, openings)
-  claim every batch in openings {
-    count_of(stock.totals, batch.pack) < count_of(old stock.totals, batch.pack)
-  }
-
-  claim every item: K {
-    count_of(stock.loose, item) == loose_after(old stock, openings, item)
-      and count_of(stock.totals, item)
-        == count_of(old stock.totals, item) - count_in(openings, item)
-      and (stock.catalog.packs.has(item) or count_in(openings, item) == 0)
-  }
-
-  prove every batch in openings { batch.count > 0 and stock.catalog.packs.has(batch.pack) }
-  for at, batch in openings {
-    invariant identical(stock.catalog, old stock.catalog)
-    invariant every item: K {
-      count_of(stock.loose, item) == loose_after(old stock, openings[..at], item)
-    }
-
-    invariant every item: K {
-      count_of(stock.totals, item)
-        == count_of(old stock.totals, item) - count_in(openings[..at], item)
-    }
-
-    stock.open(batch.pack, batch.count)
-  }
-}
-
-fn repack_all<K: Key + Copy + Owned>(edit stock: Stock<K>, repacks: [Batch<K>]) {
-  proved require is_in_default_order(stock.catalog, repacks) and can_repack(stock, [], repacks)
-  claim has_repacked(old stock, stock, repacks)
-
-  for at, batch in repacks {
-    invariant has_repacked(old stock, stock, repacks[..at])
-
-    prove every item: K { loose_at_end(old stock, [], repacks[..at + 1], item) >= 0 }
-    stock.open(batch.pack, -batch.count)
-  }
-}
-
 fn Bag.check_pack(self, key: K) fails Problem<K> {
   if not @is_pack(key) { fail :not_a_pack(key) }
 }
@@ -594,84 +556,4 @@ fn Bag.check_repack(self, pack: K, count: Int) fails Problem<K> {
 
 fn Bag.check_loose(self, key: K, count: Int) fails Problem<K> {
   if count > @loose(key) { fail :short(Map.of_pairs([(key, count - @loose(key))])) }
-}
-
-// The claims above are written in terms of these definitions.
-
-spec fn has_same_basic_totals<K: Key + Copy + Owned>(before: Bag<K>, after: Bag<K>) -> Bool {
-  every item: K {
-    before.is_pack(item) or after.total(item) == before.total(item)
-  }
-}
-
-// Whether this many loose packs were replaced by their contents, or the opposite if it's negative.
-spec fn has_opened<K: Key + Copy + Owned>(
-  before: Bag<K>,
-  after: Bag<K>,
-  pack: K,
-  count: Int,
-) -> Bool {
-  every item: K {
-    after.loose(item) - before.loose(item)
-      == if item == pack {
-        -count
-      } else {
-        count * quantity(before.stock.catalog.packs, pack, item)
-      }
-  }
-}
-
-spec fn has_repacked<K: Key + Copy + Owned>(
-  before: Stock<K>,
-  after: Stock<K>,
-  repacks: [Batch<K>],
-) -> Bool {
-  identical(after.catalog, before.catalog) and every item: K {
-    more = count_of(after.totals, item) - count_of(before.totals, item)
-    count_of(after.loose, item) == loose_at_end(before, [], repacks, item)
-      and (more == 0 or (more > 0 and before.catalog.packs.has(item)))
-  }
-}
-
-// It's an allowed way to get what's wanted loose. No other makes fewer of any kind, or leaves a
-// pack sealed with nothing more opened or made in its place.
-spec fn Bag.is_best_way(
-  self,
-  wanted: Counts<K>,
-  purpose: Purpose<K>,
-  openings: [Batch<K>],
-  repacks: [Batch<K>],
-) -> Bool {
-  is_allowed_way(@stock, @policy.kept, @repackable, wanted, purpose, openings, repacks)
-    and makes_fewest(@stock, @policy.kept, @repackable, wanted, purpose, repacks)
-    and opens_none_to_spare(@stock, @policy.kept, @repackable, wanted, purpose, openings, repacks)
-    and every pack: K {
-      count_in(openings, pack) == 0 or count_in(repacks, pack) == 0
-    }
-}
-
-spec fn Bag.can_follow_plan(self, plan: Plan<K>) -> Bool {
-  can_follow(@stock, plan.openings)
-    and is_in_default_order(@stock.catalog, plan.repacks)
-    and can_repack(@stock, plan.openings, plan.repacks)
-}
-
-// The openings and leftovers keep a withdrawal's rules, for all that's needed and isn't made.
-spec fn Bag.withdraws_the_rest(
-  self,
-  wanted: Counts<K>,
-  purpose: Purpose<K>,
-  plan: Plan<K>,
-  repacks: [Batch<K>],
-) -> Bool {
-  any taken: Counts<K> {
-    is_taken(@stock.catalog.packs, wanted, repacks, taken)
-      and meets(@stock, @policy.kept, taken, plan.openings, purpose)
-      and opens_only_for_needs(@stock, taken, plan.openings)
-      and are_leftovers(@stock, taken, plan.openings, plan.leftovers)
-  }
-}
-
-spec fn Bag.can_make_none_of(self, items: Map<K, Int>) -> Bool {
-  every item, _ in items { not can_be_made(@stock, @repackable, item) }
 }
