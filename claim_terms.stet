@@ -8,6 +8,18 @@ spec fn has_same_basic_totals<K: Key + Copy + Owned>(before: Bag<K>, after: Bag<
   }
 }
 
+// Each basic item's total has fallen by just how many were wanted, by themselves or inside packs.
+spec fn has_only_handed_over<K: Key + Copy + Owned>(
+  before: Bag<K>,
+  after: Bag<K>,
+  wanted: Counts<K>,
+) -> Bool {
+  every item: K {
+    before.is_pack(item)
+      or after.total(item) == before.total(item) - before.stock.catalog.total_in(wanted, item)
+  }
+}
+
 // Whether this many loose packs were replaced by their contents, or the opposite if it's negative.
 spec fn has_opened<K: Key + Copy + Owned>(
   before: Bag<K>,

@@ -342,8 +342,6 @@ pub fn Bag.plan(self, request: [(K, Int)]) -> Plan<K> fails Problem<K> {
 // Takes out all of a request or none of it. It uses loose items first, and opens packs for the
 // rest.
 pub fn Bag.withdraw(edit self, request: [(K, Int)]) -> Plan<K> fails Problem<K> {
-  spec packs = old @stock.catalog.packs
-
   claim if fails { identical(self, old self) }
   claim if first_negative(request) is some(key) { fails :negative_count(named) and named == key }
 
@@ -357,14 +355,7 @@ pub fn Bag.withdraw(edit self, request: [(K, Int)]) -> Plan<K> fails Problem<K> 
   }
 
   // No basic item leaves the bag unless it was asked for, or is inside a pack that was.
-  claim if succeeds {
-    any gone: Counts<K> {
-      every item: K {
-        count_of(gone, item) == asked(request, item) + held(packs, gone, item)
-          and (packs.has(item) or @total(item) == (old self).total(item) - count_of(gone, item))
-      }
-    }
-  }
+  claim if succeeds { has_only_handed_over(old self, self, tally(request)) }
 
   // Each kind that it opens still has its number to keep sealed.
   claim if succeeds {
@@ -420,12 +411,7 @@ pub fn Bag.fill(edit self, request: [(K, Int)]) -> Plan<K> fails Problem<K> {
   }
 
   // No basic item leaves the bag unless it was asked for, or is inside a pack that was.
-  claim if succeeds {
-    every item: K {
-      @is_pack(item)
-        or @total(item) == (old self).total(item) - @stock.catalog.total_in(tally(request), item)
-    }
-  }
+  claim if succeeds { has_only_handed_over(old self, self, tally(request)) }
 
   // Each kind that it opens still has its number to keep sealed.
   claim if succeeds {

@@ -157,12 +157,6 @@ pub fn Stock.remove(edit self, items: Counts<K>) {
     count_of(@loose, item) == count_of(old @loose, item) - count_of(items, item)
   }
 
-  claim any gone: Counts<K> {
-    are_totals(@catalog.packs, items, gone) and every item: K {
-      count_of(@totals, item) == count_of(old @totals, item) - count_of(gone, item)
-    }
-  }
-
   lost = @catalog.totals_of(items) catch _ { panic("the bag's own totals fit in an Int") }
 
   // Only loose items leave, so what's lost is within the bag's totals.
