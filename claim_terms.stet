@@ -46,9 +46,11 @@ spec fn Bag.is_best_way(
   openings: [Batch<K>],
   repacks: [Batch<K>],
 ) -> Bool {
-  is_allowed_way(@stock, @policy.kept, @repackable, wanted, purpose, openings, repacks)
-    and makes_fewest(@stock, @policy.kept, @repackable, wanted, purpose, repacks)
-    and opens_none_to_spare(@stock, @policy.kept, @repackable, wanted, purpose, openings, repacks)
+  is_allowed_way(@stock, @policy.kept, @policy.repackable, wanted, purpose, openings, repacks)
+    and makes_fewest(@stock, @policy.kept, @policy.repackable, wanted, purpose, repacks)
+    and opens_none_to_spare(
+      @stock, @policy.kept, @policy.repackable, wanted, purpose, openings, repacks,
+    )
     and every pack: K {
       count_in(openings, pack) == 0 or count_in(repacks, pack) == 0
     }
@@ -77,5 +79,5 @@ spec fn Bag.withdraws_the_rest(
 }
 
 spec fn Bag.can_make_none_of(self, items: Map<K, Int>) -> Bool {
-  every item, _ in items { not can_be_made(@stock, @repackable, item) }
+  every item, _ in items { not can_be_made(@stock, @policy.repackable, item) }
 }

@@ -17,7 +17,8 @@ import ./core/openings {
   Purpose, are_leftovers, can_follow, count_in, has_none_to_spare, loose_after, meets,
   opens_only_for_needs,
 }
-import ./core/planner { Policy }
+import ./core/planner
+import ./core/policy { Policy }
 import ./core/problem
 import ./core/repacks {
   can_be_made, can_repack, inner_first_is_enough, is_allowed_way, is_in_default_order,
@@ -29,21 +30,19 @@ pub type Batch<K: Owned> = openings.Batch<K>
 pub type Plan<K: Key + Owned> = planner.Plan<K>
 pub type Problem<K: Key + Owned> = problem.Problem<K>
 
-pub type Bag<K: Key + Copy + Owned> {
-  stock: Stock<K>,
-  policy: Policy<K> = Policy {},
-  repackable: Set<K> = Set(),
-}
+pub type Bag<K: Key + Copy + Owned> { stock: Stock<K>, policy: Policy<K> = Policy {} }
   // Only packs have settings, so a key that's given up starts afresh.
   claim every key: K {
     @stock.catalog.packs.has(key)
-      or not (@policy.preferred.has(key) or @policy.kept.has(key) or @repackable.has(key))
+      or not (@policy.preferred.has(key) or @policy.kept.has(key) or @policy.repackable.has(key))
   }
   // Each part of a bag is changed only by the calls that are for that.
   claim every method except [define, rename] { identical(@stock.catalog, old @stock.catalog) }
   claim every method except [prefer, rename] { identical(@policy.preferred, old @policy.preferred) }
   claim every method except [keep_sealed, rename] { identical(@policy.kept, old @policy.kept) }
-  claim every method except [allow_repacking, rename] { identical(@repackable, old @repackable) }
+  claim every method except [allow_repacking, rename] {
+    identical(@policy.repackable, old @policy.repackable)
+  }
   claim every method except [add, remove, open, repack, withdraw, fill, assemble, rename] {
     identical(@stock.loose, old @stock.loose) and identical(@stock.totals, old @stock.totals)
   }
@@ -97,7 +96,7 @@ pub fn Bag.rename(edit self, old_key: K, new_key: K) fails Problem<K> {
       former = former_key(packs, old_key, new_key, key)
       @policy.preferred.position(key) == (old @policy).preferred.position(former)
         and @kept_sealed(key) == (old self).kept_sealed(former)
-        and @repackable.has(key) == (old @repackable).has(former)
+        and @policy.repackable.has(key) == (old @policy).repackable.has(former)
     }
   }
 
@@ -134,7 +133,7 @@ pub fn Bag.rename(edit self, old_key: K, new_key: K) fails Problem<K> {
   @stock.rename(old_key, new_key)
   replace_key(edit @policy.preferred, old_key, new_key)
   move_count(edit @policy.kept, old_key, new_key)
-  replace_key(edit @repackable, old_key, new_key)
+  replace_key(edit @policy.repackable, old_key, new_key)
 }
 
 pub fn Bag.is_pack(self, key: K) -> Bool { @stock.catalog.packs.has(key) }
@@ -232,25 +231,25 @@ pub fn Bag.open(edit self, pack: K, count: Int) fails Problem<K> {
 // Says whether `repack` may make this kind of pack. Until then, it may not.
 pub fn Bag.allow_repacking(edit self, pack: K, is_allowed: Bool = true) fails Problem<K> {
   claim succeeds == (old self).is_pack(pack)
-  claim if fails { identical(self, old self) } else { @repackable.has(pack) == is_allowed }
+  claim if fails { identical(self, old self) } else { @policy.repackable.has(pack) == is_allowed }
   claim every other: K {
-    other == pack or @repackable.has(other) == (old @repackable).has(other)
+    other == pack or @policy.repackable.has(other) == (old @policy).repackable.has(other)
   }
 
   @check_pack(pack)
-  if is_allowed { @repackable.add(pack) } else { @repackable.swap_remove(pack) }
+  if is_allowed { @policy.repackable.add(pack) } else { @policy.repackable.swap_remove(pack) }
 }
 
 // The largest count that `repack` would accept.
 pub fn Bag.most_repackable(self, pack: K) -> Int {
-  claim if @repackable.has(pack) and @stock.catalog.packs.get(pack) is some(contents) {
+  claim if @policy.repackable.has(pack) and @stock.catalog.packs.get(pack) is some(contents) {
     (every item, each in contents { result * each <= @loose(item) })
       and any item, each in contents { (result + 1) * each > @loose(item) }
   } else {
     result == 0
   }
 
-  if not @repackable.has(pack) { return 0 }
+  if not @policy.repackable.has(pack) { return 0 }
   @stock.catalog.packs[pack].map((item, each) => @loose(item) / each).min()
     else panic("no pack is empty")
 }
@@ -259,7 +258,7 @@ pub fn Bag.most_repackable(self, pack: K) -> Int {
 pub fn Bag.repack(edit self, pack: K, count: Int) fails Problem<K> {
   claim succeeds
     == (count >= 0
-      and (old @repackable).has(pack)
+      and (old @policy).repackable.has(pack)
       and (old @stock).catalog.packs.get(pack) is some(contents)
       and every item, each in contents { count * each <= (old self).loose(item) })
   claim if fails :short(missing) {
@@ -384,12 +383,12 @@ pub fn Bag.plan_fill(self, request: [(K, Int)]) -> Plan<K> fails Problem<K> {
 
   // A request that opening and allowed repacking could meet is never refused.
   claim if fails and tally(request) returns wanted {
-    is_out_of_reach(@stock, @policy.kept, @repackable, wanted, :hand_over)
+    is_out_of_reach(@stock, @policy.kept, @policy.repackable, wanted, :hand_over)
   }
 
   claim if fails :short(missing) { @can_make_none_of(missing) }
 
-  plan = filling.plan(@stock, @policy, @repackable, tally(request), :hand_over).0
+  plan = filling.plan(@stock, @policy, tally(request), :hand_over).0
   proof inner_first_is_enough(@stock, plan.openings, plan.repacks)
   plan
 }
@@ -420,7 +419,7 @@ pub fn Bag.fill(edit self, request: [(K, Int)]) -> Plan<K> fails Problem<K> {
 
   // The new packs would all leave at once, so it's quicker to take out what goes into them.
   wanted = tally(request)
-  (plan, taken) = filling.plan(@stock, @policy, @repackable, wanted, :hand_over)
+  (plan, taken) = filling.plan(@stock, @policy, wanted, :hand_over)
   open_all(edit @stock, plan.openings)
   @stock.remove(taken)
   prove every item: K {
@@ -458,16 +457,14 @@ pub fn Bag.most_fillable(self, key: K) -> Int {
 
 // Whether `plan_fill` would succeed, without working out the openings.
 fn Bag.can_fill(self, request: [(K, Int)]) -> Bool {
-  _ = filling.sources(@stock, @policy.kept, @repackable, tally(request), :hand_over) catch _ {
-    return false
-  }
+  _ = filling.sources(@stock, @policy, tally(request), :hand_over) catch _ { return false }
 
   true
 }
 
 // Previews `assemble`, and changes nothing.
 pub fn Bag.plan_assembly(self, pack: K, count: Int) -> Plan<K> fails Problem<K> {
-  spec is_allowed = can_be_made(@stock, @repackable, pack) and count >= 0
+  spec is_allowed = can_be_made(@stock, @policy.repackable, pack) and count >= 0
 
   claim if succeeds { is_allowed and @can_follow_plan(result) }
 
@@ -482,14 +479,14 @@ pub fn Bag.plan_assembly(self, pack: K, count: Int) -> Plan<K> fails Problem<K> 
 
   // An assembly that opening and allowed repacking could achieve is never refused.
   claim if fails and is_allowed and multiplied(@stock.catalog.packs[pack], count) returns contents {
-    is_out_of_reach(@stock, @policy.kept, @repackable, contents, :assemble(pack))
+    is_out_of_reach(@stock, @policy.kept, @policy.repackable, contents, :assemble(pack))
   }
 
   claim if fails :short(missing) { @can_make_none_of(missing) }
 
   @check_repack(pack, count)
   contents = multiplied(@stock.catalog.packs[pack], count)
-  var plan = filling.plan(@stock, @policy, @repackable, contents, :assemble(pack)).0
+  var plan = filling.plan(@stock, @policy, contents, :assemble(pack)).0
   spec inner = plan.repacks
   if count > 0 { plan.repacks.push(Batch { pack, count }) }
   prove plan.repacks[..plan.repacks.size - min(count, 1)] == inner
@@ -537,7 +534,7 @@ fn Bag.check_pack(self, key: K) fails Problem<K> {
 fn Bag.check_repack(self, pack: K, count: Int) fails Problem<K> {
   @check_pack(pack)
   check_count(pack, count)
-  if not @repackable.has(pack) { fail :not_repackable(pack) }
+  if not @policy.repackable.has(pack) { fail :not_repackable(pack) }
 }
 
 fn Bag.check_loose(self, key: K, count: Int) fails Problem<K> {

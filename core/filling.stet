@@ -13,7 +13,8 @@ import ./openings {
   loose_after, meets, opens_no_more, opens_only_for_needs, released, released_is_directly_inside,
 }
 import ./pile { Pile }
-import ./planner { Plan, Policy }
+import ./planner { Plan }
+import ./policy { Policy }
 import ./problem { Problem }
 import ./repacks {
   can_be_made, is_allowed_way, is_in_default_order, is_inner, is_out_of_reach, is_taken,
@@ -29,14 +30,14 @@ pub data Sources<K: Key + Owned> { taken: Counts<K>, repacks: List<Batch<K>> }
 pub fn plan<K: Key + Copy + Owned>(
   stock: Stock<K>,
   policy: Policy<K>,
-  repackable: Set<K>,
   wanted: Counts<K>,
   purpose: Purpose<K>,
 ) -> (Plan<K>, Counts<K>) fails Problem<K> {
   spec kept = policy.kept
+  spec repackable = policy.repackable
 
   proved require every item, _ in wanted { is_inner(stock.catalog, purpose, item) }
-  claim fails == (sources(stock, kept, repackable, wanted, purpose) fails)
+  claim fails == (sources(stock, policy, wanted, purpose) fails)
   claim if fails { is_out_of_reach(stock, kept, repackable, wanted, purpose) }
   claim if fails :short(missing) {
     every item, _ in missing { not can_be_made(stock, repackable, item) }
@@ -63,7 +64,7 @@ pub fn plan<K: Key + Copy + Owned>(
     every batch in result.0.repacks { is_inner(stock.catalog, purpose, batch.pack) }
   }
 
-  Sources { taken, repacks } = sources(stock, policy.kept, repackable, wanted, purpose)
+  Sources { taken, repacks } = sources(stock, policy, wanted, purpose)
   withdrawal = planner.plan(stock, policy, taken, purpose)
   proof plan_is_allowed(
     stock, kept, repackable, wanted, purpose, taken, withdrawal.openings, repacks,
@@ -76,12 +77,13 @@ pub fn plan<K: Key + Copy + Owned>(
 
 pub fn sources<K: Key + Copy + Owned>(
   stock: Stock<K>,
-  kept: Counts<K>,
-  repackable: Set<K>,
+  policy: Policy<K>,
   wanted: Counts<K>,
   purpose: Purpose<K>,
 ) -> Sources<K> fails Problem<K> {
   spec packs = stock.catalog.packs
+  spec kept = policy.kept
+  spec repackable = policy.repackable
 
   proved require every item, _ in wanted { is_inner(stock.catalog, purpose, item) }
   claim if fails { is_out_of_reach(stock, kept, repackable, wanted, purpose) }
@@ -103,7 +105,7 @@ pub fn sources<K: Key + Copy + Owned>(
   }
 
   catalog = stock.catalog
-  var supply = Supply.new(stock, kept, purpose), needed = Pile<K>.new()
+  var supply = Supply.new(stock, policy.kept, purpose), needed = Pile<K>.new()
   var repacks = List<Batch<K>>(), missing = Counts<K>()
   spec var level = Int.max_value()
   catalog.pile_up(edit needed, wanted, 1)
@@ -143,7 +145,7 @@ pub fn sources<K: Key + Copy + Owned>(
     prove has_come_down_to(supply, repacks, level)
     prove is_last_resort(supply, repackable, wanted, repacks, missing)
     if lack == 0 { continue }
-    if repackable.has(item) and catalog.packs.get(item) is some(contents) {
+    if policy.repackable.has(item) and catalog.packs.get(item) is some(contents) {
       spec (before, pack) = (repacks, item)
       repacks.push(Batch { pack: item, count: lack })
       proof one_more_is_made(supply, before, repacks, pack, lack)

@@ -25,6 +25,7 @@ import ./openings {
   opens_only_for_needs, released_is_directly_inside, sets_aside, totals_cover,
 }
 import ./pile { Pile }
+import ./policy { Policy }
 import ./problem { Problem }
 import ./stock { Stock }
 import ./surplus { Surplus }
@@ -47,14 +48,6 @@ pub fn Plan.opened<K: Key + Copy + Owned>(self) -> Map<K, Int> {
   var counts = Map<K, Int>()
   for batch in @openings { counts.get_or_insert(batch.pack, 0) += batch.count }
   counts
-}
-
-// The user's choices about opening packs.
-pub data Policy<K: Key + Owned> {
-  // These packs have their turns first, in this order.
-  preferred: Set<K> = Set(),
-  // Opening never brings a pack's total below this.
-  kept: Counts<K> = Map(),
 }
 
 type Planner<K: Key + Copy + Owned> {

@@ -6,7 +6,8 @@
 
 import packbag { Batch, Plan }
 import ../core/counts { Counts, Positive }
-import ../core/planner { Policy }
+import ../core/planner
+import ../core/policy { Policy }
 import ../core/stock { Stock }
 import ./model { Model, Tally, change, count_in, tally }
 
