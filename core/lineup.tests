@@ -1,18 +1,14 @@
 import ../tests/words { in_order }
-import ./counts { Counts }
+import ./amounts { tally }
 
 // A box, a tin and a kit each hold a bolt, a case holds 2 boxes, and a crate a case and a tin.
 fn lined_up(loose: [(Text, Int)], batches: [(Text, Int)]) -> Text {
   var stock = Stock<Text>.new()
-  for pack in ["box", "tin", "kit"] { stock.define(pack, counted([("bolt", 1)])) }
-  stock.define("case", counted([("box", 2)]))
-  stock.define("crate", counted([("case", 1), ("tin", 1)]))
-  stock.add(counted(loose))
+  for pack in ["box", "tin", "kit"] { stock.define(pack, tally([("bolt", 1)])) }
+  stock.define("case", tally([("box", 2)]))
+  stock.define("crate", tally([("case", 1), ("tin", 1)]))
+  stock.add(tally(loose))
   in_order(line_up(stock, batches.map(((pack, count)) => Batch { pack, count })))
-}
-
-fn counted(amounts: [(Text, Int)]) -> Counts<Text> {
-  Map.of(amounts, ((key, count)) => (key, Positive(count)))
 }
 
 test "empty batches are left out, and neighbors of one kind are joined" {

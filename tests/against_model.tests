@@ -3,7 +3,9 @@
 import packbag { Bag, Plan, Problem }
 import random
 import ./model { Model, Tally, change, checked_tally, count_in, renamed, tally }
-import ./sparing_model { draft_for, finish }
+import ./real_draft { draft_for }
+import ./shortages { shortage }
+import ./sparing_model { finish }
 
 const key_count = 8
 
@@ -96,7 +98,7 @@ fn compare(steps: [Step]) {
       }
       // `compare_plans` has checked the preview's shortage, and this has to be the same one.
       (:withdraw(request), some(:short(missing))) =>
-        expect expected is some(:short(_)) and missing == shortage(bag, widened(request))
+        expect expected is some(:short(_)) and missing == shortage(() => bag.plan(widened(request)))
       (_, problem) => expect problem == expected
     }
 
@@ -148,7 +150,7 @@ fn compare_plans(bag: Bag<Int>, model: Model, request: [(Int, Int)]) {
   } else {
     // Only part of a refused request could leave the bag, and the model takes it that all would. So
     // it's asked about that part, which has to be all that can be had.
-    missing = shortage(bag, request)
+    missing = shortage(() => bag.plan(request))
     var part = tally(request)
     for item, count in missing { change(edit part, item, -count) }
     expect not missing.is_empty() and can_meet(model, part)
@@ -161,11 +163,6 @@ fn compare_plans(bag: Bag<Int>, model: Model, request: [(Int, Int)]) {
 fn has_one_route(model: Model, opened: [Int], kind: Int) -> Bool {
   holders = opened.filter(pack => model.packs[pack].has(kind))
   holders.size <= 1 and holders.all(pack => has_one_route(model, opened, pack))
-}
-
-fn shortage(bag: Bag<Int>, request: [(Int, Int)]) -> Tally {
-  _ = bag.plan(request) catch :short(missing) { return missing }
-  Map()
 }
 
 fn can_meet(model: Model, request: Tally) -> Bool { model.draft(request).missing.is_empty() }

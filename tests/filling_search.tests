@@ -3,6 +3,7 @@
 import packbag { Bag, Batch, Plan, Problem }
 import random
 import ./model { Model, Tally, change, count_in, tally }
+import ./shortages { shortage }
 
 // Keys below `first_pack` are basic, and each other key is a pack of lower ones.
 const key_count = 7
@@ -26,7 +27,7 @@ test "an order is refused only if no way would meet it, and then nothing changes
 test "no way makes fewer of any kind, or opens fewer with nothing more in their place" {
   world = random_world(each(0..2000))
   plan = world.preview() catch :short(_) { return }
-  planned = Way { opened: plan.opened(), made: counted(plan.repacks) }
+  planned = Way { opened: plan.opened(), made: by_kind(plan.repacks) }
   ways = world.ways()
   expect ways.has(planned)
   for way in ways {
@@ -38,7 +39,7 @@ test "no way makes fewer of any kind, or opens fewer with nothing more in their 
 test "following a preview by hand leaves the bag as the call does" {
   var world = random_world(each(0..2000))
   plan = world.preview() catch :short(_) { return }
-  made = counted(plan.repacks)
+  made = by_kind(plan.repacks)
   expect plan.repacks.map(batch => batch.pack) == world.model.defined.filter(pack => made.has(pack))
 
   var by_hand = copy world.model
@@ -80,7 +81,7 @@ test "a request that a withdrawal can meet is filled in just the same way" {
 
 test "a shopping list has just what it would take, and nothing that could be made" {
   world = random_world(each(0..2000))
-  missing = world.shortage()
+  missing = shortage(() => world.preview())
   expect world.with_more(missing).preview() succeeds
   for item, _ in missing {
     expect not world.model.repackable.has(item)
@@ -125,11 +126,6 @@ fn World.preview(self) -> Plan<Int> fails Problem<Int> {
 fn World.carry_out(edit self) -> Plan<Int> fails Problem<Int> {
   batch = @assembled else return @bag.fill(@request.into_list())
   @bag.assemble(batch.pack, batch.count)
-}
-
-fn World.shortage(self) -> Tally {
-  _ = @preview() catch :short(missing) { return missing }
-  Map()
 }
 
 fn World.with_more(self, items: Tally) -> World {
@@ -178,7 +174,7 @@ fn World.ways_from(self, pack: Int, loose: Tally, way: Way) -> List<Way> {
   ways
 }
 
-fn counted(batches: [Batch<Int>]) -> Tally {
+fn by_kind(batches: [Batch<Int>]) -> Tally {
   tally(batches.map(batch => (batch.pack, batch.count)))
 }
 

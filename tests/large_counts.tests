@@ -4,7 +4,9 @@ import packbag { Bag, Plan }
 import random
 import ./leaping_model { Row, Shelf, key_count, zeros }
 import ./model { Model, tally }
-import ./sparing_model { draft_for, finish }
+import ./real_draft { draft_for }
+import ./shortages { shortage }
+import ./sparing_model { finish }
 
 // Keys below this are basic.
 const first_pack = 2
@@ -100,7 +102,7 @@ fn compare(take world: World) {
   shelf = world.shelf
 
   // If the request is refused, the part of it that isn't short has to be all that can be had.
-  missing = shortage(world.bag, world.request)
+  missing = row_of(shortage(() => world.bag.plan(amounts_in(world.request))))
   var part = copy world.request
   for key in 0..key_count { part[key] -= missing[key] }
   for key in 0..key_count {
@@ -110,11 +112,11 @@ fn compare(take world: World) {
   }
 
   expected = shelf.draft(part)
-  (model, request) = (model_of(shelf), tally(listed(part)))
+  (model, request) = (model_of(shelf), tally(amounts_in(part)))
   draft = Plan { openings: draft_for(model, request), leftovers: Map() }
   expect expected.missing == zeros and row_of(draft.opened()) == expected.opened
 
-  plan = world.bag.withdraw(listed(part))
+  plan = world.bag.withdraw(amounts_in(part))
   expect plan == finish(model, request, draft.openings)
 
   opened = row_of(plan.opened())
@@ -128,17 +130,12 @@ fn compare(take world: World) {
 fn model_of(shelf: Shelf) -> Model {
   defined = List.filled_by(key_count - first_pack, at => first_pack + at)
   Model {
-    packs: Map.of(defined, pack => (pack, tally(listed(shelf.contents[pack])))),
-    loose: tally(listed(shelf.loose)),
+    packs: Map.of(defined, pack => (pack, tally(amounts_in(shelf.contents[pack])))),
+    loose: tally(amounts_in(shelf.loose)),
     defined,
     preferred: shelf.preferred,
-    kept: tally(listed(shelf.kept)),
+    kept: tally(amounts_in(shelf.kept)),
   }
-}
-
-fn shortage(bag: Bag<Int>, request: Row) -> Row {
-  _ = bag.plan(listed(request)) catch :short(missing) { return row_of(missing) }
-  zeros
 }
 
 fn random_world(seed: Int) -> World {
@@ -148,7 +145,7 @@ fn random_world(seed: Int) -> World {
       shelf.contents[pack][rng.below(pack)] = 1 + rng.below(if rng.below(5) == 0 { 999 } else { 4 })
     }
 
-    bag.define(pack, listed(shelf.contents[pack]))
+    bag.define(pack, amounts_in(shelf.contents[pack]))
   }
 
   var keys = List.filled_by(key_count, key => key)
@@ -197,7 +194,9 @@ fn up_to(edit rng: random.Rng, most: i128) -> i128 {
   }
 }
 
-fn listed(row: Row) -> List<(Int, Int)> { List.filled_by(key_count, key => (key, Int(row[key]))) }
+fn amounts_in(row: Row) -> List<(Int, Int)> {
+  List.filled_by(key_count, key => (key, Int(row[key])))
+}
 
 fn row_of(counts: Map<Int, Int>) -> Row {
   var row = zeros

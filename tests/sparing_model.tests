@@ -2,27 +2,10 @@
 // with the real one, and copes with counts of any size.
 //
 // Which packs stay sealed may depend on how the draft lists a run, which the other models don't
-// know. So they check the real draft, and this one starts from it.
+// know. So they check the real draft, from real_draft.tests, and this one starts from it.
 
 import packbag { Batch, Plan }
-import ../core/counts { Counts, Positive }
-import ../core/planner
-import ../core/policy { Policy }
-import ../core/stock { Stock }
 import ./model { Model, Tally, change, count_in, tally }
-
-// The real planner's draft, for a bag like this model.
-pub fn draft_for(model: Model, request: Tally) -> List<Batch<Int>> {
-  var stock = Stock<Int>.new()
-  for pack in model.defined { stock.define(pack, counted(model.packs[pack])) }
-  stock.add(counted(model.loose))
-  policy = Policy { preferred: Set.of(model.preferred), kept: counted(model.kept) }
-  planner.draft(stock, policy, counted(request))
-}
-
-fn counted(counts: Tally) -> Counts<Int> {
-  Map.of(tally(counts.into_list()).into_list(), ((key, count)) => (key, Positive(count)))
-}
 
 pub fn finish(model: Model, request: Tally, draft: [Batch<Int>]) -> Plan<Int> {
   var remaining = copy draft
