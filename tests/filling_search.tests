@@ -4,10 +4,9 @@ import packbag { Bag, Batch, Plan, Problem }
 import random
 import ./model { Model, Tally, change, count_in, tally }
 import ./shortages { shortage }
+import ./small_bags { Shape, SmallBag, first_pack, random_bag }
 
-// Keys below `first_pack` are basic, and each other key is a pack of lower ones.
 const key_count = 7
-const first_pack = 2
 
 // An assembly hands nothing over, so its request is empty.
 data World { bag: Bag<Int>, model: Model, request: Tally = Map(), assembled: Batch<Int>? = none }
@@ -183,33 +182,13 @@ fn is_within(counts: Tally, most: Tally) -> Bool {
 }
 
 fn random_world(seed: Int) -> World {
-  var rng = random.new(seed), bag = Bag<Int>.new(), model = Model {}
-  var packs = List.filled_by(key_count - first_pack, at => first_pack + at)
-  rng.shuffle(edit packs)
-  for pack in packs {
-    contents = List.filled_by(1 + rng.below(3), _ => (rng.below(pack), 1 + rng.below(3) / 2))
-    bag.define(pack, contents)
-    model.define(pack, tally(contents))
+  var rng = random.new(seed)
+  shape = Shape { key_count, most_listed: 3, quantities: [1, 1, 2], kept_one_in: 2, most_basic: 44 }
+  SmallBag { bag, model, favorite } = random_bag(edit rng, shape)
+  if rng.below(2) == 0 and model.repackable.has(favorite) {
+    return World { bag, model, assembled: Batch { pack: favorite, count: rng.below(9) } }
   }
 
-  for pack in packs {
-    (kept, is_allowed) = (if rng.below(2) == 0 { rng.below(5) } else { 0 }, rng.below(5) > 0)
-    bag.keep_sealed(pack, kept)
-    model.keep_sealed(pack, kept)
-    bag.allow_repacking(pack, is_allowed)
-    model.allow_repacking(pack, is_allowed)
-  }
-
-  rng.shuffle(edit packs)
-  bag.prefer(packs[..rng.below(packs.size + 1)])
-  stock = List.filled_by(key_count, key => (key, rng.below(if key < first_pack { 45 } else { 4 })))
-  var world = World { bag, model }.with_more(tally(stock))
-  if rng.below(2) == 0 and model.repackable.has(packs[0]) {
-    world.assembled = Batch { pack: packs[0], count: rng.below(9) }
-  } else {
-    world.request =
-      tally(List.filled_by(1 + rng.below(3), _ => (rng.below(key_count), rng.below(9))))
-  }
-
-  world
+  request = tally(List.filled_by(1 + rng.below(3), _ => (rng.below(key_count), rng.below(9))))
+  World { bag, model, request }
 }

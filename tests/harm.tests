@@ -3,8 +3,8 @@
 import packbag { Bag, Plan }
 import random
 import ./model { Model, Tally, count_in, tally }
+import ./small_bags { Shape, SmallBag, first_pack, random_bag }
 
-// Keys 0 and 1 are basic, and each other key is a pack of lower ones.
 const key_count = 6
 
 data World { bag: Bag<Int>, model: Model, request: List<(Int, Int)> }
@@ -93,7 +93,7 @@ fn one_by_one(plan: Plan<Int>) -> List<Int> {
 // lower one.
 fn can_be_met(model: Model, request: Tally, pack: Int, opened: [Int], most: Tally) -> Bool {
   var trial = copy model
-  if pack < 2 {
+  if pack < first_pack {
     for item, count in request {
       trial.remove(item, count) catch :short(_) { return false }
     }
@@ -111,29 +111,9 @@ fn can_be_met(model: Model, request: Tally, pack: Int, opened: [Int], most: Tall
 }
 
 fn random_world(seed: Int) -> World {
-  var rng = random.new(seed), bag = Bag<Int>.new(), model = Model {}
-  var packs = List.filled_by(key_count - 2, at => at + 2)
-  rng.shuffle(edit packs)
-  for pack in packs {
-    contents = List.filled_by(1 + rng.below(2), _ => (rng.below(pack), 1 + rng.below(2)))
-    bag.define(pack, contents)
-    model.define(pack, tally(contents))
-  }
-
-  for key in 0..key_count {
-    count = rng.below(if key < 2 { 3 } else { 4 })
-    bag.add(key, count)
-    model.add(key, count)
-  }
-
-  for pack in packs {
-    count = if rng.below(3) == 0 { rng.below(5) } else { 0 }
-    bag.keep_sealed(pack, count)
-    model.keep_sealed(pack, count)
-  }
-
-  rng.shuffle(edit packs)
-  bag.prefer(packs[..rng.below(packs.size + 1)])
+  var rng = random.new(seed)
+  shape = Shape { key_count, most_listed: 2, quantities: [1, 2], kept_one_in: 3, most_basic: 2 }
+  SmallBag { bag, model, .. } = random_bag(edit rng, shape)
   request: List<(Int, Int)> = [
     (0, rng.below(8)),
     (1, rng.below(5)),
