@@ -1,4 +1,4 @@
-import ./tests/words { in_order }
+import ./tests/helpers/words { in_order }
 
 test "packs can be defined in any order, and repeated items add up" {
   var bag = Bag<Text>.new()

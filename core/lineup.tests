@@ -1,4 +1,4 @@
-import ../tests/words { in_order }
+import ../tests/helpers/words { in_order }
 import ./amounts { tally }
 
 // A box, a tin and a kit each hold a bolt, a case holds 2 boxes, and a crate a case and a tin.

@@ -1,7 +1,7 @@
 // Examples at the edges: changed definitions, numbers kept sealed at two depths, and refusals.
 
 import packbag { Bag, Batch, Problem }
-import ./words { listed, told }
+import ./helpers/words { listed, told }
 
 fn stocked(stock: [(Text, Int)]) -> Bag<Text> {
   var bag = Bag<Text>.new()

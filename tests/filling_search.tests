@@ -2,9 +2,9 @@
 
 import packbag { Bag, Batch, Plan, Problem }
 import random
-import ./model { Model, Tally, change, count_in, tally }
-import ./shortages { shortage }
-import ./small_bags { Shape, SmallBag, first_pack, random_bag }
+import ./helpers/shortages { shortage }
+import ./helpers/small_bags { Shape, SmallBag, first_pack, random_bag }
+import ./stepping_model { Model, Tally, change, count_in, tally }
 
 const key_count = 7
 

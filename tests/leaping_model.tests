@@ -1,9 +1,11 @@
-// A second plain planner, for counts that are too large to go through one at a time. It shares no
-// code with the real one, and its numbers are too wide to overflow.
+// Plain models of withdrawals and of fills, for counts that are too large to go through one at a
+// time. They share no code with the real ones, and their numbers are too wide to overflow.
 //
-// It opens one pack by the rule, and then repeats whatever that did for as long as the same items
-// are missing and the same packs are worth opening. That gives a draft, and
+// `Shelf.draft` opens one pack by the rule, and then repeats whatever that did for as long as the
+// same items are missing and the same packs are worth opening. That gives a withdrawal's draft, and
 // sparing_model.tests does the rest.
+//
+// `Shelf.fill` says what a fill or an assembly makes, and what's on its shopping list.
 
 // Each pack contains only lower keys.
 pub const key_count = 7

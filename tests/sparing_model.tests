@@ -2,10 +2,11 @@
 // with the real one, and copes with counts of any size.
 //
 // Which packs stay sealed may depend on how the draft lists a run, which the other models don't
-// know. So they check the real draft, from real_draft.tests, and this one starts from it.
+// know. So they check the real draft, from helpers/real_draft.tests, and this one starts
+// from it.
 
 import packbag { Batch, Plan }
-import ./model { Model, Tally, change, count_in, tally }
+import ./stepping_model { Model, Tally, change, count_in, tally }
 
 pub fn finish(model: Model, request: Tally, draft: [Batch<Int>]) -> Plan<Int> {
   var remaining = copy draft

@@ -1,12 +1,13 @@
-// Plans with counts up to the largest Int, an order of preference and numbers to keep sealed.
+// Compares withdrawals, fills and assemblies with the leaping model. The bags have counts up to the
+// largest Int, an order of preference and numbers to keep sealed.
 
 import packbag { Bag, Plan }
 import random
+import ./helpers/real_draft { draft_for }
+import ./helpers/shortages { shortage }
 import ./leaping_model { Row, Shelf, key_count, zeros }
-import ./model { Model, tally }
-import ./real_draft { draft_for }
-import ./shortages { shortage }
 import ./sparing_model { finish }
+import ./stepping_model { Model, tally }
 
 // Keys below this are basic.
 const first_pack = 2

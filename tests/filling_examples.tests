@@ -1,7 +1,7 @@
 // Examples of filling orders, and of assembling packs for the shelf.
 
 import packbag { Bag }
-import ./words { listed, told }
+import ./helpers/words { listed, told }
 
 fn stocked(stock: [(Text, Int)]) -> Bag<Text> {
   var bag = Bag<Text>.new()

@@ -1,7 +1,7 @@
 // Examples of giving an item a new key, and of merging two items.
 
 import packbag { Bag, Problem }
-import ./words { in_order, listed, told }
+import ./helpers/words { in_order, listed, told }
 
 // BX and N6 are basic items.
 fn stocked() -> Bag<Text> {

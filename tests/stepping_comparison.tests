@@ -1,11 +1,11 @@
-// Takes the same steps with a real bag and with the model, and compares them after each one.
+// Takes the same steps with a real bag and the stepping model, and compares them after each one.
 
 import packbag { Bag, Plan, Problem }
 import random
-import ./model { Model, Tally, change, checked_tally, count_in, renamed, tally }
-import ./real_draft { draft_for }
-import ./shortages { shortage }
+import ./helpers/real_draft { draft_for }
+import ./helpers/shortages { shortage }
 import ./sparing_model { finish }
+import ./stepping_model { Model, Tally, change, checked_tally, count_in, renamed, tally }
 
 const key_count = 8
 

@@ -2,7 +2,7 @@
 
 import packbag { Bag }
 import random
-import ./model { Model, tally }
+import ../stepping_model { Model, tally }
 
 // Keys below this are basic, and each other key is a pack of lower ones.
 pub const first_pack = 2

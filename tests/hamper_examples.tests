@@ -2,7 +2,7 @@
 // test/wide_kits.stet times the requests that leave it alone.
 
 import packbag { Bag }
-import ./words { in_order, listed }
+import ./helpers/words { in_order, listed }
 
 fn store() -> Bag<Text> {
   var bag = Bag<Text>.new()

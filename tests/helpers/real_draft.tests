@@ -1,11 +1,11 @@
 // Reaches inside the package for a plan's draft, which no public call shows.
 
 import packbag { Batch }
-import ../core/amounts { tally }
-import ../core/planner
-import ../core/policy { Policy }
-import ../core/stock { Stock }
-import ./model { Model, Tally }
+import ../../core/amounts { tally }
+import ../../core/planner
+import ../../core/policy { Policy }
+import ../../core/stock { Stock }
+import ../stepping_model { Model, Tally }
 
 // The real planner's draft, for a bag like this model.
 pub fn draft_for(model: Model, request: Tally) -> List<Batch<Int>> {

@@ -1,4 +1,5 @@
-// A slow, plain bag, written from the spec. It shares no code with the real one.
+// A slow, plain bag that opens one pack at a time. It's written from the spec, and shares no code
+// with the real one.
 
 import packbag { Problem }
 

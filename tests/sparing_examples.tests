@@ -1,7 +1,7 @@
 // Examples of plans that leave sealed every pack that they can do without.
 
 import packbag { Bag }
-import ./words { told }
+import ./helpers/words { told }
 
 fn stocked(stock: [(Text, Int)], preferred: [Text] = []) -> Bag<Text> {
   var bag = Bag<Text>.new()

@@ -1,4 +1,4 @@
-// A list with a negative count is refused for that count, whatever else is wrong with it.
+// Examples of lists that are refused for a negative count, whatever else is wrong with them.
 
 import packbag { Bag, Problem }
 

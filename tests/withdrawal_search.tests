@@ -1,9 +1,10 @@
-// Checks what must never happen to a user, without following the planner's rule as the model does.
+// Checks withdrawals in small bags against a search of the ways to open packs. It looks for what
+// must never happen to a user, without following the planner's rule as the models do.
 
 import packbag { Bag, Plan }
 import random
-import ./model { Model, Tally, count_in, tally }
-import ./small_bags { Shape, SmallBag, first_pack, random_bag }
+import ./helpers/small_bags { Shape, SmallBag, first_pack, random_bag }
+import ./stepping_model { Model, Tally, count_in, tally }
 
 const key_count = 6
 
