@@ -7,6 +7,7 @@ import ./counts {
   held_is_directly_inside, more_packs_hold_more, quantity, room_for, sum_of_products,
 }
 import ./keys { are_packs_renamed, former_key, merged, move_count, swapped }
+import ./order { Order }
 import ./pile { Pile }
 import ./problem { Problem }
 
@@ -16,25 +17,23 @@ pub type Catalog<K: Key + Copy + Owned> {
   // a pack, it goes by these and not by the pack's contents, which may be a very long list.
   pub readonly holders: Map<K, Counts<K>> = Map(),
   // The order in which the packs were defined, except that each comes after the packs inside it.
-  ranks: Map<K, Int> = Map(),
-  last_rank: Int = 0,
+  order: Order<K>,
 }
   // No pack contains itself, directly or through others, since it outranks all that it contains.
   claim every pack, contents in @packs {
-    every item, _ in contents { rank_in(@ranks, item) < rank_in(@ranks, pack) }
+    every item, _ in contents { @order.rank(item) < @order.rank(pack) }
   }
-  claim @last_rank >= 0 and every _, rank in @ranks { 0 < rank <= @last_rank }
-  claim every key: K { @ranks.has(key) == @packs.has(key) }
+  claim every key: K { @order.ranks.has(key) == @packs.has(key) }
   claim are_holders(@packs, @holders)
 
 pub fn Catalog.new() -> Catalog<K> {
   claim result.packs.is_empty()
 
-  Catalog {}
+  Catalog { order: Order.new() }
 }
 
 // A basic item's rank is 0.
-pub fn Catalog.rank(self, key: K) -> Int { rank_in(@ranks, key) }
+pub fn Catalog.rank(self, key: K) -> Int { @order.rank(key) }
 
 // Whether these are all different, and none comes after a pack that it's in.
 pub spec fn Catalog.is_innermost_first(self, keys: [K]) -> Bool {
@@ -90,8 +89,7 @@ pub fn Catalog.define(edit self, pack: K, contents: Counts<K>) fails Problem<K> 
   }
 
   // The pack and those around it go to the end of the order, behind its new contents.
-  move_to_end(edit @ranks, outer, @last_rank)
-  @last_rank += outer.size
+  @order.move_to_end(outer)
 
   if @packs.get(pack) is some(before) { unlist(edit @holders, pack, before) }
   enlist(edit @holders, pack, contents)
@@ -154,11 +152,11 @@ pub fn Catalog.rename(edit self, old_key: K, new_key: K) {
   spec before = self
   rename_in_contents(edit @packs, edit @holders, old_key, new_key)
   rename_pack(edit @packs, edit @holders, old_key, new_key)
-  move_rank(edit @ranks, old_key, new_key)
+  @order.rename(old_key, new_key)
   prove every pack, contents in @packs {
-    every item, _ in contents { rank_in(@ranks, item) < rank_in(@ranks, pack) }
+    every item, _ in contents { @order.rank(item) < @order.rank(pack) }
   } by {
-    before.still_outranks(@packs, @ranks, old_key, new_key, pack, item)
+    before.still_outranks(@packs, @order, old_key, new_key, pack, item)
   }
 }
 
@@ -176,8 +174,7 @@ fn Catalog.move_behind(edit self, pack: K, item: K) {
   }
 
   prove every key in outer { @packs.has(key) }
-  move_to_end(edit @ranks, outer, @last_rank)
-  @last_rank += outer.size
+  @order.move_to_end(outer)
 }
 
 // Counts these items and all that's inside them, at any depth.
@@ -333,33 +330,6 @@ fn Catalog.cycle(self, pack: K, item: K, outer: Set<K>) -> List<K> {
   chain
 }
 
-// Gives these packs the ranks that follow `last_rank`, and keeps their order among themselves.
-fn move_to_end<K: Key + Copy + Owned>(edit ranks: Map<K, Int>, moved: Set<K>, last_rank: Int) {
-  claim every key: K {
-    if moved.has(key) {
-      last_rank < rank_in(ranks, key) <= last_rank + moved.size
-    } else {
-      ranks.get(key) == (old ranks).get(key)
-    }
-  }
-
-  claim every a in moved {
-    every b in moved {
-      if rank_in(old ranks, a) < rank_in(old ranks, b) { rank_in(ranks, a) < rank_in(ranks, b) }
-    }
-  }
-
-  in_order = moved.keys().sorted_by(key => rank_in(ranks, key))
-  for at, key in in_order {
-    invariant every i in 0..at { ranks.get(in_order[i]) == last_rank + 1 + i }
-    invariant every other: K {
-      moved.has(other) or ranks.get(other) == (old ranks).get(other)
-    }
-
-    ranks[key] = last_rank + 1 + at
-  }
-}
-
 // Lists a pack as a holder of each of these items.
 fn enlist<K: Key + Copy + Owned>(edit holders: Map<K, Counts<K>>, pack: K, contents: Counts<K>) {
   claim every item: K {
@@ -478,19 +448,6 @@ fn rename_pack<K: Key + Copy + Owned>(
 
   packs[new_key] = contents
 }
-
-fn move_rank<K: Key + Copy + Owned>(edit ranks: Map<K, Int>, old_key: K, new_key: K) {
-  proved require not (ranks.has(old_key) and ranks.has(new_key))
-  claim every key: K {
-    ranks.get(key) == (old ranks).get(
-      if (old ranks).has(old_key) { swapped(key, old_key, new_key) } else { key }
-    )
-  }
-
-  if ranks.swap_remove(old_key) is some(rank) { ranks[new_key] = rank }
-}
-
-fn rank_in<K: Key>(ranks: Map<K, Int>, key: K) -> Int { ranks.get(key) else 0 }
 
 // How many of an item `holders` says that a pack has.
 spec fn listed<K: Key>(holders: Map<K, Counts<K>>, item: K, pack: K) -> Int {

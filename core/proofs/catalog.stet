@@ -4,10 +4,10 @@ part of catalog
 pub spec fn Catalog.depth(self, key: K) -> Int {
   claim result >= 0
   claim every pack: K {
-    quantity(@packs, pack, key) == 0 or @last_rank - @rank(pack) < result
+    quantity(@packs, pack, key) == 0 or @order.last_rank - @rank(pack) < result
   }
 
-  @last_rank - @rank(key)
+  @order.last_rank - @rank(key)
 }
 
 pub proof fn Catalog.total_in_adds_up(self, items: Counts<K>, item: K) {
@@ -175,7 +175,7 @@ spec fn Catalog.are_ranked_alike(self, a: K, b: K) -> Bool {
 proof fn Catalog.still_outranks(
   self,
   packs: Packs<K>,
-  ranks: Map<K, Int>,
+  order: Order<K>,
   old_key: K,
   new_key: K,
   pack: K,
@@ -186,15 +186,15 @@ proof fn Catalog.still_outranks(
   require old_key != new_key and not (@packs.has(old_key) and @packs.has(new_key))
   require @are_ranked_alike(old_key, new_key) and are_packs_renamed(@packs, packs, old_key, new_key)
   require every key: K {
-    ranks.get(key) == @ranks.get(former_key(@packs, old_key, new_key, key))
+    order.ranks.get(key) == @order.ranks.get(former_key(@packs, old_key, new_key, key))
   }
 
   require quantity(packs, pack, item) > 0
 
-  claim rank_in(ranks, item) < rank_in(ranks, pack)
+  claim order.rank(item) < order.rank(pack)
 
   prove quantity(packs, pack, item)
     == merged(key => quantity(@packs, former, key), old_key, new_key, item)
-  prove rank_in(ranks, pack) == @rank(former)
-  prove rank_in(ranks, item) == @rank(former_key(@packs, old_key, new_key, item))
+  prove order.rank(pack) == @rank(former)
+  prove order.rank(item) == @rank(former_key(@packs, old_key, new_key, item))
 }
