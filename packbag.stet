@@ -12,7 +12,7 @@ import ./core/amounts {
 import ./core/carrying_out { open_all, repack_all }
 import ./core/counts { Counts, adjust, count_of, held, quantity, to_map }
 import ./core/filling
-import ./core/keys { are_packs_renamed, former_key, is_count_moved, move_count, replace_key }
+import ./core/keys { move_count, replace_key }
 import ./core/openings {
   Purpose, are_leftovers, can_follow, count_in, has_none_to_spare, loose_after, meets,
   opens_only_for_needs,
@@ -20,6 +20,7 @@ import ./core/openings {
 import ./core/planner
 import ./core/policy { Policy }
 import ./core/problem
+import ./core/renames { are_packs_renamed, former_key, is_count_moved }
 import ./core/repacks {
   can_be_made, can_repack, inner_first_is_enough, is_allowed_way, is_in_default_order,
   is_out_of_reach, is_taken, loose_at_end, makes_fewest, opens_none_to_spare, totals_add_up,

@@ -1,6 +1,6 @@
 // The default order of packs. Each has a rank, and those with lower ranks have their turns first.
 
-import ./keys { swapped }
+import ./renames { swapped }
 
 pub type Order<K: Key + Copy + Owned> {
   pub readonly ranks: Map<K, Int> = Map(),

@@ -6,8 +6,9 @@ import ./catalog { Catalog }
 import ./counts {
   Counts, Packs, adjust, adjust_all, are_totals, count_of, held, quantity, room_for,
 }
-import ./keys { are_packs_renamed, held_after_rename, is_count_moved, merged, move_count, swapped }
+import ./keys { move_count }
 import ./problem { Problem }
+import ./renames { are_packs_renamed, held_after_rename, is_count_moved, merged, swapped }
 
 // The totals are kept up to date, so that they're quick to read. Since `add` refuses a total that
 // wouldn't fit in an Int, no later count can overflow.

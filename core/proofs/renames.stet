@@ -1,4 +1,4 @@
-part of keys
+part of renames
 
 // What's directly inside some packs under the new definitions, in terms of the old ones. If a pack
 // was renamed, it's now those under the new key that have its contents.
