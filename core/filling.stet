@@ -10,7 +10,8 @@ import ./catalog { Catalog }
 import ./counts { Counts, adjust, count_of, more_packs_hold_more, quantity, to_map }
 import ./openings {
   Batch, Purpose, are_leftovers, count_in, counts_are_not_negative, frees_enough, has_none_to_spare,
-  loose_after, meets, opens_no_more, opens_only_for_needs, released, released_is_directly_inside,
+  loose_after, meets, has_no_more_of_any, opens_only_for_needs, released,
+  released_is_directly_inside,
 }
 import ./pile { Pile }
 import ./planner { Plan }

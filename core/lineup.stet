@@ -5,7 +5,7 @@ part proofs/lineup
 
 import ./counts { Counts, Positive, adjust, count_of, more_packs_hold_more, quantity }
 import ./openings {
-  Batch, can_follow, count_in, loose_after, note, opens_no_more, released,
+  Batch, can_follow, count_in, loose_after, note, has_no_more_of_any, released,
   released_is_directly_inside,
 }
 import ./stock { Stock }

@@ -83,7 +83,7 @@ pub fn Needs.contents(self, pack: K) -> read Counts<K> {
 pub fn Needs.has(self, key: K) -> Bool { @missing.has(key) or @useful.has(key) }
 
 // Uses as many of these items as are missing, and returns how many are left.
-pub fn Needs.supply(edit self, item: K, count: Int) -> Int {
+pub fn Needs.receive(edit self, item: K, count: Int) -> Int {
   proved require count >= 0
   claim result == max(0, count - count_of(old @missing, item))
   claim every key: K {

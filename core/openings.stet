@@ -188,14 +188,15 @@ pub spec fn has_none_to_spare<K: Key + Copy + Owned>(
   every way: List<Batch<K>> {
     if can_follow(stock, way)
         and frees_enough(stock, wanted, way)
-        and opens_no_more(way, openings) {
-      opens_no_more(openings, way)
+        and has_no_more_of_any(way, openings) {
+      has_no_more_of_any(openings, way)
     }
   }
 }
 
-pub spec fn opens_no_more<K: Key + Owned>(openings: [Batch<K>], other: [Batch<K>]) -> Bool {
-  every pack: K { count_in(openings, pack) <= count_in(other, pack) }
+// Whether the first list has no more of any kind than the other. They may be to open or to make.
+pub spec fn has_no_more_of_any<K: Key + Owned>(batches: [Batch<K>], other: [Batch<K>]) -> Bool {
+  every pack: K { count_in(batches, pack) <= count_in(other, pack) }
 }
 
 // Each kind that's opened has something directly inside it that one pack fewer would leave short.

@@ -56,8 +56,9 @@ type Planner<K: Key + Copy + Owned> {
   preferred: read Set<K>,
   needs: Needs<K>,
   openings: List<Batch<K>> = [],
-  // Each change to how many of an item have come out, and haven't been handed over or opened.
-  leftovers: ProofOnly<List<Batch<K>>> = proof_only([]),
+  // For the proofs, each change to how many of an item have come out of packs, and haven't been
+  // handed over or opened.
+  freed_log: ProofOnly<List<Change<K>>> = proof_only([]),
 }
   claim identical(@needs.catalog, @stock.catalog)
   claim can_follow(@stock, @openings) and sets_aside(@stock, @wanted, @openings)
@@ -66,8 +67,8 @@ type Planner<K: Key + Copy + Owned> {
     count_of(@needs.missing, item)
       == max(0, count_of(@wanted, item) - loose_after(@stock, @openings, item))
   }
-  claim every item: K { count_in(@leftovers, item) >= 0 }
-  // Whatever else would be loose is either a leftover or was spare from the start.
+  claim every item: K { net_change(@freed_log, item) >= 0 }
+  // Whatever else would be loose has either been freed or was spare from the start.
   claim every item: K {
     max(0, @spare(item) - count_in(@openings, item)) <= @untouched(item) <= @spare(item)
   }
@@ -187,12 +188,12 @@ fn Planner.in_turn(self, packs: [K]) -> List<K> {
 
 // Gives each kind of loose pack its turn.
 fn Planner.draw_on_all(edit self) {
-  proved require @openings.is_empty() and @leftovers.is_empty()
-  claim @has_no_useful_leftovers() and every pack, _ in @needs.useful { @untouched(pack) == 0 }
+  proved require @openings.is_empty() and @freed_log.is_empty()
+  claim @has_used_freed_packs() and every pack, _ in @needs.useful { @untouched(pack) == 0 }
 
   turns = @in_turn(@needs.useful.keys())
   for at, pack in turns {
-    invariant @continues(old self) and @has_no_useful_leftovers()
+    invariant @continues(old self) and @has_used_freed_packs()
     invariant every later in turns[at..] { @untouched(later) == @spare(later) }
     invariant every done in turns[..at] { not @needs.useful.has(done) or @untouched(done) == 0 }
 
@@ -205,8 +206,8 @@ fn Planner.draw_on_all(edit self) {
 // Opens as many of these loose packs as are needed, and the packs inside them. It keeps a stack of
 // its own, since packs can be nested to any depth.
 fn Planner.draw_on(edit self, source: Batch<K>) {
-  proved require @has_no_useful_leftovers() and source.count == @untouched(source.pack)
-  claim @has_no_useful_leftovers() and @has_only_drawn_on(source.pack, old self)
+  proved require @has_used_freed_packs() and source.count == @untouched(source.pack)
+  claim @has_used_freed_packs() and @has_only_drawn_on(source.pack, old self)
   claim if @needs.useful.has(source.pack) { @untouched(source.pack) == 0 }
 
   var waiting: List<Batch<K>> = [source]
@@ -467,10 +468,10 @@ fn Planner.open(edit self, pack: K, count: Int, source: K) {
 
   note(edit @openings, pack, count, proof_only(@stock))
   if pack != source {
-    @leftovers = proof_only(@leftovers + [Batch { pack, count: -count }])
+    @freed_log = proof_only(@freed_log + [Change { item: pack, amount: -count }])
   }
 
-  spec leftovers = @leftovers
+  spec earlier_log = @freed_log
   contents = @stock.catalog.packs[pack]
   for item, each in contents {
     invariant identical(@needs.catalog, old @needs.catalog)
@@ -479,12 +480,12 @@ fn Planner.open(edit self, pack: K, count: Int, source: K) {
     invariant every key: K {
       more = if _rest.has(key) { 0 } else { count * quantity(packs, pack, key) }
       count_of(@needs.missing, key) == max(0, count_of(old @needs.missing, key) - more)
-        and count_in(@leftovers, key)
-          == count_in(leftovers, key) + max(0, more - count_of(old @needs.missing, key))
+        and net_change(@freed_log, key)
+          == net_change(earlier_log, key) + max(0, more - count_of(old @needs.missing, key))
     }
 
-    left = @needs.supply(item, count * each)
-    @leftovers = proof_only(@leftovers + [Batch { pack: item, count: left }])
+    left = @needs.receive(item, count * each)
+    @freed_log = proof_only(@freed_log + [Change { item, amount: left }])
   }
 
   @needs.spend(pack, count)

@@ -1,12 +1,13 @@
-// The rules that a fill or an assembly has to keep. They're written from the ticket, in terms of
-// someone who opens and repacks by hand, and call nothing that makes a plan.
+// The rules that a fill or an assembly has to keep. They're written from NOTES.md and README.md's
+// "What gets made", in terms of someone who opens and repacks by hand, and call nothing that makes
+// a plan.
 
 part proofs/repacks
 
 import ./catalog { Catalog }
 import ./counts { Counts, Packs, count_of, more_packs_hold_more, quantity }
 import ./openings {
-  Batch, Purpose, can_follow, count_in, departing, loose_after, opens_no_more, released,
+  Batch, Purpose, can_follow, count_in, departing, loose_after, has_no_more_of_any, released,
   released_is_directly_inside,
 }
 import ./stock { Stock }
@@ -102,9 +103,9 @@ pub spec fn opens_none_to_spare<K: Key + Copy + Owned>(
     every made: List<Batch<K>> {
       if is_allowed_way(stock, kept, repackable, wanted, purpose, opened, made)
           and can_follow(stock, opened)
-          and opens_no_more(opened, openings)
-          and opens_no_more(made, repacks) {
-        opens_no_more(openings, opened)
+          and has_no_more_of_any(opened, openings)
+          and has_no_more_of_any(made, repacks) {
+        has_no_more_of_any(openings, opened)
       }
     }
   }

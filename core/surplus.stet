@@ -5,7 +5,7 @@ part proofs/surplus
 import ./counts { Counts, Packs, adjust, adjust_all, count_of, held, quantity }
 import ./openings {
   Batch, are_leftovers, can_follow, count_in, frees_enough, is_needed_for, loose_after,
-  needs_every_kind, opens_no_more, released, sets_aside,
+  needs_every_kind, has_no_more_of_any, released, sets_aside,
 }
 import ./stock { Stock }
 
@@ -77,7 +77,7 @@ pub fn Surplus.trim(edit self, edit openings: List<Batch<K>>) -> Bool {
   proved require can_follow(@stock, openings) and sets_aside(@stock, @wanted, openings)
   claim identical(@stock, old @stock) and identical(@wanted, old @wanted) and @is_after(openings)
   claim frees_enough(@stock, @wanted, openings) and needs_every_kind(@stock, @wanted, openings)
-  claim opens_no_more(openings, draft) and (result or openings == draft)
+  claim has_no_more_of_any(openings, draft) and (result or openings == draft)
   claim every batch in openings { batch.count >= 0 and packs.has(batch.pack) }
 
   var needed = Set<K>(), is_trimmed = false
@@ -86,7 +86,7 @@ pub fn Surplus.trim(edit self, edit openings: List<Batch<K>>) -> Bool {
     invariant openings.size == draft.size and openings[..at] == draft[..at]
     invariant is_trimmed or openings == draft
     invariant every batch in openings { batch.count >= 0 and packs.has(batch.pack) }
-    invariant @is_after(openings) and opens_no_more(openings, draft)
+    invariant @is_after(openings) and has_no_more_of_any(openings, draft)
     invariant every item: K { @loose_at_end(item) >= 0 }
     invariant every key: K { needed.has(key) or count_in(openings[at..], key) == 0 }
     invariant @stay_needed(needed, draft[..at])

@@ -246,7 +246,7 @@ proof fn none_could_stay_sealed<K: Key + Copy + Owned>(
   prove every opened: List<Batch<K>> {
     every made: List<Batch<K>> {
       if is_allowed_way(stock, kept, repackable, wanted, purpose, opened, made)
-          and opens_no_more(made, repacks) {
+          and has_no_more_of_any(made, repacks) {
         frees_enough(stock, taken, opened)
       }
     }

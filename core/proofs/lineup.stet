@@ -42,7 +42,7 @@ proof fn none_is_left<K: Key + Copy + Owned>(
   item: K,
 ) {
   require every key: K { loose_after(stock, batches, key) >= 0 }
-  require opens_no_more(listed, batches)
+  require has_no_more_of_any(listed, batches)
   require every key: K {
     count_in(listed, key) == count_in(batches, key) or loose_after(stock, listed, key) == 0
   }

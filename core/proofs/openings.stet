@@ -101,7 +101,7 @@ proof fn fewer_release_less<K: Key + Copy + Owned>(
   pack: K,
   item: K,
 ) {
-  require opens_no_more(fewer, more) and count_in(fewer, pack) < count_in(more, pack)
+  require has_no_more_of_any(fewer, more) and count_in(fewer, pack) < count_in(more, pack)
   claim released(packs, fewer, item) + quantity(packs, pack, item) <= released(packs, more, item)
 
   one_more = fewer + [Batch { pack, count: 1 }]
@@ -122,7 +122,7 @@ proof fn lack_something<K: Key + Copy + Owned>(
   pack: K,
 ) {
   require needs_every_kind(stock, wanted, openings) and frees_enough(stock, wanted, openings)
-  require opens_no_more(fewer, openings) and count_in(fewer, pack) < count_in(openings, pack)
+  require has_no_more_of_any(fewer, openings) and count_in(fewer, pack) < count_in(openings, pack)
   require every key: K { count_in(fewer, key) >= 0 }
   decreases stock.catalog.rank(pack)
   claim lacks_inside(stock, wanted, fewer, pack)
@@ -168,7 +168,7 @@ pub proof fn none_is_spare<K: Key + Copy + Owned>(
     every pack: K {
       if can_follow(stock, way)
           and frees_enough(stock, wanted, way)
-          and opens_no_more(way, openings) {
+          and has_no_more_of_any(way, openings) {
         count_in(openings, pack) <= count_in(way, pack)
       }
     }

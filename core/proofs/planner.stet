@@ -2,6 +2,13 @@
 
 part of planner
 
+// A rise or a fall in the count of any item.
+data Change<K: Owned> { item: K, amount: Int }
+
+spec fn net_change<K: Key + Owned>(log: [Change<K>], item: K) -> Int {
+  log.sum(change => if change.item == item { change.amount } else { 0 })
+}
+
 // How many of an item were loose at the start, and weren't asked for.
 spec fn Planner.spare(self, item: K) -> Int {
   max(0, count_of(@stock.loose, item) - count_of(@wanted, item))
@@ -12,12 +19,12 @@ spec fn Planner.untouched(self, item: K) -> Int {
   loose_after(@stock, @openings, item)
     + count_of(@needs.missing, item)
     - count_of(@wanted, item)
-    - count_in(@leftovers, item)
+    - net_change(@freed_log, item)
 }
 
 // How many packs of a kind can be opened while it's the turn of `source`.
 spec fn Planner.at_hand(self, source: K, pack: K) -> Int {
-  if pack == source { @untouched(pack) } else { count_in(@leftovers, pack) }
+  if pack == source { @untouched(pack) } else { net_change(@freed_log, pack) }
 }
 
 spec fn Planner.is_within(self, pack: K, source: K) -> Bool {
@@ -28,8 +35,9 @@ spec fn Planner.is_only_useful(self, key: K) -> Bool {
   @needs.useful.has(key) and not @needs.missing.has(key)
 }
 
-spec fn Planner.has_no_useful_leftovers(self) -> Bool {
-  every pack, _ in @needs.useful { count_in(@leftovers, pack) == 0 }
+// Each useful pack that has come out of another has been handed over or opened.
+spec fn Planner.has_used_freed_packs(self) -> Bool {
+  every pack, _ in @needs.useful { net_change(@freed_log, pack) == 0 }
 }
 
 spec fn Planner.limit(self, pack: K) -> Int {
@@ -45,7 +53,7 @@ spec fn Planner.continues(self, before: Planner<K>) -> Bool {
 }
 
 spec fn Planner.has_only_drawn_on(self, source: K, before: Planner<K>) -> Bool {
-  count_in(@leftovers, source) == count_in(before.leftovers, source)
+  net_change(@freed_log, source) == net_change(before.freed_log, source)
     and every key: K { key == source or @untouched(key) == before.untouched(key) }
 }
 
@@ -315,7 +323,7 @@ proof fn no_way_meets<K: Key + Copy + Owned>(
 ) {
   spec stock = done.stock
 
-  require done.has_no_useful_leftovers()
+  require done.has_used_freed_packs()
     and every pack, _ in done.needs.useful { done.untouched(pack) == 0 }
   require every item: K {
     count_of(sought, item) == max(0, count_of(done.wanted, item) - count_of(stock.loose, item))
@@ -359,7 +367,7 @@ proof fn no_way_releases_more<K: Key + Copy + Owned>(
 ) {
   spec stock = done.stock
 
-  require done.has_no_useful_leftovers()
+  require done.has_used_freed_packs()
     and every pack, _ in done.needs.useful { done.untouched(pack) == 0 }
   require can_follow(stock, way) and frees_enough(stock, done.wanted, way) and done.needs.has(item)
   require every pack in relevant { count_in(way, pack) <= done.limit(pack) }
