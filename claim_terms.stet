@@ -20,7 +20,7 @@ spec fn has_only_handed_over<K: Key + Copy + Owned>(
   }
 }
 
-// Whether this many loose packs were replaced by their contents, or the opposite if it's negative.
+// Whether this many loose packs were replaced by their contents.
 spec fn has_opened<K: Key + Copy + Owned>(
   before: Bag<K>,
   after: Bag<K>,
@@ -35,6 +35,16 @@ spec fn has_opened<K: Key + Copy + Owned>(
         count * quantity(before.stock.catalog.packs, pack, item)
       }
   }
+}
+
+// Whether this many packs were made from loose contents, so that opening them would undo it.
+spec fn has_made<K: Key + Copy + Owned>(
+  before: Bag<K>,
+  after: Bag<K>,
+  pack: K,
+  count: Int,
+) -> Bool {
+  has_opened(after, before, pack, count)
 }
 
 // It's an allowed way to get what's wanted loose. No other makes fewer of any kind, or leaves a

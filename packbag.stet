@@ -269,13 +269,13 @@ pub fn Bag.repack(edit self, pack: K, count: Int) fails Problem<K> {
     }
   }
 
-  claim if fails { identical(self, old self) } else { has_opened(old self, self, pack, -count) }
+  claim if fails { identical(self, old self) } else { has_made(old self, self, pack, count) }
   claim has_same_basic_totals(old self, self)
 
   @check_repack(pack, count)
   missing = shortfall(@stock.catalog.packs[pack], count, @stock.loose)
   if not missing.is_empty() { fail :short(missing) }
-  @stock.open(pack, -count)
+  @stock.repack(pack, count)
 }
 
 // Sets the order in which withdrawals open packs, in place of any earlier one. Packs that aren't

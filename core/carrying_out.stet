@@ -42,7 +42,7 @@ pub fn repack_all<K: Key + Copy + Owned>(edit stock: Stock<K>, repacks: [Batch<K
     invariant has_repacked(old stock, stock, repacks[..at])
 
     prove every item: K { loose_at_end(old stock, [], repacks[..at + 1], item) >= 0 }
-    stock.open(batch.pack, -batch.count)
+    stock.repack(batch.pack, batch.count)
   }
 }
 

@@ -174,16 +174,10 @@ pub fn Stock.remove(edit self, items: Counts<K>) {
   adjust_all(edit @totals, lost, -1)
 }
 
-// Replaces loose packs with their contents. A negative count does the opposite, and repacks.
+// Replaces loose packs with their contents.
 pub fn Stock.open(edit self, pack: K, count: Int) {
   require @catalog.packs.has(pack)
-
-  // Whatever is used up has to be loose.
-  proved require count <= count_of(@loose, pack)
-  proved require every item: K {
-    count_of(@loose, item) + count * quantity(@catalog.packs, pack, item) >= 0
-  }
-
+  proved require 0 <= count <= count_of(@loose, pack)
   claim every item: K {
     count_of(@loose, item)
       == count_of(old @loose, item)
@@ -197,6 +191,28 @@ pub fn Stock.open(edit self, pack: K, count: Int) {
   adjust(edit @loose, pack, -count)
   adjust(edit @totals, pack, -count)
   adjust_all(edit @loose, @catalog.packs[pack], count)
+}
+
+// Makes loose packs from their loose contents.
+pub fn Stock.repack(edit self, pack: K, count: Int) {
+  require @catalog.packs.has(pack)
+  proved require count >= 0 and every item: K {
+    count * quantity(@catalog.packs, pack, item) <= count_of(@loose, item)
+  }
+
+  claim every item: K {
+    count_of(@loose, item)
+      == count_of(old @loose, item)
+        + if item == pack { count } else { -count * quantity(@catalog.packs, pack, item) }
+  }
+
+  claim every item: K {
+    count_of(@totals, item) == count_of(old @totals, item) + if item == pack { count } else { 0 }
+  }
+
+  adjust(edit @loose, pack, count)
+  adjust(edit @totals, pack, count)
+  adjust_all(edit @loose, @catalog.packs[pack], -count)
 }
 
 // An item's total once two keys are one, where `sealed` is what `new_packs` returns for them.
