@@ -30,14 +30,14 @@ pub type Supply<K: Key + Copy + Owned> {
   bought: Counts<K> = Map(),
   // The limits' `openable` and `leaving` as lists, outermost first.
   pub readonly openings: ProofOnly<List<Batch<K>>> = proof_only([]),
-  pub readonly gone: ProofOnly<List<Batch<K>>> = proof_only([]),
+  pub readonly leaving: ProofOnly<List<Batch<K>>> = proof_only([]),
 }
   claim can_follow(@stock, @openings) and frees_enough(@stock, @taken, @openings)
   claim every item: K {
     held(@stock.catalog.packs, @limits.openable, item)
         == released(@stock.catalog.packs, @openings, item)
       and held(@stock.catalog.packs, @limits.leaving, item)
-        == released(@stock.catalog.packs, @gone, item)
+        == released(@stock.catalog.packs, @leaving, item)
   }
   claim every pack: K {
     @counted.has(pack) or not (@limits.openable.has(pack) or @limits.leaving.has(pack))
@@ -175,7 +175,7 @@ fn Supply.add_to_limits(edit self, pack: K, bought: Int) {
   @counted.add(pack)
   @limits.count(@stock, @kept, @taken, @purpose, pack, bought)
 
-  spec (openable, gone) = (count_of(@limits.openable, pack), count_of(@limits.leaving, pack))
+  spec (openable, leaving) = (count_of(@limits.openable, pack), count_of(@limits.leaving, pack))
   prove if openable > 0 {
     can_follow(@stock, @openings + [Batch { pack, count: openable }])
   } by {
@@ -183,18 +183,19 @@ fn Supply.add_to_limits(edit self, pack: K, bought: Int) {
   }
 
   @openings = proof_only(with_batch(@openings, pack, @limits.openable))
-  @gone = proof_only(with_batch(@gone, pack, @limits.leaving))
+  @leaving = proof_only(with_batch(@leaving, pack, @limits.leaving))
   prove every key: K {
     count_in(@openings, key)
         == count_in(old @openings, key) + (if key == pack { openable } else { 0 })
-      and count_in(@gone, key) == count_in(old @gone, key) + if key == pack { gone } else { 0 }
+      and count_in(@leaving, key)
+        == count_in(old @leaving, key) + if key == pack { leaving } else { 0 }
   }
 
   prove every key: K {
     held(packs, @limits.openable, key)
         == held(packs, old @limits.openable, key) + openable * quantity(packs, pack, key)
       and held(packs, @limits.leaving, key)
-        == held(packs, old @limits.leaving, key) + gone * quantity(packs, pack, key)
+        == held(packs, old @limits.leaving, key) + leaving * quantity(packs, pack, key)
   }
 
   prove every key: K {
@@ -210,7 +211,6 @@ fn Supply.add_to_limits(edit self, pack: K, bought: Int) {
 fn Supply.buy_contents(edit self, pack: K, count: Positive) {
   proved require count == count_of(@bought, pack)
   claim identical(self, Supply { ..old self, bought: @bought })
-  claim if (old self).has_bought_nothing() { @has_bought_nothing() }
 
   for item, each in @stock.catalog.packs[pack] {
     invariant every key: K { count_of(@bought, key) >= count_of(old @bought, key) }

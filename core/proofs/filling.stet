@@ -192,7 +192,7 @@ proof fn no_way_frees_more<K: Key + Copy + Owned>(
   // The way has no more room under the number to keep sealed, either.
   if supply.counted.has(item) or not stock.totals.has(item) {
     counts_are_not_negative(stock, supply.openings, item)
-    supply.gone_is_total(item)
+    supply.leaving_is_total(item)
     totals_add_up(stock.catalog, wanted, repacks, supply.taken, item)
     prove count_in(opened, item) - count_in(made, item) <= supply.unkept(item)
   }

@@ -25,8 +25,8 @@ pub spec fn Supply.has_bought_nothing(self) -> Bool {
 // How many of these packs don't have to stay sealed, if nothing is bought.
 pub spec fn Supply.unkept(self, pack: K) -> Int {
   if @purpose.assembles(pack) { return 0 }
-  gone = if @purpose is :hand_over { count_in(@gone, pack) } else { 0 }
-  max(0, count_of(@stock.totals, pack) - gone - count_of(@kept, pack))
+  leaving = if @purpose is :hand_over { count_in(@leaving, pack) } else { 0 }
+  max(0, count_of(@stock.totals, pack) - leaving - count_of(@kept, pack))
 }
 
 // The list, and then this kind of pack if any are counted.
@@ -42,12 +42,12 @@ spec fn with_batch<K: Key + Copy + Owned>(
 spec fn Supply.has_right_counts(self, pack: K) -> Bool {
   if @counted.has(pack) and @stock.totals.has(pack) {
     @is_settled(pack)
-      and count_in(@gone, pack)
+      and count_in(@leaving, pack)
         == count_of(@taken, pack) + held(@stock.catalog.packs, @limits.leaving, pack)
       and count_in(@openings, pack) >= min(@spare(pack), @unkept(pack))
       and (count_of(@bought, pack) > 0 or count_in(@openings, pack) <= @unkept(pack))
   } else {
-    count_in(@gone, pack) == 0 and count_in(@openings, pack) == 0
+    count_in(@leaving, pack) == 0 and count_in(@openings, pack) == 0
   }
 }
 
@@ -83,33 +83,33 @@ proof fn Supply.only_frees_what_is_inside(self, item: K) {
   )
 }
 
-pub proof fn Supply.gone_is_total(self, pack: K) {
+pub proof fn Supply.leaving_is_total(self, pack: K) {
   require @counted.has(pack) or not @stock.totals.has(pack)
   decreases @stock.catalog.depth(pack)
-  claim count_in(@gone, pack) == @stock.catalog.total_in(@taken, pack)
+  claim count_in(@leaving, pack) == @stock.catalog.total_in(@taken, pack)
 
   catalog = @stock.catalog
   if @stock.totals.has(pack) {
     prove every outer: K {
       if quantity(catalog.packs, outer, pack) > 0 {
-        count_in(@gone, outer) == catalog.total_in(@taken, outer)
+        count_in(@leaving, outer) == catalog.total_in(@taken, outer)
       }
     } by {
-      @gone_is_total(outer)
+      @leaving_is_total(outer)
     }
 
     catalog.total_in_adds_up(@taken, pack)
-    released_is_directly_inside(catalog.packs, @gone, pack)
+    released_is_directly_inside(catalog.packs, @leaving, pack)
     more_packs_hold_more(
       catalog.packs,
-      key => count_in(@gone, key),
+      key => count_in(@leaving, key),
       key => catalog.total_in(@taken, key),
       pack,
     )
     more_packs_hold_more(
       catalog.packs,
       key => catalog.total_in(@taken, key),
-      key => count_in(@gone, key),
+      key => count_in(@leaving, key),
       pack,
     )
   } else {
@@ -125,9 +125,9 @@ pub proof fn Supply.can_be_withdrawn(self) {
   prove every pack: K {
     if count_in(@openings, pack) != 0 {
       count_in(@openings, pack) > 0
-        and count_in(@gone, pack) == @stock.catalog.total_in(@taken, pack)
+        and count_in(@leaving, pack) == @stock.catalog.total_in(@taken, pack)
     }
   } by {
-    @gone_is_total(pack)
+    @leaving_is_total(pack)
   }
 }
