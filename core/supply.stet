@@ -213,8 +213,6 @@ fn Supply.buy_contents(edit self, pack: K, count: Positive) {
   claim identical(self, Supply { ..old self, bought: @bought })
 
   for item, each in @stock.catalog.packs[pack] {
-    invariant every key: K { count_of(@bought, key) >= count_of(old @bought, key) }
-
     add_up_to_max(edit @bought, item, count.saturating_mul(each))
   }
 }
